@@ -1,0 +1,3 @@
+// Clusters a stream of items in one pass, within a fixed budget, on a BIRCH tree.
+
+pub module
