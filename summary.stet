@@ -1,0 +1,109 @@
+// What is remembered of a group of vectors: how many there are, their mean and their spread.
+//
+// The BIRCH paper keeps a sum and a sum of squares, and subtracts them to get the radius. That
+// loses every digit on data that's far from the origin, such as timestamps. This keeps the mean and
+// the radius themselves, and works for any finite values.
+
+// One coordinate of a mean. `residue` is what rounding left out of `value`. Without it, a mean of
+// many items would stop moving once each item's pull was less than the last digit of `value`.
+type Coordinate { value: F64, residue: F64 }
+
+pub type Count = Int where it >= 1
+
+// `radius` is the root mean square of the vectors' distances from their mean.
+pub type Summary { pub readonly count: Count, pub readonly radius: F64, mean: List<Coordinate> }
+
+// Summarises one vector, whose values have to be finite.
+pub fn Summary.of(vector: [F64]) -> Summary {
+  Summary { count: 1, radius: 0.0, mean: vector.map(value => Coordinate { value, residue: 0.0 }) }
+}
+
+pub fn Summary.centre(self) -> List<F64> { @mean.map(coordinate => coordinate.value) }
+
+// Returns the Euclidean distance between the two centres.
+pub fn Summary.distance(self, other: Summary) -> F64 {
+  squared = @squared_distance(other)
+  if is_accurate(squared) { squared.sqrt() } else { @scaled_distance(other, 1.0) }
+}
+
+// Returns the radius that the two groups would have together.
+pub fn Summary.merged_radius(self, other: Summary) -> F64 {
+  (ours, theirs) = shares(@count, other.count)
+  squared = ours * @radius * @radius
+    + theirs * other.radius * other.radius
+    + ours * theirs * @squared_distance(other)
+
+  if is_accurate(squared) { return squared.sqrt() }
+
+  within = (ours.sqrt() * @radius).hypot(theirs.sqrt() * other.radius)
+  within.hypot(@scaled_distance(other, (ours * theirs).sqrt()))
+}
+
+// Adds the other group's vectors to this one.
+pub fn Summary.absorb(edit self, other: Summary) {
+  require @mean.size == other.mean.size
+
+  @radius = @merged_radius(other)
+
+  // The step starts from the larger group, since its rounding error grows with its length.
+  (ours, theirs) = shares(@count, other.count)
+  for i in 0..@mean.size {
+    @mean[i] = if ours >= theirs {
+      @mean[i].toward(other.mean[i], theirs)
+    } else {
+      other.mean[i].toward(@mean[i], ours)
+    }
+  }
+
+  @count += other.count
+}
+
+fn Summary.squared_distance(self, other: Summary) -> F64 {
+  require @mean.size == other.mean.size
+
+  var total = 0.0
+  for i, coordinate in @mean {
+    gap = other.mean[i].value - coordinate.value
+    total += gap * gap
+  }
+
+  total
+}
+
+// Returns `scale` times the distance between the centres. It's slower than summing squares, but it
+// only overflows if its answer does, and it doesn't take a tiny distance for zero.
+fn Summary.scaled_distance(self, other: Summary, scale: F64) -> F64 {
+  require @mean.size == other.mean.size
+
+  var length = 0.0
+  for i, coordinate in @mean {
+    length = length.hypot(scaled_gap(coordinate.value, other.mean[i].value, scale))
+  }
+
+  length
+}
+
+// Moves `share` of the way to the target. The share is at most a half, so the step is finite.
+fn Coordinate.toward(self, target: Coordinate, share: F64) -> Coordinate {
+  step = scaled_gap(@value, target.value, share) + (@residue + (target.residue - @residue) * share)
+
+  // This is Dekker's sum, whose residue is exact if the larger term is subtracted first.
+  (larger, smaller) = if @value.abs() >= step.abs() { (@value, step) } else { (step, @value) }
+  value = larger + smaller
+  Coordinate { value, residue: smaller - (value - larger) }
+}
+
+// Returns `(to - from) * scale`, even if the difference alone would overflow.
+fn scaled_gap(from: F64, to: F64, scale: F64) -> F64 {
+  gap = to - from
+  if gap.is_finite() { gap * scale } else { to * scale - from * scale }
+}
+
+// Returns each count as a fraction of their total.
+fn shares(first: Count, second: Count) -> (F64, F64) {
+  total = F64(first) + F64(second)
+  (F64(first) / total, F64(second) / total)
+}
+
+// Says whether a sum of squares neither overflowed nor lost digits to underflow.
+fn is_accurate(squares: F64) -> Bool { 1e-280 <= squares <= F64.max_value() }
