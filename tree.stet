@@ -1,0 +1,122 @@
+// A BIRCH tree. Its leaves are the clusters, and each branch summarises all that's below it, so a
+// new group finds a nearby cluster by following the nearest child at each level.
+import ./summary { Summary }
+
+// The most children that a branch, or the top of the tree, may have.
+const max_children = 16
+
+// The fewest that a split leaves in each half. This limits the tree's depth and its memory.
+const min_children = 4
+
+// A node with no children is a cluster.
+type Node { summary: Summary, children: List<Node> = [] }
+
+// `size` is the number of clusters.
+pub type Tree { top: List<Node>, pub readonly size: Size }
+
+pub fn Tree.new() -> Tree { Tree { top: [], size: 0 } }
+
+// Merges the group into a nearby cluster if the threshold allows, and else makes it a new cluster.
+pub fn Tree.insert(edit self, take group: Summary, threshold: F64) {
+  if insert_among(edit @top, group, threshold) { @size += 1 }
+  if @top.size > max_children {
+    (first, second) = split(replace(edit @top, []))
+    @top = [first, second]
+  }
+}
+
+// Returns copies of the clusters, from left to right.
+pub fn Tree.clusters(self) -> List<Summary> {
+  var clusters = List<Summary>()
+  copy_clusters(@top, edit clusters)
+  clusters
+}
+
+fn copy_clusters(nodes: [Node], edit clusters: List<Summary>) {
+  for node in nodes {
+    if node.is_cluster() { clusters.push(node.summary) }
+    copy_clusters(node.children, edit clusters)
+  }
+}
+
+fn Node.is_cluster(self) -> Bool { @children.is_empty() }
+
+// Returns the lowest threshold at which two groups may merge.
+//
+// BIRCH's own test is the merged radius. But one item hardly changes the radius of a million, so
+// by that test alone a large cluster swallows the first items of a new one, however far they are.
+// So the centres also have to be as close as those of two single items would have to be.
+fn merge_cost(a: Summary, b: Summary) -> F64 { max(a.merged_radius(b), a.distance(b) / 2.0) }
+
+// Returns whether the group became a new cluster. It may leave one node too many in `nodes`, which
+// the caller has to split.
+fn insert_among(edit nodes: List<Node>, take group: Summary, threshold: F64) -> Bool {
+  if nodes.find_min_by(node => node.summary.distance(group)) is some(at) {
+    if not nodes[at].is_cluster() { return insert_below(edit nodes, at, group, threshold) }
+    if merge_cost(nodes[at].summary, group) <= threshold {
+      nodes[at].summary.absorb(group)
+      return false
+    }
+  }
+
+  nodes.push(Node { summary: group })
+  true
+}
+
+// Inserts the group in the branch `nodes[at]`, and splits that branch if it overflows.
+fn insert_below(edit nodes: List<Node>, at: Size, take group: Summary, threshold: F64) -> Bool {
+  require at < nodes.size
+
+  edit branch = nodes[at]
+  branch.summary.absorb(group)
+  is_new = insert_among(edit branch.children, group, threshold)
+  if branch.children.size > max_children {
+    (first, second) = split(replace(edit branch.children, []))
+    nodes[at] = first
+    nodes.push(second)
+  }
+
+  is_new
+}
+
+// Shares the nodes between two branches. The pair that's farthest apart start one each, and the
+// rest join the nearer of those, as far as `min_children` allows.
+fn split(take nodes: List<Node>) -> (Node, Node) {
+  require nodes.size > max_children
+
+  (left, right) = farthest_pair(nodes)
+  nodes.sort_by(node => lean(node.summary, left, right))
+  nearer_left = nodes.count(node => lean(node.summary, left, right) < 0.0)
+  rest = nodes.split_off(nearer_left.clamp(min_children, nodes.size - min_children))
+  (branch_of(nodes), branch_of(rest))
+}
+
+// This is negative if the group is nearer to `left`, and positive if it's nearer to `right`.
+fn lean(group: Summary, left: Summary, right: Summary) -> F64 {
+  (to_left, to_right) = (group.distance(left), group.distance(right))
+
+  // Both may have overflowed, and subtracting those would give NaN.
+  if to_left == to_right { 0.0 } else { to_left - to_right }
+}
+
+fn farthest_pair(nodes: [Node]) -> (Summary, Summary) {
+  require nodes.size >= 2
+
+  var pair = (0, 1), farthest = 0.0
+  for i in 1..nodes.size {
+    for j in 0..i {
+      distance = nodes[i].summary.distance(nodes[j].summary)
+      if distance > farthest { (pair, farthest) = ((j, i), distance) }
+    }
+  }
+
+  (nodes[pair.0].summary, nodes[pair.1].summary)
+}
+
+fn branch_of(take children: List<Node>) -> Node {
+  require not children.is_empty()
+
+  var summary = children[0].summary
+  for child in children[1..] { summary.absorb(child.summary) }
+  Node { summary, children }
+}
