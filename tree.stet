@@ -1,6 +1,6 @@
 // A BIRCH tree. Its leaves are the clusters, and each branch summarises all that's below it, so a
 // new group finds a nearby cluster by following the nearest child at each level.
-import ./summary { Summary }
+import ./summary { Count, Summary }
 
 // The most children that a branch, or the top of the tree, may have.
 const max_children = 16
@@ -17,7 +17,8 @@ pub type Tree { top: List<Node>, pub readonly size: Size }
 pub fn Tree.new() -> Tree { Tree { top: [], size: 0 } }
 
 // Merges the group into a nearby cluster if the threshold allows, and else makes it a new cluster.
-pub fn Tree.insert(edit self, take group: Summary, threshold: F64) {
+// With no threshold, it never merges.
+pub fn Tree.insert(edit self, take group: Summary, threshold: F64?) {
   if insert_among(edit @top, group, threshold) { @size += 1 }
   if @top.size > max_children {
     (first, second) = split(replace(edit @top, []))
@@ -32,11 +33,55 @@ pub fn Tree.clusters(self) -> List<Summary> {
   clusters
 }
 
+// Empties the tree, and returns its clusters from left to right without copying them.
+pub fn Tree.remove_all(edit self) -> List<Summary> {
+  var clusters = List<Summary>()
+  clusters.reserve(@size)
+  move_clusters(replace(edit @top, []), edit clusters)
+  @size = 0
+  clusters
+}
+
+// Estimates the lowest threshold at which rebuilding the tree would merge that many clusters.
+pub fn Tree.threshold_for(self, merges: Count) -> F64 {
+  var costs = List<F64>()
+  list_merge_costs(@top, edit costs)
+  costs.sort_by(cost => cost)
+  costs.first_items(merges).last() else 0.0  // With no pair to merge, any threshold is as good.
+}
+
 fn copy_clusters(nodes: [Node], edit clusters: List<Summary>) {
   for node in nodes {
     if node.is_cluster() { clusters.push(node.summary) }
     copy_clusters(node.children, edit clusters)
   }
+}
+
+fn move_clusters(take nodes: List<Node>, edit clusters: List<Summary>) {
+  for node in take nodes {
+    Node { summary, children } = take node
+    if children.is_empty() {
+      clusters.push(summary)
+    } else {
+      move_clusters(children, edit clusters)
+    }
+  }
+}
+
+// Lists what it would cost each cluster to join one of its siblings. A rebuild inserts them from
+// left to right, so only the earlier ones count.
+fn list_merge_costs(nodes: [Node], edit costs: List<F64>) {
+  for at, node in nodes {
+    if not node.is_cluster() {
+      list_merge_costs(node.children, edit costs)
+    } else if nearest_node(nodes[..at], node.summary) is some(sibling) {
+      costs.push(merge_cost(nodes[sibling].summary, node.summary))
+    }
+  }
+}
+
+fn nearest_node(nodes: [Node], group: Summary) -> Size? {
+  nodes.find_min_by(node => node.summary.distance(group))
 }
 
 fn Node.is_cluster(self) -> Bool { @children.is_empty() }
@@ -50,10 +95,10 @@ fn merge_cost(a: Summary, b: Summary) -> F64 { max(a.merged_radius(b), a.distanc
 
 // Returns whether the group became a new cluster. It may leave one node too many in `nodes`, which
 // the caller has to split.
-fn insert_among(edit nodes: List<Node>, take group: Summary, threshold: F64) -> Bool {
-  if nodes.find_min_by(node => node.summary.distance(group)) is some(at) {
+fn insert_among(edit nodes: List<Node>, take group: Summary, threshold: F64?) -> Bool {
+  if nearest_node(nodes, group) is some(at) {
     if not nodes[at].is_cluster() { return insert_below(edit nodes, at, group, threshold) }
-    if merge_cost(nodes[at].summary, group) <= threshold {
+    if threshold is some(limit) and merge_cost(nodes[at].summary, group) <= limit {
       nodes[at].summary.absorb(group)
       return false
     }
@@ -64,7 +109,7 @@ fn insert_among(edit nodes: List<Node>, take group: Summary, threshold: F64) -> 
 }
 
 // Inserts the group in the branch `nodes[at]`, and splits that branch if it overflows.
-fn insert_below(edit nodes: List<Node>, at: Size, take group: Summary, threshold: F64) -> Bool {
+fn insert_below(edit nodes: List<Node>, at: Size, take group: Summary, threshold: F64?) -> Bool {
   require at < nodes.size
 
   edit branch = nodes[at]
