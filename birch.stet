@@ -1,3 +1,81 @@
 // Clusters a stream of items in one pass, within a fixed budget, on a BIRCH tree.
+//
+// The items aren't kept. Each one joins a nearby cluster or starts its own, and when there are too
+// many clusters, the threshold for "nearby" rises and the closest ones merge.
 
 pub module
+
+import ./coarsening { coarsen }
+import ./summary { Summary }
+import ./tree { Tree }
+
+pub type Dimensions = Int where it >= 1
+pub type Budget = Int where it >= 1
+pub type Threshold = F64 where it >= 0.0
+
+// `centre` is the mean of the cluster's vectors, and `radius` is the root mean square of their
+// distances from it. So the radius is a typical distance, and some items lie farther out.
+pub data Cluster { count: Int, centre: List<F64>, radius: F64 }
+
+// Why an item's vector was refused. `at` is the position of the first value that's NaN or infinite.
+pub type BadVector = wrong_length(expected: Int, found: Int) | not_finite(at: Int)
+
+BadVector is Shown {
+  fn text(self) -> Text {
+    match self {
+      :wrong_length(expected, found) => "the vector's length is {found}, and should be {expected}"
+      :not_finite(at) => "the vector's value at index {at} isn't finite"
+    }
+  }
+}
+
+pub type Clusterer<Item> {
+  to_vector: fn(Item) -> List<F64>,
+  pub readonly dimensions: Dimensions,
+  pub readonly max_clusters: Budget,
+
+  // The largest radius that a cluster may have for now.
+  pub readonly threshold: F64,
+
+  // How many items have been accepted.
+  pub readonly count: Int,
+  tree: Tree,
+}
+
+// `to_vector` has to return `dimensions` finite numbers for each item. Distances are Euclidean, so
+// it should scale them to be comparable. Give a starting `threshold` if you know of a radius that's
+// too small to matter, such as a sensor's noise.
+pub fn Clusterer.new(
+  take to_vector: fn(Item) -> List<F64>,
+  dimensions: Dimensions,
+  max_clusters: Budget,
+  threshold: Threshold = 0.0,
+) -> Clusterer<Item> {
+  Clusterer { to_vector, dimensions, max_clusters, threshold, count: 0, tree: Tree.new() }
+}
+
+// Adds an item to exactly one cluster, or refuses it and changes nothing.
+pub fn Clusterer.add(edit self, item: Item) fails BadVector {
+  @tree.insert(@summary_of(item), @threshold)
+  @count += 1
+  if @tree.size > @max_clusters {
+    @threshold = coarsen(edit @tree, @threshold, size_after_coarsening(@max_clusters))
+  }
+}
+
+// Returns the clusters so far. Their order means nothing, and any `add` may change it.
+pub fn Clusterer.clusters(self) -> List<Cluster> {
+  @tree.clusters().map(cluster => {
+    Cluster { count: cluster.count, centre: cluster.centre(), radius: cluster.radius }
+  })
+}
+
+fn Clusterer.summary_of(self, item: Item) -> Summary fails BadVector {
+  vector = @to_vector(item)
+  if vector.size != @dimensions { fail :wrong_length(@dimensions, vector.size) }
+  if vector.find_where(value => not value.is_finite()) is some(at) { fail :not_finite(at) }
+  Summary.of(vector)
+}
+
+// Freeing a fixed share of the budget spreads a rebuild's cost over the items that fill it again.
+fn size_after_coarsening(max_clusters: Budget) -> Budget { max_clusters - max_clusters / 4 }

@@ -1,0 +1,130 @@
+import random
+import ./plain
+
+fn as_is(vector: List<F64>) -> List<F64> { vector }
+fn byte_count(word: Str) -> List<F64> { [F64(word.size)] }
+
+fn clustered(vectors: [List<F64>], max_clusters: Budget) -> Clusterer<List<F64>> {
+  var clusterer = Clusterer<List<F64>>.new(as_is, vectors[0].size, max_clusters)
+  for vector in vectors { clusterer.add(vector) }
+  clusterer
+}
+
+test "a new clusterer has no clusters" {
+  clusterer = Clusterer<List<F64>>.new(as_is, dimensions: 2, max_clusters: 4)
+  expect clusterer.clusters().is_empty() and clusterer.count == 0 and clusterer.threshold == 0.0
+}
+
+test "items stay apart until the budget is exceeded" {
+  var clusterer = clustered([[0.0], [10.0], [10.0], [30.0]], 3)
+  expect clusterer.clusters().map(cluster => cluster.count) == [1, 2, 1]
+  expect clusterer.threshold == 0.0
+
+  clusterer.add([32.0])
+  expect clusterer.threshold == 1.0 and clusterer.count == 5
+  expect clusterer.clusters() == [
+    Cluster { count: 1, centre: [0.0], radius: 0.0 },
+    Cluster { count: 2, centre: [10.0], radius: 0.0 },
+    Cluster { count: 2, centre: [31.0], radius: 1.0 },
+  ]
+}
+
+test "a starting threshold merges items from the start, and items may be borrowed" {
+  var clusterer = Clusterer<Str>.new(byte_count, dimensions: 1, max_clusters: 9, threshold: 1.0)
+  for word in "a to the unquestionably".words() { clusterer.add(word) }
+  expect clusterer.clusters().map(cluster => cluster.count) == [3, 1]
+}
+
+test "a bad vector is refused, and changes nothing" {
+  var clusterer = clustered([[0.0, 0.0], [5.0, 5.0]], 2)
+  before = clusterer
+
+  expect clusterer.add([]) fails :wrong_length(2, 0)
+  expect clusterer.add([1.0]) fails :wrong_length(2, 1)
+  expect clusterer.add([1.0, 2.0, 3.0]) fails :wrong_length(2, 3)
+  expect clusterer.add([F64.nan(), 2.0]) fails :not_finite(0)
+  expect clusterer.add([1.0, F64.infinity()]) fails :not_finite(1)
+  expect clusterer.add([-F64.infinity(), F64.nan()]) fails :not_finite(0)
+  expect clusterer == before
+}
+
+expect "{BadVector.wrong_length(3, 2)}" == "the vector's length is 2, and should be 3"
+expect "{BadVector.not_finite(1)}" == "the vector's value at index 1 isn't finite"
+
+test "any floats are refused or counted, within the budget" (points: List<(F64, F64)>, room: u8) {
+  budget = Int(room) % 20 + 1
+  var clusterer = Clusterer<List<F64>>.new(as_is, dimensions: 2, max_clusters: budget)
+  var accepted = 0
+  for (x, y) in points {
+    if not (x.is_finite() and y.is_finite()) {
+      expect clusterer.add([x, y]) fails :not_finite(_)
+      continue
+    }
+
+    clusterer.add([x, y])
+    accepted += 1
+
+    clusters = clusterer.clusters()
+    expect clusters.size <= budget and clusters.sum(cluster => cluster.count) == accepted
+    expect clusters.all(cluster => cluster.centre.all(value => value.is_finite()))
+    expect clusters.all(cluster => 0.0 <= cluster.radius <= clusterer.threshold)
+  }
+
+  expect clusterer.count == accepted
+}
+
+// Each item gets a dimension of its own, where it alone has this value. That's too small to affect
+// the clustering, but each centre then shows which items went into it.
+const tag = 1e-30
+
+test "each item is in exactly one cluster, which has its items' mean and radius" {
+  budget = each(1, 2, 7, 40)
+  drift = each(0.0, 0.05)
+  size = 160
+  var rng = random.new(budget)
+  points: List<List<F64>> = List.filled_by(size, i => [rng.normal() + drift * F64(i), rng.normal()])
+  tagged = List.filled_by(size, i => points[i] + List.filled_by(size, j => tag * F64(Int(i == j))))
+
+  var owners = List.filled(size, 0)
+  for cluster in clustered(tagged, budget).clusters() {
+    var members = List<List<F64>>()
+    for i, value in cluster.centre[2..] {
+      if value == 0.0 { continue }
+      expect (value / tag * F64(cluster.count)).is_near(1.0, 1e-13)
+      owners[i] += 1
+      members.push(points[i])
+    }
+
+    expect cluster.count == members.size
+    expect plain.distance(cluster.centre[..2], plain.mean(members)) <= 1e-14
+    expect cluster.radius.is_near(plain.radius(members), 1e-13)
+  }
+
+  expect owners.all(count => count == 1)
+}
+
+test "the weighted centres average to the mean, far from the origin and after many rebuilds" {
+  var rng = random.new(1)
+  vectors: List<List<F64>> = List.filled_by(5000, i => [1e9 + F64(i), rng.normal()])
+  clusters = clustered(vectors, 300).clusters()
+
+  centres = clusters.flat_map(cluster => List.filled(cluster.count, cluster.centre))
+  expect centres.size == 5000
+  expect plain.mean(centres)[0].is_near(plain.mean(vectors)[0], 1e9 * F64.epsilon())
+  expect plain.mean(centres)[1].is_near(plain.mean(vectors)[1], 1e-15)
+}
+
+test "well separated groups are found, however rare or late" {
+  var rng = random.new(each(0..5))
+  groups = [(0.0, 2000), (100.0, 300), (200.0, 5), (300.0, 1)]
+  var vectors = List<List<F64>>()
+  for (place, count) in groups {
+    for _ in 0..count { vectors.push([place + rng.normal(), rng.normal()]) }
+  }
+
+  clusters = clustered(vectors, 8).clusters()
+  for (place, count) in groups {
+    nearby = clusters.filter(cluster => cluster.centre[0].is_near(place, 5.0))
+    expect nearby.sum(cluster => cluster.count) == count
+  }
+}
