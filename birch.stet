@@ -56,7 +56,8 @@ pub fn Clusterer.new(
 
 // Adds an item to exactly one cluster, or refuses it and changes nothing.
 pub fn Clusterer.add(edit self, item: Item) fails BadVector {
-  @tree.insert(@summary_of(item), @threshold)
+  group = @summary_of(item)
+  if not @tree.try_merge(group, @threshold) { @tree.push(group) }
   @count += 1
   if @tree.size > @max_clusters {
     @threshold = coarsen(edit @tree, @threshold, size_after_coarsening(@max_clusters))

@@ -128,3 +128,10 @@ test "well separated groups are found, however rare or late" {
     expect nearby.sum(cluster => cluster.count) == count
   }
 }
+
+test "a few distinct colours are kept exactly, though the tree has several branches" {
+  var rng = random.new(each(0..5))
+  colours = List.filled_by(100, _ => List.filled_by(3, _ => F64(rng.below(256))))
+  pixels = List.filled_by(2000, _ => colours[rng.below(colours.size)])
+  expect clustered(pixels, 112).clusters().all(cluster => colours.has(cluster.centre))
+}

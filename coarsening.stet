@@ -23,8 +23,9 @@ pub fn coarsen(edit tree: Tree, threshold: F64, target: Count) -> F64 {
 // are about equally close, as in a grid or in many dimensions, the tree could otherwise collapse.
 fn rebuild(edit tree: Tree, threshold: F64, target: Count) {
   var waiting = tree.size
-  for cluster in tree.remove_all() {
-    tree.insert(cluster, if tree.size + waiting > target { threshold } else { none })
+  for cluster in take tree.remove_all() {
+    is_merged = tree.size + waiting > target and tree.try_merge(cluster, threshold)
+    if not is_merged { tree.push(cluster) }
     waiting -= 1
   }
 }

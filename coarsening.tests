@@ -3,7 +3,7 @@ import ./summary { Summary }
 
 fn unmerged_tree(vectors: [List<F64>]) -> Tree {
   var tree = Tree.new()
-  for vector in vectors { tree.insert(Summary.of(vector), none) }
+  for vector in vectors { tree.push(Summary.of(vector)) }
   tree
 }
 

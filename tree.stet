@@ -8,6 +8,10 @@ const max_children = 16
 // The fewest that a split leaves in each half. This limits the tree's depth and its memory.
 const min_children = 4
 
+// The nearest cluster isn't always below the nearest branch. A search that stopped there would fill
+// the budget with near duplicates, so at each level it may try this many more branches.
+const max_detours = 2
+
 // A node with no children is a cluster.
 type Node { summary: Summary, children: List<Node> = [] }
 
@@ -16,10 +20,16 @@ pub type Tree { top: List<Node>, pub readonly size: Size }
 
 pub fn Tree.new() -> Tree { Tree { top: [], size: 0 } }
 
-// Merges the group into a nearby cluster if the threshold allows, and else makes it a new cluster.
-// With no threshold, it never merges.
-pub fn Tree.insert(edit self, take group: Summary, threshold: F64?) {
-  if insert_among(edit @top, group, threshold) { @size += 1 }
+// Merges the group into a nearby cluster, and returns false if it finds none that the threshold
+// allows.
+pub fn Tree.try_merge(edit self, group: Summary, threshold: F64) -> Bool {
+  merge_among(edit @top, group, threshold, max_detours)
+}
+
+// Adds the group as a new cluster.
+pub fn Tree.push(edit self, take group: Summary) {
+  push_among(edit @top, group)
+  @size += 1
   if @top.size > max_children {
     (first, second) = split(replace(edit @top, []))
     @top = [first, second]
@@ -93,35 +103,55 @@ fn Node.is_cluster(self) -> Bool { @children.is_empty() }
 // So the centres also have to be as close as those of two single items would have to be.
 fn merge_cost(a: Summary, b: Summary) -> F64 { max(a.merged_radius(b), a.distance(b) / 2.0) }
 
-// Returns whether the group became a new cluster. It may leave one node too many in `nodes`, which
-// the caller has to split.
-fn insert_among(edit nodes: List<Node>, take group: Summary, threshold: F64?) -> Bool {
-  if nearest_node(nodes, group) is some(at) {
-    if not nodes[at].is_cluster() { return insert_below(edit nodes, at, group, threshold) }
-    if threshold is some(limit) and merge_cost(nodes[at].summary, group) <= limit {
-      nodes[at].summary.absorb(group)
-      return false
-    }
+// Follows the nearest node. If that leads to no merge, it tries the next nearest, `detours` times.
+fn merge_among(edit nodes: [Node], group: Summary, threshold: F64, detours: Size) -> Bool {
+  nearest = nearest_node(nodes, group) else return false
+  if nodes[nearest].merge(group, threshold, detours) { return true }
+  if detours == 0 or nodes[nearest].is_cluster() { return false }
+
+  // A detour takes no further ones, or the search would grow exponentially with the depth.
+  for at in by_distance(nodes, group).first_items(detours + 1) {
+    if at != nearest and nodes[at].merge(group, threshold, 0) { return true }
   }
 
-  nodes.push(Node { summary: group })
-  true
+  false
 }
 
-// Inserts the group in the branch `nodes[at]`, and splits that branch if it overflows.
-fn insert_below(edit nodes: List<Node>, at: Size, take group: Summary, threshold: F64?) -> Bool {
-  require at < nodes.size
-
-  edit branch = nodes[at]
-  branch.summary.absorb(group)
-  is_new = insert_among(edit branch.children, group, threshold)
-  if branch.children.size > max_children {
-    (first, second) = split(replace(edit branch.children, []))
-    nodes[at] = first
-    nodes.push(second)
+// Merges the group into this cluster, or into one below this branch, if the threshold allows.
+fn Node.merge(edit self, group: Summary, threshold: F64, detours: Size) -> Bool {
+  is_merged = if @is_cluster() {
+    merge_cost(@summary, group) <= threshold
+  } else {
+    merge_among(edit @children, group, threshold, detours)
   }
 
-  is_new
+  if is_merged { @summary.absorb(group) }
+  is_merged
+}
+
+// Returns the nodes' positions, from the nearest to the farthest.
+fn by_distance(nodes: [Node], group: Summary) -> List<Size> {
+  distances = nodes.map(node => node.summary.distance(group))
+  var positions: List<Size> = List.filled_by(nodes.size, at => at)
+  positions.sort_by(at => distances[at])
+  positions
+}
+
+// Adds a cluster below the nearest branch, and splits that branch if it overflows. So `nodes` may
+// be left with one too many, which the caller has to split in turn.
+fn push_among(edit nodes: List<Node>, take group: Summary) {
+  if nearest_node(nodes, group) is some(at) and not nodes[at].is_cluster() {
+    edit branch = nodes[at]
+    branch.summary.absorb(group)
+    push_among(edit branch.children, group)
+    if branch.children.size > max_children {
+      (first, second) = split(replace(edit branch.children, []))
+      nodes[at] = first
+      nodes.push(second)
+    }
+  } else {
+    nodes.push(Node { summary: group })
+  }
 }
 
 // Shares the nodes between two branches. The pair that's farthest apart start one each, and the

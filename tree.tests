@@ -3,7 +3,10 @@ import ./plain
 
 fn tree_of(vectors: [List<F64>], threshold: F64) -> Tree {
   var tree = Tree.new()
-  for vector in vectors { tree.insert(Summary.of(vector), threshold) }
+  for vector in vectors {
+    if not tree.try_merge(Summary.of(vector), threshold) { tree.push(Summary.of(vector)) }
+  }
+
   tree
 }
 
