@@ -35,8 +35,8 @@ pub fn Summary.merged_radius(self, other: Summary) -> F64 {
 
   if is_accurate(squared) { return squared.sqrt() }
 
-  within = (ours.sqrt() * @radius).hypot(theirs.sqrt() * other.radius)
-  within.hypot(@scaled_distance(other, (ours * theirs).sqrt()))
+  within = hypot(ours.sqrt() * @radius, theirs.sqrt() * other.radius)
+  hypot(within, @scaled_distance(other, (ours * theirs).sqrt()))
 }
 
 // Adds the other group's vectors to this one.
@@ -77,7 +77,7 @@ fn Summary.scaled_distance(self, other: Summary, scale: F64) -> F64 {
 
   var length = 0.0
   for i, coordinate in @mean {
-    length = length.hypot(scaled_gap(coordinate.value, other.mean[i].value, scale))
+    length = hypot(length, scaled_gap(coordinate.value, other.mean[i].value, scale))
   }
 
   length
@@ -97,6 +97,11 @@ fn Coordinate.toward(self, target: Coordinate, share: F64) -> Coordinate {
 fn scaled_gap(from: F64, to: F64, scale: F64) -> F64 {
   gap = to - from
   if gap.is_finite() { gap * scale } else { to * scale - from * scale }
+}
+
+// Repeated items, such as an image's pixels, pass only zeros here, so that case is kept quick.
+fn hypot(a: F64, b: F64) -> F64 {
+  if a == 0.0 { b.abs() } else { a.hypot(b) }
 }
 
 // Returns each count as a fraction of their total.
