@@ -17,6 +17,9 @@ pub type Threshold = F64 where it >= 0.0
 // distances from it. So the radius is a typical distance, and some items lie farther out.
 pub data Cluster { count: Int, centre: List<F64>, radius: F64 }
 
+// `index` is a position in the list that `clusters` returns, and is good until the next `add`.
+pub data Nearest { index: Size, distance: F64 }
+
 // Why an item's vector was refused. `at` is the position of the first value that's NaN or infinite.
 pub type BadVector = wrong_length(expected: Int, found: Int) | not_finite(at: Int)
 
@@ -69,6 +72,15 @@ pub fn Clusterer.clusters(self) -> List<Cluster> {
   @tree.clusters().map(cluster => {
     Cluster { count: cluster.count, centre: cluster.centre(), radius: cluster.radius }
   })
+}
+
+// Finds the cluster whose centre is nearest to the item, or none if there are no clusters yet. It
+// looks at every cluster, and a tie goes to the first. If the item was added earlier, this may not
+// be the cluster that absorbed it.
+pub fn Clusterer.nearest(self, item: Item) -> Nearest? fails BadVector {
+  distances = @tree.distances(@summary_of(item))
+  index = try distances.find_min_by(distance => distance)
+  Nearest { index, distance: distances[index] }
 }
 
 fn Clusterer.summary_of(self, item: Item) -> Summary fails BadVector {

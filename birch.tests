@@ -135,3 +135,29 @@ test "a few distinct colours are kept exactly, though the tree has several branc
   pixels = List.filled_by(2000, _ => colours[rng.below(colours.size)])
   expect clustered(pixels, 112).clusters().all(cluster => colours.has(cluster.centre))
 }
+
+test "the nearest cluster is found, and a tie goes to the first" {
+  clusterer = clustered([[0.0, 0.0], [6.0, 8.0]], 2)
+  expect clusterer.nearest([6.0, 6.0]) == Nearest { index: 1, distance: 2.0 }
+  expect clusterer.nearest([3.0, 4.0]) == Nearest { index: 0, distance: 5.0 }
+}
+
+test "nothing is nearest before the first item, and a bad vector is refused" {
+  clusterer = Clusterer<List<F64>>.new(as_is, dimensions: 1, max_clusters: 4)
+  expect clusterer.nearest([1.0]) is none
+  expect clusterer.nearest([1.0, 2.0]) fails :wrong_length(1, 2)
+  expect clusterer.nearest([F64.nan()]) fails :not_finite(0)
+}
+
+test "no centre is nearer than the one that's found, in a tree of several levels" {
+  var rng = random.new(7)
+  vectors = List.filled_by(700, _ => List.filled_by(5, _ => rng.float()))
+  clusterer = clustered(vectors[..600], 400)
+  clusters = clusterer.clusters()
+  for vector in vectors[550..650] {
+    found = clusterer.nearest(vector) else panic("there are clusters")
+    distances = clusters.map(cluster => plain.distance(cluster.centre, vector))
+    expect found.distance.is_near(distances[found.index], 1e-14)
+    expect distances.all(distance => distance >= distances[found.index])
+  }
+}

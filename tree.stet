@@ -43,6 +43,14 @@ pub fn Tree.clusters(self) -> List<Summary> {
   clusters
 }
 
+// Returns each cluster's distance from the group, from left to right.
+pub fn Tree.distances(self, group: Summary) -> List<F64> {
+  var distances = List<F64>()
+  distances.reserve(@size)
+  list_distances(@top, group, edit distances)
+  distances
+}
+
 // Empties the tree, and returns its clusters from left to right without copying them.
 pub fn Tree.remove_all(edit self) -> List<Summary> {
   var clusters = List<Summary>()
@@ -62,8 +70,21 @@ pub fn Tree.threshold_for(self, merges: Count) -> F64 {
 
 fn copy_clusters(nodes: [Node], edit clusters: List<Summary>) {
   for node in nodes {
-    if node.is_cluster() { clusters.push(node.summary) }
-    copy_clusters(node.children, edit clusters)
+    if node.is_cluster() {
+      clusters.push(node.summary)
+    } else {
+      copy_clusters(node.children, edit clusters)
+    }
+  }
+}
+
+fn list_distances(nodes: [Node], group: Summary, edit distances: List<F64>) {
+  for node in nodes {
+    if node.is_cluster() {
+      distances.push(node.summary.distance(group))
+    } else {
+      list_distances(node.children, group, edit distances)
+    }
   }
 }
 
