@@ -1,4 +1,5 @@
 import random
+import tasks
 import ./plain
 
 fn as_is(vector: List<F64>) -> List<F64> { vector }
@@ -160,4 +161,20 @@ test "no centre is nearer than the one that's found, in a tree of several levels
     expect found.distance.is_near(distances[found.index], 1e-14)
     expect distances.all(distance => distance >= distances[found.index])
   }
+}
+
+test "a stream that keeps filling the tree stays within a fixed amount of memory" {
+  (budget, dimensions) = each((1000, 1), (1000, 4), (200, 64))
+  limits = tasks.Limits { memory: budget * (400 + 32 * dimensions) }
+  accepted = tasks.isolated(limits, () => {
+    var rng = random.new(3)
+    var clusterer = Clusterer<List<F64>>.new(as_is, dimensions, budget)
+    for i in 0..budget * 20 {
+      clusterer.add(List.filled_by(dimensions, _ => F64(i) * rng.float()))
+    }
+
+    clusterer.count
+  })
+
+  expect accepted == budget * 20
 }
