@@ -1,0 +1,46 @@
+// Discovers a pump's typical operating states from a day of readings, and then judges new ones.
+import birch { Clusterer }
+import random { Rng }
+
+data Reading { rpm: F64, celsius: F64 }
+
+// Each measurement is divided by a change that would matter, so that neither outweighs the other.
+const rpm_step = 100.0
+const celsius_step = 5.0
+
+fn features(reading: Reading) -> List<F64> {
+  [reading.rpm / rpm_step, reading.celsius / celsius_step]
+}
+
+// Stands in for a real sensor, which now and then reports nonsense.
+fn read_sensor(second: Int, edit rng: Rng) -> Reading {
+  (rpm, celsius) = match second / 3600 {
+    0..=5 => (600.0, 30.0)
+    6..=19 => (1800.0, 55.0)
+    else => (3000.0, 80.0)
+  }
+
+  if second % 10_000 == 9999 { return Reading { rpm, celsius: F64.nan() } }
+  Reading { rpm: rpm + 20.0 * rng.normal(), celsius: celsius + rng.normal() }
+}
+
+fn main() {
+  // Readings that differ by about a step are the same state, so the threshold starts there.
+  var states = Clusterer<Reading>.new(features, dimensions: 2, max_clusters: 8, threshold: 1.0)
+  var rng = random.new(1)
+  for second in 0..24 * 3600 {
+    states.add(read_sensor(second, edit rng)) catch e { Log.line("skipped second {second}: {e}") }
+  }
+
+  for state in states.clusters() {
+    rpm = (state.centre[0] * rpm_step).round()
+    celsius = (state.centre[1] * celsius_step).round()
+    Console.print("{state.count} readings near {rpm} rpm and {celsius} C")
+  }
+
+  for reading in [Reading { rpm: 1790.0, celsius: 56.0 }, Reading { rpm: 600.0, celsius: 75.0 }] {
+    is_typical = states.nearest(reading) is some(found) and found.distance <= 3.0 * states.threshold
+    verdict = if is_typical { "typical" } else { "unusual" }
+    Console.print("{reading.rpm} rpm at {reading.celsius} C is {verdict}")
+  }
+}
