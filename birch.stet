@@ -44,6 +44,7 @@ pub type Clusterer<Item> {
   pub readonly count: Int,
   tree: Tree,
 }
+  claim @tree.items() == @count and @tree.size <= @max_clusters
 
 // `to_vector` has to return `dimensions` finite numbers for each item. Distances are Euclidean, so
 // it should scale them to be comparable. Give a starting `threshold` if you know of a radius that's
@@ -54,11 +55,21 @@ pub fn Clusterer.new(
   max_clusters: Budget,
   threshold: Threshold = 0.0,
 ) -> Clusterer<Item> {
+  claim result.count == 0
+    and result.dimensions == dimensions
+    and result.max_clusters == max_clusters
+
   Clusterer { to_vector, dimensions, max_clusters, threshold, count: 0, tree: Tree.new() }
 }
 
 // Adds an item to exactly one cluster, or refuses it and changes nothing.
 pub fn Clusterer.add(edit self, item: Item) fails BadVector {
+  spec vector = (old self).to_vector(item)
+
+  claim succeeds == (vector.size == @dimensions and vector.all(value => value.is_finite()))
+  claim if succeeds { @count == old @count + 1 } else { identical(self, old self) }
+  claim @dimensions == old @dimensions and @max_clusters == old @max_clusters
+
   group = @summary_of(item)
   if not @tree.try_merge(group, @threshold) { @tree.push(group) }
   @count += 1
@@ -69,6 +80,9 @@ pub fn Clusterer.add(edit self, item: Item) fails BadVector {
 
 // Returns the clusters so far. Their order means nothing, and any `add` may change it.
 pub fn Clusterer.clusters(self) -> List<Cluster> {
+  claim result.sum(cluster => cluster.count) == @count
+  claim result.size <= @max_clusters
+
   @tree.clusters().map(cluster => {
     Cluster { count: cluster.count, centre: cluster.centre(), radius: cluster.radius }
   })

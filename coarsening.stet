@@ -8,6 +8,8 @@ const first_growth = 1.0 / 128.0
 
 // Merges clusters until exactly `target` are left, and returns the new threshold.
 pub fn coarsen(edit tree: Tree, threshold: F64, target: Count) -> F64 {
+  claim tree.size == min(old tree.size, target) and tree.items() == (old tree).items()
+
   var raised = threshold, growth = first_growth
   while tree.size > target {
     least = (raised + raised * growth).nextafter(F64.infinity())
@@ -22,10 +24,18 @@ pub fn coarsen(edit tree: Tree, threshold: F64, target: Count) -> F64 {
 // Inserts every cluster again, but stops merging once only `target` would be left. Where many pairs
 // are about equally close, as in a grid or in many dimensions, the tree could otherwise collapse.
 fn rebuild(edit tree: Tree, threshold: F64, target: Count) {
-  var waiting = tree.size
-  for cluster in take tree.remove_all() {
+  claim min(old tree.size, target) <= tree.size <= old tree.size
+  claim tree.items() == (old tree).items()
+
+  clusters = tree.remove_all()
+  spec all = clusters
+  total = clusters.size
+  for at, cluster in take clusters {
+    invariant min(total, target) <= tree.size + (total - at) <= total
+    invariant tree.items() == all[..at].sum(each => each.count)
+
+    waiting = total - at
     is_merged = tree.size + waiting > target and tree.try_merge(cluster, threshold)
     if not is_merged { tree.push(cluster) }
-    waiting -= 1
   }
 }

@@ -43,6 +43,8 @@ pub fn Summary.merged_radius(self, other: Summary) -> F64 {
 pub fn Summary.absorb(edit self, other: Summary) {
   require @mean.size == other.mean.size
 
+  claim @count == old @count + other.count
+
   @radius = @merged_radius(other)
 
   // The step starts from the larger group, since its rounding error grows with its length.

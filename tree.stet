@@ -17,17 +17,46 @@ type Node { summary: Summary, children: List<Node> = [] }
 
 // `size` is the number of clusters.
 pub type Tree { top: List<Node>, pub readonly size: Size }
+  claim @size == clusters_in(@top)
 
-pub fn Tree.new() -> Tree { Tree { top: [], size: 0 } }
+// How many items the clusters hold. The branches' own counts only steer the search.
+pub spec fn Tree.items(self) -> Int { items_in(@top) }
+
+spec fn items_in(nodes: [Node]) -> Int { nodes.sum(node => node.items()) }
+spec fn clusters_in(nodes: [Node]) -> Int { nodes.sum(node => node.clusters()) }
+
+spec fn Node.items(self) -> Int {
+  if @children.size == 0 { @summary.count } else { @children.sum(child => child.items()) }
+}
+
+spec fn Node.clusters(self) -> Int {
+  if @children.size == 0 { 1 } else { @children.sum(child => child.clusters()) }
+}
+
+pub fn Tree.new() -> Tree {
+  claim result.size == 0 and result.items() == 0
+
+  Tree { top: [], size: 0 }
+}
 
 // Merges the group into a nearby cluster, and returns false if it finds none that the threshold
 // allows.
 pub fn Tree.try_merge(edit self, group: Summary, threshold: F64) -> Bool {
+  claim if result {
+    @items() == (old self).items() + group.count
+  } else {
+    identical(self, old self)
+  }
+
+  claim @size == old @size
+
   merge_among(edit @top, group, threshold, max_detours)
 }
 
 // Adds the group as a new cluster.
 pub fn Tree.push(edit self, take group: Summary) {
+  claim @items() == (old self).items() + (old group).count and @size == old @size + 1
+
   push_among(edit @top, group)
   @size += 1
   if @top.size > max_children {
@@ -38,6 +67,8 @@ pub fn Tree.push(edit self, take group: Summary) {
 
 // Returns copies of the clusters, from left to right.
 pub fn Tree.clusters(self) -> List<Summary> {
+  claim result.size == @size and result.sum(cluster => cluster.count) == @items()
+
   var clusters = List<Summary>()
   copy_clusters(@top, edit clusters)
   clusters
@@ -53,6 +84,9 @@ pub fn Tree.distances(self, group: Summary) -> List<F64> {
 
 // Empties the tree, and returns its clusters from left to right without copying them.
 pub fn Tree.remove_all(edit self) -> List<Summary> {
+  claim result.size == old @size and result.sum(cluster => cluster.count) == (old self).items()
+  claim @size == 0 and @items() == 0
+
   var clusters = List<Summary>()
   clusters.reserve(@size)
   move_clusters(replace(edit @top, []), edit clusters)
@@ -69,6 +103,9 @@ pub fn Tree.threshold_for(self, merges: Count) -> F64 {
 }
 
 fn copy_clusters(nodes: [Node], edit clusters: List<Summary>) {
+  claim clusters.size == old clusters.size + clusters_in(nodes)
+  claim clusters.sum(each => each.count) == (old clusters).sum(each => each.count) + items_in(nodes)
+
   for node in nodes {
     if node.is_cluster() {
       clusters.push(node.summary)
@@ -89,6 +126,10 @@ fn list_distances(nodes: [Node], group: Summary, edit distances: List<F64>) {
 }
 
 fn move_clusters(take nodes: List<Node>, edit clusters: List<Summary>) {
+  claim clusters.size == old clusters.size + clusters_in(old nodes)
+  claim clusters.sum(each => each.count)
+    == (old clusters).sum(each => each.count) + items_in(old nodes)
+
   for node in take nodes {
     Node { summary, children } = take node
     if children.is_empty() {
@@ -126,6 +167,14 @@ fn merge_cost(a: Summary, b: Summary) -> F64 { max(a.merged_radius(b), a.distanc
 
 // Follows the nearest node. If that leads to no merge, it tries the next nearest, `detours` times.
 fn merge_among(edit nodes: [Node], group: Summary, threshold: F64, detours: Size) -> Bool {
+  claim if result {
+    items_in(nodes) == items_in(old nodes) + group.count
+  } else {
+    identical(nodes, old nodes)
+  }
+
+  claim clusters_in(nodes) == clusters_in(old nodes)
+
   nearest = nearest_node(nodes, group) else return false
   if nodes[nearest].merge(group, threshold, detours) { return true }
   if detours == 0 or nodes[nearest].is_cluster() { return false }
@@ -140,6 +189,14 @@ fn merge_among(edit nodes: [Node], group: Summary, threshold: F64, detours: Size
 
 // Merges the group into this cluster, or into one below this branch, if the threshold allows.
 fn Node.merge(edit self, group: Summary, threshold: F64, detours: Size) -> Bool {
+  claim if result {
+    @items() == (old self).items() + group.count
+  } else {
+    identical(self, old self)
+  }
+
+  claim @clusters() == (old self).clusters()
+
   is_merged = if @is_cluster() {
     merge_cost(@summary, group) <= threshold
   } else {
@@ -161,6 +218,9 @@ fn by_distance(nodes: [Node], group: Summary) -> List<Size> {
 // Adds a cluster below the nearest branch, and splits that branch if it overflows. So `nodes` may
 // be left with one too many, which the caller has to split in turn.
 fn push_among(edit nodes: List<Node>, take group: Summary) {
+  claim items_in(nodes) == items_in(old nodes) + (old group).count
+  claim clusters_in(nodes) == clusters_in(old nodes) + 1 and nodes.size > 0
+
   if nearest_node(nodes, group) is some(at) and not nodes[at].is_cluster() {
     edit branch = nodes[at]
     branch.summary.absorb(group)
@@ -179,6 +239,9 @@ fn push_among(edit nodes: List<Node>, take group: Summary) {
 // rest join the nearer of those, as far as `min_children` allows.
 fn split(take nodes: List<Node>) -> (Node, Node) {
   require nodes.size > max_children
+
+  claim result.0.items() + result.1.items() == items_in(old nodes)
+  claim result.0.clusters() + result.1.clusters() == clusters_in(old nodes)
 
   (left, right) = farthest_pair(nodes)
   nodes.sort_by(node => lean(node.summary, left, right))
