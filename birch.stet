@@ -45,6 +45,7 @@ pub type Clusterer<Item> {
   tree: Tree,
 }
   claim @tree.items() == @count and @tree.size <= @max_clusters
+  claim @threshold >= 0.0 and @tree.is_within(@threshold)
 
 // `to_vector` has to return `dimensions` finite numbers for each item. Distances are Euclidean, so
 // it should scale them to be comparable. Give a starting `threshold` if you know of a radius that's
@@ -70,6 +71,11 @@ pub fn Clusterer.add(edit self, item: Item) fails BadVector {
   claim if succeeds { @count == old @count + 1 } else { identical(self, old self) }
   claim @dimensions == old @dimensions and @max_clusters == old @max_clusters
 
+  // The threshold only rises when the tree is full, and that leaves three quarters of the budget.
+  claim @threshold >= old @threshold
+  claim if (old self).cluster_count() < @max_clusters { @threshold == old @threshold }
+  claim @cluster_count() >= (old self).cluster_count() or 4 * @cluster_count() >= 3 * @max_clusters
+
   group = @summary_of(item)
   if not @tree.try_merge(group, @threshold) { @tree.push(group) }
   @count += 1
@@ -78,10 +84,13 @@ pub fn Clusterer.add(edit self, item: Item) fails BadVector {
   }
 }
 
+pub fn Clusterer.cluster_count(self) -> Size { @tree.size }
+
 // Returns the clusters so far. Their order means nothing, and any `add` may change it.
 pub fn Clusterer.clusters(self) -> List<Cluster> {
   claim result.sum(cluster => cluster.count) == @count
-  claim result.size <= @max_clusters
+  claim result.size == @cluster_count() and result.size <= @max_clusters
+  claim every cluster in result { cluster.radius <= @threshold }
 
   @tree.clusters().map(cluster => {
     Cluster { count: cluster.count, centre: cluster.centre(), radius: cluster.radius }

@@ -2,23 +2,37 @@
 import ./summary { Count }
 import ./tree { Tree }
 
-// The least that the first rebuild raises the threshold by, as a fraction of it. Each further one
-// doubles that, so the threshold soon overtakes any distance even if the estimates are poor.
-const first_growth = 1.0 / 128.0
+// The least that the first rebuild multiplies the threshold by. Each further one squares that, so
+// the threshold soon overtakes any distance even if the estimates are poor.
+const first_growth = 1.01
+
+// Adding this lifts a threshold that's too close to zero to grow by multiplying.
+const smallest_step = 5e-324
 
 // Merges clusters until exactly `target` are left, and returns the new threshold.
 pub fn coarsen(edit tree: Tree, threshold: F64, target: Count) -> F64 {
+  proved require threshold >= 0.0 and tree.is_within(threshold)
+
+  claim result >= threshold and tree.is_within(result)
   claim tree.size == min(old tree.size, target) and tree.items() == (old tree).items()
 
   var raised = threshold, growth = first_growth
   while tree.size > target {
-    least = (raised + raised * growth).nextafter(F64.infinity())
-    raised = max(least, tree.threshold_for(tree.size - target))
+    invariant raised >= threshold and tree.is_within(raised)
+
+    raised = next_threshold(raised, growth, tree.threshold_for(tree.size - target))
     rebuild(edit tree, raised, target)
-    growth *= 2.0
+    growth *= growth
   }
 
   raised
+}
+
+fn next_threshold(threshold: F64, growth: F64, estimate: F64) -> F64 {
+  claim if threshold >= 0.0 { result >= threshold }
+
+  least = threshold * growth + smallest_step
+  threshold.max_ignoring_nan(least).max_ignoring_nan(estimate)
 }
 
 // Inserts every cluster again, but stops merging once only `target` would be left. Where many pairs
@@ -26,6 +40,9 @@ pub fn coarsen(edit tree: Tree, threshold: F64, target: Count) -> F64 {
 fn rebuild(edit tree: Tree, threshold: F64, target: Count) {
   claim min(old tree.size, target) <= tree.size <= old tree.size
   claim tree.items() == (old tree).items()
+  claim every lower: F64 {
+    if lower <= threshold and (old tree).is_within(lower) { tree.is_within(threshold) }
+  }
 
   clusters = tree.remove_all()
   spec all = clusters

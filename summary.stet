@@ -13,8 +13,10 @@ pub type Count = Int where it >= 1
 // `radius` is the root mean square of the vectors' distances from their mean.
 pub type Summary { pub readonly count: Count, pub readonly radius: F64, mean: List<Coordinate> }
 
-// Summarises one vector, whose values have to be finite.
+// Summarises one vector.
 pub fn Summary.of(vector: [F64]) -> Summary {
+  proved require vector.all(value => value.is_finite())
+
   Summary { count: 1, radius: 0.0, mean: vector.map(value => Coordinate { value, residue: 0.0 }) }
 }
 
@@ -44,6 +46,7 @@ pub fn Summary.absorb(edit self, other: Summary) {
   require @mean.size == other.mean.size
 
   claim @count == old @count + other.count
+  claim identical(@radius, (old self).merged_radius(other))
 
   @radius = @merged_radius(other)
 

@@ -22,8 +22,27 @@ pub type Tree { top: List<Node>, pub readonly size: Size }
 // How many items the clusters hold. The branches' own counts only steer the search.
 pub spec fn Tree.items(self) -> Int { items_in(@top) }
 
+// Says whether every cluster's radius is at most the limit.
+pub spec fn Tree.is_within(self, limit: F64) -> Bool { all_within(@top, limit) }
+
 spec fn items_in(nodes: [Node]) -> Int { nodes.sum(node => node.items()) }
 spec fn clusters_in(nodes: [Node]) -> Int { nodes.sum(node => node.clusters()) }
+
+spec fn all_within(nodes: [Node], limit: F64) -> Bool {
+  every node in nodes { node.is_within(limit) }
+}
+
+spec fn radii_within(clusters: [Summary], limit: F64) -> Bool {
+  every cluster in clusters { cluster.radius <= limit }
+}
+
+spec fn Node.is_within(self, limit: F64) -> Bool {
+  if @children.size == 0 {
+    @summary.radius <= limit
+  } else {
+    every child in @children { child.is_within(limit) }
+  }
+}
 
 spec fn Node.items(self) -> Int {
   if @children.size == 0 { @summary.count } else { @children.sum(child => child.items()) }
@@ -49,6 +68,7 @@ pub fn Tree.try_merge(edit self, group: Summary, threshold: F64) -> Bool {
   }
 
   claim @size == old @size
+  claim if (old self).is_within(threshold) { @is_within(threshold) }
 
   merge_among(edit @top, group, threshold, max_detours)
 }
@@ -56,6 +76,9 @@ pub fn Tree.try_merge(edit self, group: Summary, threshold: F64) -> Bool {
 // Adds the group as a new cluster.
 pub fn Tree.push(edit self, take group: Summary) {
   claim @items() == (old self).items() + (old group).count and @size == old @size + 1
+  claim every limit: F64 {
+    if (old self).is_within(limit) and (old group).radius <= limit { @is_within(limit) }
+  }
 
   push_among(edit @top, group)
   @size += 1
@@ -68,6 +91,11 @@ pub fn Tree.push(edit self, take group: Summary) {
 // Returns copies of the clusters, from left to right.
 pub fn Tree.clusters(self) -> List<Summary> {
   claim result.size == @size and result.sum(cluster => cluster.count) == @items()
+  claim every limit: F64 {
+    if @is_within(limit) {
+      every cluster in result { cluster.radius <= limit }
+    }
+  }
 
   var clusters = List<Summary>()
   copy_clusters(@top, edit clusters)
@@ -86,6 +114,12 @@ pub fn Tree.distances(self, group: Summary) -> List<F64> {
 pub fn Tree.remove_all(edit self) -> List<Summary> {
   claim result.size == old @size and result.sum(cluster => cluster.count) == (old self).items()
   claim @size == 0 and @items() == 0
+  claim every limit: F64 { @is_within(limit) }
+  claim every limit: F64 {
+    if (old self).is_within(limit) {
+      every cluster in result { cluster.radius <= limit }
+    }
+  }
 
   var clusters = List<Summary>()
   clusters.reserve(@size)
@@ -104,6 +138,12 @@ pub fn Tree.threshold_for(self, merges: Count) -> F64 {
 
 fn copy_clusters(nodes: [Node], edit clusters: List<Summary>) {
   claim clusters.size == old clusters.size + clusters_in(nodes)
+  claim every limit: F64 {
+    if all_within(nodes, limit) and radii_within(old clusters, limit) {
+      radii_within(clusters, limit)
+    }
+  }
+
   claim clusters.sum(each => each.count) == (old clusters).sum(each => each.count) + items_in(nodes)
 
   for node in nodes {
@@ -127,6 +167,12 @@ fn list_distances(nodes: [Node], group: Summary, edit distances: List<F64>) {
 
 fn move_clusters(take nodes: List<Node>, edit clusters: List<Summary>) {
   claim clusters.size == old clusters.size + clusters_in(old nodes)
+  claim every limit: F64 {
+    if all_within(old nodes, limit) and radii_within(old clusters, limit) {
+      radii_within(clusters, limit)
+    }
+  }
+
   claim clusters.sum(each => each.count)
     == (old clusters).sum(each => each.count) + items_in(old nodes)
 
@@ -174,6 +220,7 @@ fn merge_among(edit nodes: [Node], group: Summary, threshold: F64, detours: Size
   }
 
   claim clusters_in(nodes) == clusters_in(old nodes)
+  claim if all_within(old nodes, threshold) { all_within(nodes, threshold) }
 
   nearest = nearest_node(nodes, group) else return false
   if nodes[nearest].merge(group, threshold, detours) { return true }
@@ -196,6 +243,7 @@ fn Node.merge(edit self, group: Summary, threshold: F64, detours: Size) -> Bool 
   }
 
   claim @clusters() == (old self).clusters()
+  claim if (old self).is_within(threshold) { @is_within(threshold) }
 
   is_merged = if @is_cluster() {
     merge_cost(@summary, group) <= threshold
@@ -220,6 +268,9 @@ fn by_distance(nodes: [Node], group: Summary) -> List<Size> {
 fn push_among(edit nodes: List<Node>, take group: Summary) {
   claim items_in(nodes) == items_in(old nodes) + (old group).count
   claim clusters_in(nodes) == clusters_in(old nodes) + 1 and nodes.size > 0
+  claim every limit: F64 {
+    if all_within(old nodes, limit) and (old group).radius <= limit { all_within(nodes, limit) }
+  }
 
   if nearest_node(nodes, group) is some(at) and not nodes[at].is_cluster() {
     edit branch = nodes[at]
@@ -242,6 +293,9 @@ fn split(take nodes: List<Node>) -> (Node, Node) {
 
   claim result.0.items() + result.1.items() == items_in(old nodes)
   claim result.0.clusters() + result.1.clusters() == clusters_in(old nodes)
+  claim every limit: F64 {
+    if all_within(old nodes, limit) { result.0.is_within(limit) and result.1.is_within(limit) }
+  }
 
   (left, right) = farthest_pair(nodes)
   nodes.sort_by(node => lean(node.summary, left, right))
