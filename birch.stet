@@ -45,6 +45,7 @@ pub type Clusterer<Item> {
   tree: Tree,
 }
   claim @tree.items() == @count and @tree.size <= @max_clusters
+  claim 3 * @tree.nodes() <= 4 * @max_clusters
   claim @threshold >= 0.0 and @tree.is_within(@threshold)
 
 // `to_vector` has to return `dimensions` finite numbers for each item. Distances are Euclidean, so
@@ -84,6 +85,7 @@ pub fn Clusterer.add(edit self, item: Item) fails BadVector {
   }
 }
 
+// Returns how many clusters there are, without copying them.
 pub fn Clusterer.cluster_count(self) -> Size { @tree.size }
 
 // Returns the clusters so far. Their order means nothing, and any `add` may change it.

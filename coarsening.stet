@@ -17,6 +17,8 @@ pub fn coarsen(edit tree: Tree, threshold: F64, target: Count) -> F64 {
   claim tree.size == min(old tree.size, target) and tree.items() == (old tree).items()
 
   var raised = threshold, growth = first_growth
+
+  // allow(may-not-terminate): within 20 rounds the threshold is infinite, and allows every merge.
   while tree.size > target {
     invariant raised >= threshold and tree.is_within(raised)
 

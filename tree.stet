@@ -1,5 +1,7 @@
 // A BIRCH tree. Its leaves are the clusters, and each branch summarises all that's below it, so a
 // new group finds a nearby cluster by following the nearest child at each level.
+part proofs/tree
+
 import ./summary { Count, Summary }
 
 // The most children that a branch, or the top of the tree, may have.
@@ -18,39 +20,20 @@ type Node { summary: Summary, children: List<Node> = [] }
 // `size` is the number of clusters.
 pub type Tree { top: List<Node>, pub readonly size: Size }
   claim @size == clusters_in(@top)
+  claim all_filled(@top)
 
 // How many items the clusters hold. The branches' own counts only steer the search.
 pub spec fn Tree.items(self) -> Int { items_in(@top) }
 
+// How many clusters and branches there are, which decides the tree's memory.
+pub spec fn Tree.nodes(self) -> Int {
+  claim 3 * result <= 4 * @size by { few_branches(@top) }
+
+  nodes_in(@top)
+}
+
 // Says whether every cluster's radius is at most the limit.
 pub spec fn Tree.is_within(self, limit: F64) -> Bool { all_within(@top, limit) }
-
-spec fn items_in(nodes: [Node]) -> Int { nodes.sum(node => node.items()) }
-spec fn clusters_in(nodes: [Node]) -> Int { nodes.sum(node => node.clusters()) }
-
-spec fn all_within(nodes: [Node], limit: F64) -> Bool {
-  every node in nodes { node.is_within(limit) }
-}
-
-spec fn radii_within(clusters: [Summary], limit: F64) -> Bool {
-  every cluster in clusters { cluster.radius <= limit }
-}
-
-spec fn Node.is_within(self, limit: F64) -> Bool {
-  if @children.size == 0 {
-    @summary.radius <= limit
-  } else {
-    every child in @children { child.is_within(limit) }
-  }
-}
-
-spec fn Node.items(self) -> Int {
-  if @children.size == 0 { @summary.count } else { @children.sum(child => child.items()) }
-}
-
-spec fn Node.clusters(self) -> Int {
-  if @children.size == 0 { 1 } else { @children.sum(child => child.clusters()) }
-}
 
 pub fn Tree.new() -> Tree {
   claim result.size == 0 and result.items() == 0
@@ -166,6 +149,7 @@ fn list_distances(nodes: [Node], group: Summary, edit distances: List<F64>) {
 }
 
 fn move_clusters(take nodes: List<Node>, edit clusters: List<Summary>) {
+  claim terminates
   claim clusters.size == old clusters.size + clusters_in(old nodes)
   claim every limit: F64 {
     if all_within(old nodes, limit) and radii_within(old clusters, limit) {
@@ -181,6 +165,7 @@ fn move_clusters(take nodes: List<Node>, edit clusters: List<Summary>) {
     if children.is_empty() {
       clusters.push(summary)
     } else {
+      // allow(deep-input): the tree is balanced, so its depth is the logarithm of its size.
       move_clusters(children, edit clusters)
     }
   }
@@ -199,6 +184,8 @@ fn list_merge_costs(nodes: [Node], edit costs: List<F64>) {
 }
 
 fn nearest_node(nodes: [Node], group: Summary) -> Size? {
+  claim if result is some(at) { at < nodes.size }
+
   nodes.find_min_by(node => node.summary.distance(group))
 }
 
@@ -220,9 +207,13 @@ fn merge_among(edit nodes: [Node], group: Summary, threshold: F64, detours: Size
   }
 
   claim clusters_in(nodes) == clusters_in(old nodes)
+  claim if all_filled(old nodes) { all_filled(nodes) }
   claim if all_within(old nodes, threshold) { all_within(nodes, threshold) }
+  claim terminates
 
   nearest = nearest_node(nodes, group) else return false
+
+  // allow(deep-input): the tree is balanced, so its depth is the logarithm of its size.
   if nodes[nearest].merge(group, threshold, detours) { return true }
   if detours == 0 or nodes[nearest].is_cluster() { return false }
 
@@ -243,6 +234,7 @@ fn Node.merge(edit self, group: Summary, threshold: F64, detours: Size) -> Bool 
   }
 
   claim @clusters() == (old self).clusters()
+  claim if (old self).is_filled() { @is_filled() }
   claim if (old self).is_within(threshold) { @is_within(threshold) }
 
   is_merged = if @is_cluster() {
@@ -267,7 +259,9 @@ fn by_distance(nodes: [Node], group: Summary) -> List<Size> {
 // be left with one too many, which the caller has to split in turn.
 fn push_among(edit nodes: List<Node>, take group: Summary) {
   claim items_in(nodes) == items_in(old nodes) + (old group).count
-  claim clusters_in(nodes) == clusters_in(old nodes) + 1 and nodes.size > 0
+  claim clusters_in(nodes) == clusters_in(old nodes) + 1
+  claim nodes.size >= max(old nodes.size, 1)
+  claim if all_filled(old nodes) { all_filled(nodes) }
   claim every limit: F64 {
     if all_within(old nodes, limit) and (old group).radius <= limit { all_within(nodes, limit) }
   }
@@ -293,6 +287,7 @@ fn split(take nodes: List<Node>) -> (Node, Node) {
 
   claim result.0.items() + result.1.items() == items_in(old nodes)
   claim result.0.clusters() + result.1.clusters() == clusters_in(old nodes)
+  claim if all_filled(old nodes) { result.0.is_filled() and result.1.is_filled() }
   claim every limit: F64 {
     if all_within(old nodes, limit) { result.0.is_within(limit) and result.1.is_within(limit) }
   }

@@ -1,0 +1,62 @@
+// The terms that tree.stet's claims use for its nodes, and the lemma that limits their number.
+part of tree
+
+spec fn items_in(nodes: [Node]) -> Int { nodes.sum(node => node.items()) }
+
+spec fn Node.items(self) -> Int {
+  if @children.size == 0 { @summary.count } else { @children.sum(child => child.items()) }
+}
+
+spec fn clusters_in(nodes: [Node]) -> Int { nodes.sum(node => node.clusters()) }
+
+spec fn Node.clusters(self) -> Int {
+  if @children.size == 0 { 1 } else { @children.sum(child => child.clusters()) }
+}
+
+spec fn nodes_in(nodes: [Node]) -> Int { nodes.sum(node => node.nodes()) }
+spec fn Node.nodes(self) -> Int { 1 + @children.sum(child => child.nodes()) }
+
+spec fn all_within(nodes: [Node], limit: F64) -> Bool {
+  every node in nodes { node.is_within(limit) }
+}
+
+spec fn radii_within(clusters: [Summary], limit: F64) -> Bool {
+  every cluster in clusters { cluster.radius <= limit }
+}
+
+spec fn Node.is_within(self, limit: F64) -> Bool {
+  if @children.size == 0 {
+    @summary.radius <= limit
+  } else {
+    every child in @children { child.is_within(limit) }
+  }
+}
+
+// Says whether every branch has at least `min_children` children.
+spec fn all_filled(nodes: [Node]) -> Bool {
+  every node in nodes { node.is_filled() }
+}
+
+spec fn Node.is_filled(self) -> Bool {
+  (@children.size == 0 or @children.size >= min_children)
+    and every child in @children { child.is_filled() }
+}
+
+// With at least four children in each branch, there's at most one branch for every three clusters.
+proof fn few_branches(nodes: [Node]) {
+  require all_filled(nodes)
+
+  claim 3 * nodes_in(nodes) + nodes.size <= 4 * clusters_in(nodes)
+
+  prove every node in nodes { 3 * node.nodes() + 1 <= 4 * node.clusters() } by { few_below(node) }
+}
+
+proof fn few_below(node: Node) {
+  require node.is_filled()
+
+  claim 3 * node.nodes() + 1 <= 4 * node.clusters()
+
+  prove every child in node.children { 3 * child.nodes() + 1 <= 4 * child.clusters() } by {
+    few_below(child)
+  }
+}
