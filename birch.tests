@@ -1,3 +1,4 @@
+import math
 import random
 import tasks
 import ./plain
@@ -113,6 +114,26 @@ test "the weighted centres average to the mean, far from the origin and after ma
   expect centres.size == 5000
   expect plain.mean(centres)[0].is_near(plain.mean(vectors)[0], 1e9 * F64.epsilon())
   expect plain.mean(centres)[1].is_near(plain.mean(vectors)[1], 1e-15)
+}
+
+test "the mean survives values of every size, up to the largest float" (seed: u16, room: u8) {
+  var rng = random.new(seed)
+  (lowest, highest) = [(-1074, 1023), (1015, 1023), (-1074, -1000)][seed % 3]
+  vectors = List.filled_by(200, _ => {
+    List.filled_by(2, _ => {
+      size = if rng.chance(0.5) { 2.0 - F64.epsilon() } else { 1.0 + rng.float() }
+      (if rng.chance(0.5) { size } else { -size }).ldexp(rng.between(lowest, highest))
+    })
+  })
+
+  clusters = clustered(vectors, Int(room) % 60 + 1).clusters()
+  expect clusters.all(cluster => cluster.radius >= 0.0)
+
+  // Scaling by a power of two keeps the test's own sums from overflowing or underflowing.
+  values = vectors.map(vector => vector[0].ldexp(-highest))
+  centres = clusters.flat_map(each => List.filled(each.count, each.centre[0].ldexp(-highest)))
+  rounding = 1e-15 * math.exact_sum(values.map(value => value.abs()))
+  expect math.exact_sum(centres).is_near(math.exact_sum(values), rounding)
 }
 
 test "well separated groups are found, however rare or late" {
