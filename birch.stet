@@ -103,6 +103,10 @@ pub fn Clusterer.clusters(self) -> List<Cluster> {
 // looks at every cluster, and a tie goes to the first. If the item was added earlier, this may not
 // be the cluster that absorbed it.
 pub fn Clusterer.nearest(self, item: Item) -> Nearest? fails BadVector {
+  claim if succeeds {
+    if result is some(found) { found.index < @cluster_count() } else { @cluster_count() == 0 }
+  }
+
   distances = @tree.distances(@summary_of(item))
   index = try distances.find_min_by(distance => distance)
   Nearest { index, distance: distances[index] }

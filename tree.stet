@@ -87,6 +87,8 @@ pub fn Tree.clusters(self) -> List<Summary> {
 
 // Returns each cluster's distance from the group, from left to right.
 pub fn Tree.distances(self, group: Summary) -> List<F64> {
+  claim result.size == @size
+
   var distances = List<F64>()
   distances.reserve(@size)
   list_distances(@top, group, edit distances)
@@ -139,6 +141,8 @@ fn copy_clusters(nodes: [Node], edit clusters: List<Summary>) {
 }
 
 fn list_distances(nodes: [Node], group: Summary, edit distances: List<F64>) {
+  claim distances.size == old distances.size + clusters_in(nodes)
+
   for node in nodes {
     if node.is_cluster() {
       distances.push(node.summary.distance(group))
