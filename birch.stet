@@ -66,9 +66,7 @@ pub fn Clusterer.new(
 
 // Adds an item to exactly one cluster, or refuses it and changes nothing.
 pub fn Clusterer.add(edit self, item: Item) fails BadVector {
-  spec vector = (old self).to_vector(item)
-
-  claim succeeds == (vector.size == @dimensions and vector.all(value => value.is_finite()))
+  claim succeeds == is_acceptable((old self).to_vector(item), @dimensions)
   claim if succeeds { @count == old @count + 1 } else { identical(self, old self) }
   claim @dimensions == old @dimensions and @max_clusters == old @max_clusters
 
@@ -103,6 +101,7 @@ pub fn Clusterer.clusters(self) -> List<Cluster> {
 // looks at every cluster, and a tie goes to the first. If the item was added earlier, this may not
 // be the cluster that absorbed it.
 pub fn Clusterer.nearest(self, item: Item) -> Nearest? fails BadVector {
+  claim succeeds == is_acceptable(@to_vector(item), @dimensions)
   claim if succeeds {
     if result is some(found) { found.index < @cluster_count() } else { @cluster_count() == 0 }
   }
@@ -110,6 +109,10 @@ pub fn Clusterer.nearest(self, item: Item) -> Nearest? fails BadVector {
   distances = @tree.distances(@summary_of(item))
   index = try distances.find_min_by(distance => distance)
   Nearest { index, distance: distances[index] }
+}
+
+spec fn is_acceptable(vector: [F64], dimensions: Int) -> Bool {
+  vector.size == dimensions and every value in vector { value.is_finite() }
 }
 
 fn Clusterer.summary_of(self, item: Item) -> Summary fails BadVector {
