@@ -11,3 +11,9 @@
 3. I never get more clusters than my budget, and memory doesn't grow with the length of the stream.
 4. A vector with the wrong length or a value that isn't finite is refused, and changes nothing. Every other vector is accepted.
 5. No cluster's radius is above the threshold, and the threshold only rises when the tree is full.
+
+## Other rules
+- Two groups merge only if their joint radius is within the threshold and their centres are at most twice the threshold apart. So a large cluster can't swallow a far item.
+- The search for a cluster to join isn't exhaustive. So two clusters may have the same centre, and a stream with slightly fewer distinct vectors than the budget may still be coarsened.
+- If a vector has both the wrong length and a value that isn't finite, the length is what's reported.
+- No finite value is too large. But a distance or a radius beyond the largest float is reported as infinite, and that cluster's radius and the threshold then stay infinite.
