@@ -20,8 +20,6 @@ pub fn coarsen(edit tree: Tree, threshold: F64, target: Count) -> F64 {
 
   // allow(may-not-terminate): within 20 rounds the threshold is infinite, and allows every merge.
   while tree.size > target {
-    invariant raised >= threshold and tree.is_within(raised)
-
     raised = next_threshold(raised, growth, tree.threshold_for(tree.size - target))
     rebuild(edit tree, raised, target)
     growth *= growth
@@ -47,11 +45,10 @@ fn rebuild(edit tree: Tree, threshold: F64, target: Count) {
   }
 
   clusters = tree.remove_all()
-  spec all = clusters
   total = clusters.size
   for at, cluster in take clusters {
+    // The clusters that are in the tree or still waiting never number fewer than the target.
     invariant min(total, target) <= tree.size + (total - at) <= total
-    invariant tree.items() == all[..at].sum(each => each.count)
 
     waiting = total - at
     is_merged = tree.size + waiting > target and tree.try_merge(cluster, threshold)

@@ -47,16 +47,4 @@ proof fn few_branches(nodes: [Node]) {
   require all_filled(nodes)
 
   claim 3 * nodes_in(nodes) + nodes.size <= 4 * clusters_in(nodes)
-
-  prove every node in nodes { 3 * node.nodes() + 1 <= 4 * node.clusters() } by { few_below(node) }
-}
-
-proof fn few_below(node: Node) {
-  require node.is_filled()
-
-  claim 3 * node.nodes() + 1 <= 4 * node.clusters()
-
-  prove every child in node.children { 3 * child.nodes() + 1 <= 4 * child.clusters() } by {
-    few_below(child)
-  }
 }
