@@ -47,6 +47,11 @@ pub type Clusterer<Item> {
   claim @tree.items() == @count and @tree.size <= @max_clusters
   claim 3 * @tree.nodes() <= 4 * @max_clusters
   claim @threshold >= 0.0 and @tree.is_within(@threshold)
+  claim every method {
+    identical(@to_vector, old @to_vector)
+      and @dimensions == old @dimensions
+      and @max_clusters == old @max_clusters
+  }
 
 // `to_vector` has to return `dimensions` finite numbers for each item. Distances are Euclidean, so
 // it should scale them to be comparable. Give a starting `threshold` if you know of a radius that's
@@ -57,9 +62,9 @@ pub fn Clusterer.new(
   max_clusters: Budget,
   threshold: Threshold = 0.0,
 ) -> Clusterer<Item> {
-  claim result.count == 0
-    and result.dimensions == dimensions
-    and result.max_clusters == max_clusters
+  claim result.count == 0 and result.cluster_count() == 0
+  claim result.dimensions == dimensions and result.max_clusters == max_clusters
+  claim result.threshold == threshold and identical(result.to_vector, to_vector)
 
   Clusterer { to_vector, dimensions, max_clusters, threshold, count: 0, tree: Tree.new() }
 }
@@ -68,7 +73,6 @@ pub fn Clusterer.new(
 pub fn Clusterer.add(edit self, item: Item) fails BadVector {
   claim succeeds == is_acceptable((old self).to_vector(item), @dimensions)
   claim if succeeds { @count == old @count + 1 } else { identical(self, old self) }
-  claim @dimensions == old @dimensions and @max_clusters == old @max_clusters
 
   // The threshold only rises when the tree is full, and that leaves three quarters of the budget.
   claim @threshold >= old @threshold

@@ -1,5 +1,6 @@
 import math
 import random
+import sim
 import tasks
 import ./plain
 
@@ -15,6 +16,32 @@ fn clustered(vectors: [List<F64>], max_clusters: Budget) -> Clusterer<List<F64>>
 test "a new clusterer has no clusters" {
   clusterer = Clusterer<List<F64>>.new(as_is, dimensions: 2, max_clusters: 4)
   expect clusterer.clusters().is_empty() and clusterer.count == 0 and clusterer.threshold == 0.0
+}
+
+fn new_panics(dimensions: Int, max_clusters: Int, threshold: F64) -> Bool {
+  sim.allow_panics(1)
+  tasks.isolated(() => {
+    _ = Clusterer<List<F64>>.new(as_is, dimensions, max_clusters, threshold)
+  }) catch stop {
+    return stop.reason == :panic
+  }
+
+  false
+}
+
+test "new panics on arguments that are out of range" {
+  expect new_panics(each(0, -1, Int.min_value()), 1, 0.0)
+  expect new_panics(1, each(0, -1, Int.min_value()), 0.0)
+  expect new_panics(1, 1, each(-5e-324, -F64.infinity(), F64.nan()))
+}
+
+test "new takes the ends of each range, and reserves nothing for a budget that isn't used" {
+  budget = each(1, Int.max_value())
+  threshold = each(-0.0, 5e-324, F64.infinity())
+  var clusterer = Clusterer<List<F64>>.new(as_is, 1, budget, threshold)
+  for _ in 0..2 { clusterer.add([7.0]) }
+  expect clusterer.clusters() == [Cluster { count: 2, centre: [7.0], radius: 0.0 }]
+  expect clusterer.threshold == threshold
 }
 
 test "items stay apart until the budget is exceeded" {
