@@ -5,6 +5,8 @@
 
 pub module
 
+must only panic explicitly
+
 import ./coarsening { coarsen }
 import ./summary { Summary }
 import ./tree { Tree }
@@ -46,6 +48,7 @@ pub type Clusterer<Item> {
 }
   claim @tree.items() == @count and @tree.size <= @max_clusters
   claim 3 * @tree.nodes() <= 4 * @max_clusters
+  claim @tree.dimensions == @dimensions
   claim @threshold >= 0.0 and @tree.is_within(@threshold)
   claim every method {
     identical(@to_vector, old @to_vector)
@@ -66,7 +69,7 @@ pub fn Clusterer.new(
   claim result.dimensions == dimensions and result.max_clusters == max_clusters
   claim result.threshold == threshold and identical(result.to_vector, to_vector)
 
-  Clusterer { to_vector, dimensions, max_clusters, threshold, count: 0, tree: Tree.new() }
+  Clusterer { to_vector, dimensions, max_clusters, threshold, count: 0, tree: Tree.new(dimensions) }
 }
 
 // Adds an item to exactly one cluster, or refuses it and changes nothing.
@@ -80,8 +83,10 @@ pub fn Clusterer.add(edit self, item: Item) fails BadVector {
   claim @cluster_count() >= (old self).cluster_count() or 4 * @cluster_count() >= 3 * @max_clusters
 
   group = @summary_of(item)
+
+  // No count in the tree is above this one, so it's the only one that could overflow.
+  @count = @count.checked_add(1) else too_many_items()
   if not @tree.try_merge(group, @threshold) { @tree.push(group) }
-  @count += 1
   if @tree.size > @max_clusters {
     @threshold = coarsen(edit @tree, @threshold, size_after_coarsening(@max_clusters))
   }
@@ -125,6 +130,8 @@ fn Clusterer.summary_of(self, item: Item) -> Summary fails BadVector {
   if vector.find_where(value => not value.is_finite()) is some(at) { fail :not_finite(at) }
   Summary.of(vector)
 }
+
+fn too_many_items() -> never { panic("the count of items has to fit in an Int") }
 
 // Freeing a fixed share of the budget spreads a rebuild's cost over the items that fill it again.
 fn size_after_coarsening(max_clusters: Budget) -> Budget { max_clusters - max_clusters / 4 }

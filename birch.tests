@@ -77,6 +77,28 @@ test "a bad vector is refused, and changes nothing" {
   expect clusterer == before
 }
 
+test "items are counted up to the largest Int, and one more panics" {
+  var crowd = Summary.of([1.0])
+  for _ in 0..61 {
+    crowd.absorb(crowd)
+    crowd.absorb(Summary.of([1.0]))
+  }
+
+  crowd.absorb(crowd)
+  var tree = Tree.new(1)
+  tree.push(crowd)
+  var clusterer = Clusterer { ..Clusterer<List<F64>>.new(as_is, 1, 1), count: crowd.count, tree }
+
+  clusterer.add([2.0])
+  expect clusterer.clusters().map(cluster => cluster.count) == [Int.max_value()]
+
+  sim.allow_panics(1)
+  expect tasks.isolated(() => {
+    var full = copy clusterer
+    full.add([1.0])
+  }) fails tasks.StopReport { reason: :panic, .. }
+}
+
 expect "{BadVector.wrong_length(3, 2)}" == "the vector's length is 2, and should be 3"
 expect "{BadVector.not_finite(1)}" == "the vector's value at index 1 isn't finite"
 

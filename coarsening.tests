@@ -2,7 +2,7 @@ import ./plain
 import ./summary { Summary }
 
 fn unmerged_tree(vectors: [List<F64>]) -> Tree {
-  var tree = Tree.new()
+  var tree = Tree.new(vectors[0].size)
   for vector in vectors { tree.push(Summary.of(vector)) }
   tree
 }

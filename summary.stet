@@ -13,9 +13,13 @@ pub type Count = Int where it >= 1
 // `radius` is the root mean square of the vectors' distances from their mean.
 pub type Summary { pub readonly count: Count, pub readonly radius: F64, mean: List<Coordinate> }
 
+pub spec fn Summary.dimensions(self) -> Int { @mean.size }
+
 // Summarises one vector.
 pub fn Summary.of(vector: [F64]) -> Summary {
   proved require vector.all(value => value.is_finite())
+
+  claim result.count == 1 and result.radius == 0.0 and result.dimensions() == vector.size
 
   Summary { count: 1, radius: 0.0, mean: vector.map(value => Coordinate { value, residue: 0.0 }) }
 }
@@ -24,12 +28,16 @@ pub fn Summary.centre(self) -> List<F64> { @mean.map(coordinate => coordinate.va
 
 // Returns the Euclidean distance between the two centres.
 pub fn Summary.distance(self, other: Summary) -> F64 {
+  proved require @dimensions() == other.dimensions()
+
   squared = @squared_distance(other)
   if is_accurate(squared) { squared.sqrt() } else { @scaled_distance(other, 1.0) }
 }
 
 // Returns the radius that the two groups would have together.
 pub fn Summary.merged_radius(self, other: Summary) -> F64 {
+  proved require @dimensions() == other.dimensions()
+
   (ours, theirs) = shares(@count, other.count)
   squared = ours * @radius * @radius
     + theirs * other.radius * other.radius
@@ -44,7 +52,9 @@ pub fn Summary.merged_radius(self, other: Summary) -> F64 {
 // Adds the other group's vectors to this one.
 pub fn Summary.absorb(edit self, other: Summary) {
   require @mean.size == other.mean.size
+  proved require @count + other.count <= Int.max_value()
 
+  claim @dimensions() == other.dimensions()
   claim @count == old @count + other.count
   claim identical(@radius, (old self).merged_radius(other))
 

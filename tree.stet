@@ -16,13 +16,16 @@ const max_detours = 2
 
 // A node with no children is a cluster.
 type Node { summary: Summary, children: List<Node> = [] }
+  claim all_sized(@children, @summary.dimensions())
+  claim @children.size == 0 or @summary.count == items_in(@children)
 
 // `size` is the number of clusters.
-pub type Tree { top: List<Node>, pub readonly size: Size }
+pub type Tree { top: List<Node>, pub readonly size: Size, pub readonly dimensions: Int }
   claim @size == clusters_in(@top)
   claim all_filled(@top)
+  claim all_sized(@top, @dimensions) and items_in(@top) <= Int.max_value()
 
-// How many items the clusters hold. The branches' own counts only steer the search.
+// How many items the clusters hold.
 pub spec fn Tree.items(self) -> Int { items_in(@top) }
 
 // How many clusters and branches there are, which decides the tree's memory.
@@ -35,15 +38,22 @@ pub spec fn Tree.nodes(self) -> Int {
 // Says whether every cluster's radius is at most the limit.
 pub spec fn Tree.is_within(self, limit: F64) -> Bool { all_within(@top, limit) }
 
-pub fn Tree.new() -> Tree {
-  claim result.size == 0 and result.items() == 0
+// Says whether the group has the tree's dimensions, and adding it would overflow no count.
+pub spec fn Tree.can_take(self, group: Summary) -> Bool {
+  group.dimensions() == @dimensions and @items() + group.count <= Int.max_value()
+}
 
-  Tree { top: [], size: 0 }
+pub fn Tree.new(dimensions: Int) -> Tree {
+  claim result.size == 0 and result.items() == 0 and result.dimensions == dimensions
+
+  Tree { top: [], size: 0, dimensions }
 }
 
 // Merges the group into a nearby cluster, and returns false if it finds none that the threshold
 // allows.
 pub fn Tree.try_merge(edit self, group: Summary, threshold: F64) -> Bool {
+  proved require @can_take(group)
+
   claim if result {
     @items() == (old self).items() + group.count
   } else {
@@ -58,6 +68,8 @@ pub fn Tree.try_merge(edit self, group: Summary, threshold: F64) -> Bool {
 
 // Adds the group as a new cluster.
 pub fn Tree.push(edit self, take group: Summary) {
+  proved require @can_take(group)
+
   claim @items() == (old self).items() + (old group).count and @size == old @size + 1
   claim every limit: F64 {
     if (old self).is_within(limit) and (old group).radius <= limit { @is_within(limit) }
@@ -87,6 +99,8 @@ pub fn Tree.clusters(self) -> List<Summary> {
 
 // Returns each cluster's distance from the group, from left to right.
 pub fn Tree.distances(self, group: Summary) -> List<F64> {
+  proved require group.dimensions() == @dimensions
+
   claim result.size == @size
 
   var distances = List<F64>()
@@ -99,6 +113,7 @@ pub fn Tree.distances(self, group: Summary) -> List<F64> {
 pub fn Tree.remove_all(edit self) -> List<Summary> {
   claim result.size == old @size and result.sum(cluster => cluster.count) == (old self).items()
   claim @size == 0 and @items() == 0
+  claim every cluster in result { cluster.dimensions() == @dimensions }
   claim every limit: F64 { @is_within(limit) }
   claim every limit: F64 {
     if (old self).is_within(limit) {
@@ -141,6 +156,8 @@ fn copy_clusters(nodes: [Node], edit clusters: List<Summary>) {
 }
 
 fn list_distances(nodes: [Node], group: Summary, edit distances: List<F64>) {
+  proved require all_sized(nodes, group.dimensions())
+
   claim distances.size == old distances.size + clusters_in(nodes)
 
   for node in nodes {
@@ -155,6 +172,12 @@ fn list_distances(nodes: [Node], group: Summary, edit distances: List<F64>) {
 fn move_clusters(take nodes: List<Node>, edit clusters: List<Summary>) {
   claim terminates
   claim clusters.size == old clusters.size + clusters_in(old nodes)
+  claim every dimensions: Int {
+    if all_sized(old nodes, dimensions) and summaries_sized(old clusters, dimensions) {
+      summaries_sized(clusters, dimensions)
+    }
+  }
+
   claim every limit: F64 {
     if all_within(old nodes, limit) and radii_within(old clusters, limit) {
       radii_within(clusters, limit)
@@ -178,6 +201,8 @@ fn move_clusters(take nodes: List<Node>, edit clusters: List<Summary>) {
 // Lists what it would cost each cluster to join one of its siblings. A rebuild inserts them from
 // left to right, so only the earlier ones count.
 fn list_merge_costs(nodes: [Node], edit costs: List<F64>) {
+  proved require can_be_siblings(nodes)
+
   for at, node in nodes {
     if not node.is_cluster() {
       list_merge_costs(node.children, edit costs)
@@ -188,7 +213,9 @@ fn list_merge_costs(nodes: [Node], edit costs: List<F64>) {
 }
 
 fn nearest_node(nodes: [Node], group: Summary) -> Size? {
-  claim if result is some(at) { at < nodes.size }
+  proved require all_sized(nodes, group.dimensions())
+
+  claim if result is some(at) { at < nodes.size } else { nodes.size == 0 }
 
   nodes.find_min_by(node => node.summary.distance(group))
 }
@@ -200,10 +227,16 @@ fn Node.is_cluster(self) -> Bool { @children.is_empty() }
 // BIRCH's own test is the merged radius. But one item hardly changes the radius of a million, so
 // by that test alone a large cluster swallows the first items of a new one, however far they are.
 // So the centres also have to be as close as those of two single items would have to be.
-fn merge_cost(a: Summary, b: Summary) -> F64 { max(a.merged_radius(b), a.distance(b) / 2.0) }
+fn merge_cost(a: Summary, b: Summary) -> F64 {
+  proved require a.dimensions() == b.dimensions()
+
+  max(a.merged_radius(b), a.distance(b) / 2.0)
+}
 
 // Follows the nearest node. If that leads to no merge, it tries the next nearest, `detours` times.
 fn merge_among(edit nodes: [Node], group: Summary, threshold: F64, detours: Size) -> Bool {
+  proved require can_join(nodes, group)
+
   claim if result {
     items_in(nodes) == items_in(old nodes) + group.count
   } else {
@@ -211,6 +244,7 @@ fn merge_among(edit nodes: [Node], group: Summary, threshold: F64, detours: Size
   }
 
   claim clusters_in(nodes) == clusters_in(old nodes)
+  claim all_sized(nodes, group.dimensions())
   claim if all_filled(old nodes) { all_filled(nodes) }
   claim if all_within(old nodes, threshold) { all_within(nodes, threshold) }
   claim terminates
@@ -231,13 +265,16 @@ fn merge_among(edit nodes: [Node], group: Summary, threshold: F64, detours: Size
 
 // Merges the group into this cluster, or into one below this branch, if the threshold allows.
 fn Node.merge(edit self, group: Summary, threshold: F64, detours: Size) -> Bool {
+  proved require @summary.dimensions() == group.dimensions()
+    and @items() + group.count <= Int.max_value()
+
   claim if result {
     @items() == (old self).items() + group.count
   } else {
     identical(self, old self)
   }
 
-  claim @clusters() == (old self).clusters()
+  claim @clusters() == (old self).clusters() and @summary.dimensions() == group.dimensions()
   claim if (old self).is_filled() { @is_filled() }
   claim if (old self).is_within(threshold) { @is_within(threshold) }
 
@@ -253,6 +290,10 @@ fn Node.merge(edit self, group: Summary, threshold: F64, detours: Size) -> Bool 
 
 // Returns the nodes' positions, from the nearest to the farthest.
 fn by_distance(nodes: [Node], group: Summary) -> List<Size> {
+  proved require all_sized(nodes, group.dimensions())
+
+  claim every at in result { at < nodes.size }
+
   distances = nodes.map(node => node.summary.distance(group))
   var positions: List<Size> = List.filled_by(nodes.size, at => at)
   positions.sort_by(at => distances[at])
@@ -262,9 +303,12 @@ fn by_distance(nodes: [Node], group: Summary) -> List<Size> {
 // Adds a cluster below the nearest branch, and splits that branch if it overflows. So `nodes` may
 // be left with one too many, which the caller has to split in turn.
 fn push_among(edit nodes: List<Node>, take group: Summary) {
+  proved require can_join(nodes, group)
+
   claim items_in(nodes) == items_in(old nodes) + (old group).count
   claim clusters_in(nodes) == clusters_in(old nodes) + 1
   claim nodes.size >= max(old nodes.size, 1)
+  claim all_sized(nodes, group.dimensions())
   claim if all_filled(old nodes) { all_filled(nodes) }
   claim every limit: F64 {
     if all_within(old nodes, limit) and (old group).radius <= limit { all_within(nodes, limit) }
@@ -288,7 +332,10 @@ fn push_among(edit nodes: List<Node>, take group: Summary) {
 // rest join the nearer of those, as far as `min_children` allows.
 fn split(take nodes: List<Node>) -> (Node, Node) {
   require nodes.size > max_children
+  proved require can_be_siblings(nodes)
 
+  claim result.0.summary.dimensions() == (old nodes)[0].summary.dimensions()
+  claim result.1.summary.dimensions() == (old nodes)[0].summary.dimensions()
   claim result.0.items() + result.1.items() == items_in(old nodes)
   claim result.0.clusters() + result.1.clusters() == clusters_in(old nodes)
   claim if all_filled(old nodes) { result.0.is_filled() and result.1.is_filled() }
@@ -305,6 +352,8 @@ fn split(take nodes: List<Node>) -> (Node, Node) {
 
 // This is negative if the group is nearer to `left`, and positive if it's nearer to `right`.
 fn lean(group: Summary, left: Summary, right: Summary) -> F64 {
+  proved require group.dimensions() == left.dimensions() == right.dimensions()
+
   (to_left, to_right) = (group.distance(left), group.distance(right))
 
   // Both may have overflowed, and subtracting those would give NaN.
@@ -313,6 +362,9 @@ fn lean(group: Summary, left: Summary, right: Summary) -> F64 {
 
 fn farthest_pair(nodes: [Node]) -> (Summary, Summary) {
   require nodes.size >= 2
+  proved require can_be_siblings(nodes)
+
+  claim all_sized(nodes, result.0.dimensions()) and all_sized(nodes, result.1.dimensions())
 
   var pair = (0, 1), farthest = 0.0
   for i in 1..nodes.size {
@@ -327,6 +379,9 @@ fn farthest_pair(nodes: [Node]) -> (Summary, Summary) {
 
 fn branch_of(take children: List<Node>) -> Node {
   require not children.is_empty()
+  proved require can_be_siblings(children)
+
+  claim identical(result.children, old children)
 
   var summary = children[0].summary
   for child in children[1..] { summary.absorb(child.summary) }

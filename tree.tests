@@ -2,7 +2,7 @@ import random
 import ./plain
 
 fn tree_of(vectors: [List<F64>], threshold: F64) -> Tree {
-  var tree = Tree.new()
+  var tree = Tree.new(vectors.first()?.size else 1)
   for vector in vectors {
     if not tree.try_merge(Summary.of(vector), threshold) { tree.push(Summary.of(vector)) }
   }

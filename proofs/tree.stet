@@ -3,9 +3,8 @@ part of tree
 
 spec fn items_in(nodes: [Node]) -> Int { nodes.sum(node => node.items()) }
 
-spec fn Node.items(self) -> Int {
-  if @children.size == 0 { @summary.count } else { @children.sum(child => child.items()) }
-}
+// Node's claim makes this the total of the clusters below a branch.
+spec fn Node.items(self) -> Int { @summary.count }
 
 spec fn clusters_in(nodes: [Node]) -> Int { nodes.sum(node => node.clusters()) }
 
@@ -15,6 +14,24 @@ spec fn Node.clusters(self) -> Int {
 
 spec fn nodes_in(nodes: [Node]) -> Int { nodes.sum(node => node.nodes()) }
 spec fn Node.nodes(self) -> Int { 1 + @children.sum(child => child.nodes()) }
+
+spec fn all_sized(nodes: [Node], dimensions: Int) -> Bool {
+  every node in nodes { node.summary.dimensions() == dimensions }
+}
+
+spec fn summaries_sized(clusters: [Summary], dimensions: Int) -> Bool {
+  every cluster in clusters { cluster.dimensions() == dimensions }
+}
+
+// Says whether one branch could summarise all the nodes.
+spec fn can_be_siblings(nodes: [Node]) -> Bool {
+  nodes.size == 0
+    or (all_sized(nodes, nodes[0].summary.dimensions()) and items_in(nodes) <= Int.max_value())
+}
+
+spec fn can_join(nodes: [Node], group: Summary) -> Bool {
+  all_sized(nodes, group.dimensions()) and items_in(nodes) + group.count <= Int.max_value()
+}
 
 spec fn all_within(nodes: [Node], limit: F64) -> Bool {
   every node in nodes { node.is_within(limit) }
