@@ -99,7 +99,8 @@ pub fn Clusterer.cluster_count(self) -> Size { @tree.size }
 pub fn Clusterer.clusters(self) -> List<Cluster> {
   claim result.sum(cluster => cluster.count) == @count
   claim result.size == @cluster_count() and result.size <= @max_clusters
-  claim every cluster in result { cluster.radius <= @threshold }
+  claim every cluster in result { cluster.count >= 1 and 0.0 <= cluster.radius <= @threshold }
+  claim every cluster in result { is_acceptable(cluster.centre, @dimensions) }
 
   @tree.clusters().map(cluster => {
     Cluster { count: cluster.count, centre: cluster.centre(), radius: cluster.radius }

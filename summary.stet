@@ -7,11 +7,13 @@
 // One coordinate of a mean. `residue` is what rounding left out of `value`. Without it, a mean of
 // many items would stop moving once each item's pull was less than the last digit of `value`.
 type Coordinate { value: F64, residue: F64 }
+  claim @value.is_finite()
 
 pub type Count = Int where it >= 1
 
 // `radius` is the root mean square of the vectors' distances from their mean.
 pub type Summary { pub readonly count: Count, pub readonly radius: F64, mean: List<Coordinate> }
+  claim @radius >= 0.0
 
 pub spec fn Summary.dimensions(self) -> Int { @mean.size }
 
@@ -24,11 +26,17 @@ pub fn Summary.of(vector: [F64]) -> Summary {
   Summary { count: 1, radius: 0.0, mean: vector.map(value => Coordinate { value, residue: 0.0 }) }
 }
 
-pub fn Summary.centre(self) -> List<F64> { @mean.map(coordinate => coordinate.value) }
+pub fn Summary.centre(self) -> List<F64> {
+  claim result.size == @dimensions() and every value in result { value.is_finite() }
+
+  @mean.map(coordinate => coordinate.value)
+}
 
 // Returns the Euclidean distance between the two centres.
 pub fn Summary.distance(self, other: Summary) -> F64 {
   proved require @dimensions() == other.dimensions()
+
+  claim result >= 0.0
 
   squared = @squared_distance(other)
   if is_accurate(squared) { squared.sqrt() } else { @scaled_distance(other, 1.0) }
@@ -37,6 +45,8 @@ pub fn Summary.distance(self, other: Summary) -> F64 {
 // Returns the radius that the two groups would have together.
 pub fn Summary.merged_radius(self, other: Summary) -> F64 {
   proved require @dimensions() == other.dimensions()
+
+  claim result >= 0.0
 
   (ours, theirs) = shares(@count, other.count)
   squared = ours * @radius * @radius
@@ -89,6 +99,9 @@ fn Summary.squared_distance(self, other: Summary) -> F64 {
 // only overflows if its answer does, and it doesn't take a tiny distance for zero.
 fn Summary.scaled_distance(self, other: Summary, scale: F64) -> F64 {
   require @mean.size == other.mean.size
+  proved require 0.0 <= scale <= 1.0
+
+  claim result >= 0.0
 
   var length = 0.0
   for i, coordinate in @mean {
@@ -105,22 +118,37 @@ fn Coordinate.toward(self, target: Coordinate, share: F64) -> Coordinate {
   // This is Dekker's sum, whose residue is exact if the larger term is subtracted first.
   (larger, smaller) = if @value.abs() >= step.abs() { (@value, step) } else { (step, @value) }
   value = larger + smaller
+
+  // The prover can't follow rounding near the largest float, so this is checked.
+  if not value.is_finite() { panic("a mean of finite values is finite") }
   Coordinate { value, residue: smaller - (value - larger) }
 }
 
 // Returns `(to - from) * scale`, even if the difference alone would overflow.
 fn scaled_gap(from: F64, to: F64, scale: F64) -> F64 {
+  claim if from.is_finite() and to.is_finite() and 0.0 <= scale <= 1.0 { not result.is_nan() }
+
   gap = to - from
   if gap.is_finite() { gap * scale } else { to * scale - from * scale }
 }
 
 // Repeated items, such as an image's pixels, pass only zeros here, so that case is kept quick.
 fn hypot(a: F64, b: F64) -> F64 {
-  if a == 0.0 { b.abs() } else { a.hypot(b) }
+  proved require not a.is_nan() and not b.is_nan()
+
+  claim result >= 0.0
+
+  if a == 0.0 { return b.abs() }
+
+  // std claims nothing of its hypot, so this is checked.
+  length = a.hypot(b)
+  if length >= 0.0 { length } else { panic("the hypot of two numbers is a length") }
 }
 
 // Returns each count as a fraction of their total.
 fn shares(first: Count, second: Count) -> (F64, F64) {
+  claim 1e-20 <= result.0 <= 1.0 and 1e-20 <= result.1 <= 1.0
+
   total = F64(first) + F64(second)
   (F64(first) / total, F64(second) / total)
 }

@@ -69,3 +69,19 @@ test "the largest floats merge without overflow" {
   summary = summarise([[largest], [-largest]])
   expect summary.centre() == [0.0] and summary.radius == largest
 }
+
+// Each group is some steps in from the largest float or its negative, and has 2^doublings items.
+test "a mean at the end of the floats stays between its values" (groups: List<(Bool, u8, u8)>) {
+  largest = F64.max_value()
+  var summary = Summary.of([largest]), least = largest
+  for (is_negative, steps, doublings) in groups.first_items(100) {
+    size = F64.from_bits(largest.bits() - steps % 4)
+    value = if is_negative { -size } else { size }
+    var group = Summary.of([value])
+    for _ in 0..doublings % 56 { group.absorb(group) }
+
+    summary.absorb(group)
+    least = min(least, value)
+    expect least <= summary.centre()[0] <= largest and summary.radius >= 0.0
+  }
+}

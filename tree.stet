@@ -86,6 +86,7 @@ pub fn Tree.push(edit self, take group: Summary) {
 // Returns copies of the clusters, from left to right.
 pub fn Tree.clusters(self) -> List<Summary> {
   claim result.size == @size and result.sum(cluster => cluster.count) == @items()
+  claim every cluster in result { cluster.dimensions() == @dimensions }
   claim every limit: F64 {
     if @is_within(limit) {
       every cluster in result { cluster.radius <= limit }
@@ -138,6 +139,12 @@ pub fn Tree.threshold_for(self, merges: Count) -> F64 {
 
 fn copy_clusters(nodes: [Node], edit clusters: List<Summary>) {
   claim clusters.size == old clusters.size + clusters_in(nodes)
+  claim every dimensions: Int {
+    if all_sized(nodes, dimensions) and summaries_sized(old clusters, dimensions) {
+      summaries_sized(clusters, dimensions)
+    }
+  }
+
   claim every limit: F64 {
     if all_within(nodes, limit) and radii_within(old clusters, limit) {
       radii_within(clusters, limit)
