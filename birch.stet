@@ -74,6 +74,7 @@ pub fn Clusterer.new(
 
 // Adds an item to exactly one cluster, or refuses it and changes nothing.
 pub fn Clusterer.add(edit self, item: Item) fails BadVector {
+  claim terminates
   claim succeeds == is_acceptable((old self).to_vector(item), @dimensions)
   claim if succeeds { @count == old @count + 1 } else { identical(self, old self) }
 
@@ -97,6 +98,7 @@ pub fn Clusterer.cluster_count(self) -> Size { @tree.size }
 
 // Returns the clusters so far. Their order means nothing, and any `add` may change it.
 pub fn Clusterer.clusters(self) -> List<Cluster> {
+  claim terminates
   claim result.sum(cluster => cluster.count) == @count
   claim result.size == @cluster_count() and result.size <= @max_clusters
   claim every cluster in result { cluster.count >= 1 and 0.0 <= cluster.radius <= @threshold }
@@ -111,6 +113,7 @@ pub fn Clusterer.clusters(self) -> List<Cluster> {
 // looks at every cluster, and a tie goes to the first. If the item was added earlier, this may not
 // be the cluster that absorbed it.
 pub fn Clusterer.nearest(self, item: Item) -> Nearest? fails BadVector {
+  claim terminates
   claim succeeds == is_acceptable(@to_vector(item), @dimensions)
   claim if succeeds {
     if result is some(found) { found.index < @cluster_count() } else { @cluster_count() == 0 }

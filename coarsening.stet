@@ -6,6 +6,9 @@ import ./tree { Tree }
 // the threshold soon overtakes any distance even if the estimates are poor.
 const first_growth = 1.01
 
+// After this many rebuilds, that factor has overflowed, and the threshold can only be infinite.
+const finite_rounds = 17
+
 // Adding this lifts a threshold that's too close to zero to grow by multiplying.
 const smallest_step = 5e-324
 
@@ -13,16 +16,21 @@ const smallest_step = 5e-324
 pub fn coarsen(edit tree: Tree, threshold: F64, target: Count) -> F64 {
   proved require threshold >= 0.0 and tree.is_within(threshold)
 
+  claim terminates
   claim result >= threshold and tree.is_within(result)
   claim tree.size == min(old tree.size, target) and tree.items() == (old tree).items()
 
   var raised = threshold, growth = first_growth
-
-  // allow(may-not-terminate): within 20 rounds the threshold is infinite, and allows every merge.
-  while tree.size > target {
+  for _ in 0..finite_rounds {
+    if tree.size <= target { break }
     raised = next_threshold(raised, growth, tree.threshold_for(tree.size - target))
     rebuild(edit tree, raised, target)
     growth *= growth
+  }
+
+  if tree.size > target {
+    raised = F64.infinity()
+    rebuild(edit tree, raised, target)
   }
 
   raised
@@ -39,6 +47,7 @@ fn next_threshold(threshold: F64, growth: F64, estimate: F64) -> F64 {
 // are about equally close, as in a grid or in many dimensions, the tree could otherwise collapse.
 fn rebuild(edit tree: Tree, threshold: F64, target: Count) {
   claim min(old tree.size, target) <= tree.size <= old tree.size
+  claim if threshold == F64.infinity() { tree.size <= target }
   claim tree.items() == (old tree).items()
   claim every lower: F64 {
     if lower <= threshold and (old tree).is_within(lower) { tree.is_within(threshold) }
@@ -49,6 +58,9 @@ fn rebuild(edit tree: Tree, threshold: F64, target: Count) {
   for at, cluster in take clusters {
     // The clusters that are in the tree or still waiting never number fewer than the target.
     invariant min(total, target) <= tree.size + (total - at) <= total
+    invariant if threshold == F64.infinity() {
+      tree.size <= 1 or tree.size + (total - at) <= target
+    }
 
     waiting = total - at
     is_merged = tree.size + waiting > target and tree.try_merge(cluster, threshold)

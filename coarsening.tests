@@ -26,6 +26,16 @@ test "the threshold rises even if the old one would do" {
   expect coarsen(edit tree, threshold, 1) > threshold
 }
 
+test "the threshold isn't made infinite while its growth is still finite" {
+  var growth = first_growth
+  for _ in 0..finite_rounds {
+    expect growth.is_finite()
+    growth *= growth
+  }
+
+  expect growth == F64.infinity()
+}
+
 test "clusters merge even if their distances overflow" {
   largest = F64.max_value()
   var tree = unmerged_tree(List.filled_by(64, i => {

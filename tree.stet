@@ -61,6 +61,7 @@ pub fn Tree.try_merge(edit self, group: Summary, threshold: F64) -> Bool {
   }
 
   claim @size == old @size
+  claim if threshold == F64.infinity() and @size > 0 { result }
   claim if (old self).is_within(threshold) { @is_within(threshold) }
 
   merge_among(edit @top, group, threshold, max_detours)
@@ -254,6 +255,7 @@ fn merge_among(edit nodes: [Node], group: Summary, threshold: F64, detours: Size
   claim all_sized(nodes, group.dimensions())
   claim if all_filled(old nodes) { all_filled(nodes) }
   claim if all_within(old nodes, threshold) { all_within(nodes, threshold) }
+  claim if threshold == F64.infinity() and nodes.size > 0 { result }
   claim terminates
 
   nearest = nearest_node(nodes, group) else return false
@@ -283,6 +285,7 @@ fn Node.merge(edit self, group: Summary, threshold: F64, detours: Size) -> Bool 
 
   claim @clusters() == (old self).clusters() and @summary.dimensions() == group.dimensions()
   claim if (old self).is_filled() { @is_filled() }
+  claim if threshold == F64.infinity() { result }
   claim if (old self).is_within(threshold) { @is_within(threshold) }
 
   is_merged = if @is_cluster() {
