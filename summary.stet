@@ -3,6 +3,7 @@
 // The BIRCH paper keeps a sum and a sum of squares, and subtracts them to get the radius. That
 // loses every digit on data that's far from the origin, such as timestamps. This keeps the mean and
 // the radius themselves, and works for any finite values.
+part proofs/summary
 
 // One coordinate of a mean. `residue` is what rounding left out of `value`. Without it, a mean of
 // many items would stop moving once each item's pull was less than the last digit of `value`.
@@ -22,6 +23,9 @@ pub fn Summary.of(vector: [F64]) -> Summary {
   proved require vector.all(value => value.is_finite())
 
   claim result.count == 1 and result.radius == 0.0 and result.dimensions() == vector.size
+  claim every i, value in vector {
+    identical(result.mean[i], Coordinate { value, residue: 0.0 })
+  }
 
   Summary { count: 1, radius: 0.0, mean: vector.map(value => Coordinate { value, residue: 0.0 }) }
 }
@@ -68,19 +72,53 @@ pub fn Summary.absorb(edit self, other: Summary) {
   claim @count == old @count + other.count
   claim identical(@radius, (old self).merged_radius(other))
 
+  spec total = F64(old @count) + F64(other.count)
+  claim every i in 0..@dimensions() {
+    @mean[i].is_mean_of(
+      (old @mean)[i],
+      F64(old @count) / total,
+      other.mean[i],
+      F64(other.count) / total,
+    )
+  }
+
   @radius = @merged_radius(other)
 
   // The step starts from the larger group, since its rounding error grows with its length.
   (ours, theirs) = shares(@count, other.count)
   for i in 0..@mean.size {
+    invariant every j in 0..i {
+      @mean[j].is_mean_of((old @mean)[j], ours, other.mean[j], theirs)
+    }
+
+    invariant every j in i..@mean.size { identical(@mean[j], (old @mean)[j]) }
+
     @mean[i] = if ours >= theirs {
       @mean[i].toward(other.mean[i], theirs)
     } else {
       other.mean[i].toward(@mean[i], ours)
     }
+
+    proof either_step_gives_mean(@mean[i], (old @mean)[i], ours, other.mean[i], theirs)
   }
 
   @count += other.count
+}
+
+// Says whether this is the mean of `a` and `b` with the weights `p` and `q`, to 14 digits of any
+// scale that both fit. Its residue has to stay small too, or it would spoil the next merge.
+spec fn Coordinate.is_mean_of(self, a: Coordinate, p: F64, b: Coordinate, q: F64) -> Bool {
+  mean = a.value * p + b.value * q
+  every scale: F64 {
+    if a.fits(scale) and b.fits(scale) {
+      (@value - mean).abs() <= 1e-14 * scale and @residue.abs() <= 1e-15 * scale
+    }
+  }
+}
+
+// The prover can't follow rounding at every scale, so larger values are only tested.
+spec fn Coordinate.fits(self, scale: F64) -> Bool {
+  1e-30 <= scale <= 1e30 and @value.abs() <= scale and @residue.abs() <= 1e-15 * scale
 }
 
 fn Summary.squared_distance(self, other: Summary) -> F64 {
@@ -113,6 +151,12 @@ fn Summary.scaled_distance(self, other: Summary, scale: F64) -> F64 {
 
 // Moves `share` of the way to the target. The share is at most a half, so the step is finite.
 fn Coordinate.toward(self, target: Coordinate, share: F64) -> Coordinate {
+  claim if 0.0 <= share <= 0.501 { result.is_between(self, target, share) }
+
+  prove if @value.abs() <= 1e30 and target.value.abs() <= 1e30 {
+    (target.value - @value).is_finite()
+  }
+
   step = scaled_gap(@value, target.value, share) + (@residue + (target.residue - @residue) * share)
 
   // This is Dekker's sum, whose residue is exact if the larger term is subtracted first.
@@ -127,6 +171,7 @@ fn Coordinate.toward(self, target: Coordinate, share: F64) -> Coordinate {
 // Returns `(to - from) * scale`, even if the difference alone would overflow.
 fn scaled_gap(from: F64, to: F64, scale: F64) -> F64 {
   claim if from.is_finite() and to.is_finite() and 0.0 <= scale <= 1.0 { not result.is_nan() }
+  claim if (to - from).is_finite() { identical(result, (to - from) * scale) }
 
   gap = to - from
   if gap.is_finite() { gap * scale } else { to * scale - from * scale }
@@ -147,7 +192,8 @@ fn hypot(a: F64, b: F64) -> F64 {
 
 // Returns each count as a fraction of their total.
 fn shares(first: Count, second: Count) -> (F64, F64) {
-  claim 1e-20 <= result.0 <= 1.0 and 1e-20 <= result.1 <= 1.0
+  claim are_shares(result.0, result.1) and result.0 >= 1e-20 and result.1 >= 1e-20
+  claim if result.0 >= result.1 { result.1 <= 0.501 } else { result.0 <= 0.501 }
 
   total = F64(first) + F64(second)
   (F64(first) / total, F64(second) / total)
