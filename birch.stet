@@ -8,7 +8,7 @@ pub module
 must only panic explicitly
 
 import ./coarsening { coarsen }
-import ./summary { Summary }
+import ./summary { Summary, plain_distance }
 import ./tree { Tree }
 
 pub type Dimensions = Int where it >= 1
@@ -119,9 +119,27 @@ pub fn Clusterer.nearest(self, item: Item) -> Nearest? fails BadVector {
     if result is some(found) { found.index < @cluster_count() } else { @cluster_count() == 0 }
   }
 
+  claim if succeeds and result is some(found) { found.is_nearest_in(@clusters(), @to_vector(item)) }
+
   distances = @tree.distances(@summary_of(item))
   index = try distances.find_min_by(distance => distance)
   Nearest { index, distance: distances[index] }
+}
+
+// Says whether this has its own cluster's distance, every earlier cluster is farther, and no later
+// one is nearer.
+spec fn Nearest.is_nearest_in(self, clusters: [Cluster], vector: [F64]) -> Bool {
+  @distance >= 0.0 and every i, cluster in clusters {
+    if plain_distance(cluster.centre, vector) is some(distance) {
+      if i == @index {
+        distance == @distance
+      } else if i < @index {
+        distance > @distance
+      } else {
+        distance >= @distance
+      }
+    }
+  }
 }
 
 spec fn is_acceptable(vector: [F64], dimensions: Int) -> Bool {

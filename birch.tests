@@ -233,6 +233,22 @@ test "no centre is nearer than the one that's found, in a tree of several levels
   }
 }
 
+// The claim on `nearest` leaves these out.
+test "the nearest cluster is found where the squares of distances overflow or underflow" {
+  power = each(-1000, -600, -465, 512, 1020)
+  var rng = random.new(8)
+  vectors = List.filled_by(120, _ => List.filled_by(3, _ => rng.normal()))
+  scaled = vectors.map(vector => vector.map(value => value.ldexp(power)))
+  clusterer = clustered(scaled[..100], 60)
+  centres = clusterer.clusters().map(cluster => cluster.centre.map(value => value.ldexp(-power)))
+  for i in 80..120 {
+    found = clusterer.nearest(scaled[i]) else panic("there are clusters")
+    distances = centres.map(centre => plain.distance(centre, vectors[i]))
+    expect distances.find_min_by(distance => distance) == found.index
+    expect found.distance.ldexp(-power).is_near(distances[found.index], 1e-14)
+  }
+}
+
 test "a stream that keeps filling the tree stays within a fixed amount of memory" {
   (budget, dimensions) = each((1000, 1), (1000, 4), (200, 64))
   limits = tasks.Limits { memory: budget * (400 + 32 * dimensions) }

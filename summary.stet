@@ -17,12 +17,28 @@ pub type Summary { pub readonly count: Count, pub readonly radius: F64, mean: Li
   claim @radius >= 0.0
 
 pub spec fn Summary.dimensions(self) -> Int { @mean.size }
+pub spec fn Summary.values(self) -> [F64] { @mean.map(coordinate => coordinate.value) }
+
+// The textbook distance between two vectors, or none if its squares would overflow or underflow.
+pub spec fn plain_distance(a: [F64], b: [F64]) -> F64? {
+  opaque
+
+  squares = sum_of_squares(a, b, a.size)
+  if 1e-280 <= squares <= F64.max_value() { squares.sqrt() } else if a == b { 0.0 } else { none }
+}
+
+spec fn sum_of_squares(a: [F64], b: [F64], end: Int) -> F64 {
+  if not (0 < end <= min(a.size, b.size)) { return 0.0 }
+  gap = b[end - 1] - a[end - 1]
+  sum_of_squares(a, b, end - 1) + gap * gap
+}
 
 // Summarises one vector.
 pub fn Summary.of(vector: [F64]) -> Summary {
   proved require vector.all(value => value.is_finite())
 
   claim result.count == 1 and result.radius == 0.0 and result.dimensions() == vector.size
+  claim identical(result.values(), vector)
   claim every i, value in vector {
     identical(result.mean[i], Coordinate { value, residue: 0.0 })
   }
@@ -31,6 +47,7 @@ pub fn Summary.of(vector: [F64]) -> Summary {
 }
 
 pub fn Summary.centre(self) -> List<F64> {
+  claim identical(result, @values())
   claim result.size == @dimensions() and every value in result { value.is_finite() }
 
   @mean.map(coordinate => coordinate.value)
@@ -41,6 +58,7 @@ pub fn Summary.distance(self, other: Summary) -> F64 {
   proved require @dimensions() == other.dimensions()
 
   claim result >= 0.0
+  claim if plain_distance(@values(), other.values()) is some(plain) { result == plain }
 
   squared = @squared_distance(other)
   if is_accurate(squared) { squared.sqrt() } else { @scaled_distance(other, 1.0) }
@@ -124,8 +142,12 @@ spec fn Coordinate.fits(self, scale: F64) -> Bool {
 fn Summary.squared_distance(self, other: Summary) -> F64 {
   require @mean.size == other.mean.size
 
+  claim identical(result, sum_of_squares(@values(), other.values(), @mean.size))
+
   var total = 0.0
   for i, coordinate in @mean {
+    invariant identical(total, sum_of_squares(@values(), other.values(), i))
+
     gap = other.mean[i].value - coordinate.value
     total += gap * gap
   }
@@ -140,9 +162,12 @@ fn Summary.scaled_distance(self, other: Summary, scale: F64) -> F64 {
   proved require 0.0 <= scale <= 1.0
 
   claim result >= 0.0
+  claim if @values() == other.values() { result == 0.0 }
 
   var length = 0.0
   for i, coordinate in @mean {
+    invariant length >= 0.0 and if @values() == other.values() { length == 0.0 }
+
     length = hypot(length, scaled_gap(coordinate.value, other.mean[i].value, scale))
   }
 

@@ -2,7 +2,7 @@
 // new group finds a nearby cluster by following the nearest child at each level.
 part proofs/tree
 
-import ./summary { Count, Summary }
+import ./summary { Count, Summary, plain_distance }
 
 // The most children that a branch, or the top of the tree, may have.
 const max_children = 16
@@ -24,6 +24,9 @@ pub type Tree { top: List<Node>, pub readonly size: Size, pub readonly dimension
   claim @size == clusters_in(@top)
   claim all_filled(@top)
   claim all_sized(@top, @dimensions) and items_in(@top) <= Int.max_value()
+
+// The clusters, from left to right.
+pub spec fn Tree.leaves(self) -> [Summary] { leaves_in(@top) }
 
 // How many items the clusters hold.
 pub spec fn Tree.items(self) -> Int { items_in(@top) }
@@ -86,6 +89,7 @@ pub fn Tree.push(edit self, take group: Summary) {
 
 // Returns copies of the clusters, from left to right.
 pub fn Tree.clusters(self) -> List<Summary> {
+  claim identical(result, @leaves())
   claim result.size == @size and result.sum(cluster => cluster.count) == @items()
   claim every cluster in result { cluster.dimensions() == @dimensions }
   claim every limit: F64 {
@@ -103,10 +107,11 @@ pub fn Tree.clusters(self) -> List<Summary> {
 pub fn Tree.distances(self, group: Summary) -> List<F64> {
   proved require group.dimensions() == @dimensions
 
-  claim result.size == @size
+  claim result.size == @size and are_distances(result, @leaves(), group)
 
   var distances = List<F64>()
   distances.reserve(@size)
+  prove are_distances(distances, Leaves { clusters: [] }.clusters, group)
   list_distances(@top, group, edit distances)
   distances
 }
@@ -139,6 +144,7 @@ pub fn Tree.threshold_for(self, merges: Count) -> F64 {
 }
 
 fn copy_clusters(nodes: [Node], edit clusters: List<Summary>) {
+  claim identical(clusters, old clusters + leaves_in(nodes))
   claim clusters.size == old clusters.size + clusters_in(nodes)
   claim every dimensions: Int {
     if all_sized(nodes, dimensions) and summaries_sized(old clusters, dimensions) {
@@ -167,8 +173,19 @@ fn list_distances(nodes: [Node], group: Summary, edit distances: List<F64>) {
   proved require all_sized(nodes, group.dimensions())
 
   claim distances.size == old distances.size + clusters_in(nodes)
+  claim every earlier: Leaves {
+    if are_distances(old distances, earlier.clusters, group) {
+      are_distances(distances, earlier.clusters + leaves_in(nodes), group)
+    }
+  }
 
-  for node in nodes {
+  for at, node in nodes {
+    invariant every earlier: Leaves {
+      if are_distances(old distances, earlier.clusters, group) {
+        are_distances(distances, earlier.clusters + leaves_in(nodes[..at]), group)
+      }
+    }
+
     if node.is_cluster() {
       distances.push(node.summary.distance(group))
     } else {
