@@ -83,6 +83,22 @@ pub fn Clusterer.add(edit self, item: Item) fails BadVector {
   claim if (old self).cluster_count() < @max_clusters { @threshold == old @threshold }
   claim @cluster_count() >= (old self).cluster_count() or 4 * @cluster_count() >= 3 * @max_clusters
 
+  // An item that joins a cluster leaves the threshold alone. Any other starts a cluster, and only
+  // coarsens the tree if that's one too many.
+  claim if succeeds {
+    if (old self).would_join(item) {
+      @threshold == old @threshold and @cluster_count() == (old self).cluster_count()
+    } else if (old self).cluster_count() < @max_clusters {
+      @cluster_count() == (old self).cluster_count() + 1
+    } else {
+      @cluster_count() == (3 * @max_clusters + 3) / 4
+        and last coarsen returned raised
+        and raised == @threshold
+    }
+  }
+
+  claim before coarsen(_, from, _) { from == old @threshold }
+
   group = @summary_of(item)
 
   // No count in the tree is above this one, so it's the only one that could overflow.
@@ -151,6 +167,12 @@ fn Clusterer.summary_of(self, item: Item) -> Summary fails BadVector {
   if vector.size != @dimensions { fail :wrong_length(@dimensions, vector.size) }
   if vector.find_where(value => not value.is_finite()) is some(at) { fail :not_finite(at) }
   Summary.of(vector)
+}
+
+// Only claims use this, since it copies the tree.
+fn Clusterer.would_join(self, item: Item) -> Bool fails BadVector {
+  var tree = copy @tree
+  @count < Int.max_value() and tree.try_merge(@summary_of(item), @threshold)
 }
 
 fn too_many_items() -> never { panic("the count of items has to fit in an Int") }

@@ -20,10 +20,31 @@ pub fn coarsen(edit tree: Tree, threshold: F64, target: Count) -> F64 {
   claim result >= threshold and tree.is_within(result)
   claim tree.size == min(old tree.size, target) and tree.items() == (old tree).items()
 
+  // There's only a rebuild while the tree is too large, and each one's rise is limited.
+  claim before rebuild(full, raised, _) {
+    full.size > target
+      and if rebuild.calls.size < finite_rounds {
+        if last rebuild(_, previous, _) returned _ {
+          may_follow(raised, previous, growth_after(rebuild.calls.size), full)
+        } else {
+          may_follow(raised, threshold, first_growth, full)
+        }
+      }
+  }
+
+  claim if last rebuild(_, raised, _) returned _ { result == raised } else { result == threshold }
+
   var raised = threshold, growth = first_growth
-  for _ in 0..finite_rounds {
+  for round in 0..finite_rounds {
+    invariant rebuild.calls.size == round and identical(growth, growth_after(round))
+    invariant if last rebuild(_, previous, _) returned _ {
+      identical(raised, previous)
+    } else {
+      identical(raised, threshold) and round == 0
+    }
+
     if tree.size <= target { break }
-    raised = next_threshold(raised, growth, tree.threshold_for(tree.size - target))
+    raised = next_threshold(tree, raised, growth, tree.size - target)
     rebuild(edit tree, raised, target)
     growth *= growth
   }
@@ -36,11 +57,24 @@ pub fn coarsen(edit tree: Tree, threshold: F64, target: Count) -> F64 {
   raised
 }
 
-fn next_threshold(threshold: F64, growth: F64, estimate: F64) -> F64 {
-  claim if threshold >= 0.0 { result >= threshold }
+spec fn growth_after(rounds: Int) -> F64 {
+  if rounds <= 0 { return first_growth }
+  growth = growth_after(rounds - 1)
+  growth * growth
+}
+
+// A threshold can only rise by more than its growth to just what two of the clusters need to merge.
+spec fn may_follow(raised: F64, previous: F64, growth: F64, tree: Tree) -> Bool {
+  raised == previous or raised == previous * growth + smallest_step or tree.has_pair_costing(raised)
+}
+
+fn next_threshold(tree: Tree, threshold: F64, growth: F64, merges: Count) -> F64 {
+  claim if threshold >= 0.0 {
+    result >= threshold and may_follow(result, threshold, growth, tree)
+  }
 
   least = threshold * growth + smallest_step
-  threshold.max_ignoring_nan(least).max_ignoring_nan(estimate)
+  threshold.max_ignoring_nan(least).max_ignoring_nan(tree.threshold_for(merges))
 }
 
 // Inserts every cluster again, but stops merging once only `target` would be left. Where many pairs

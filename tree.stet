@@ -41,6 +41,9 @@ pub spec fn Tree.nodes(self) -> Int {
 // Says whether every cluster's radius is at most the limit.
 pub spec fn Tree.is_within(self, limit: F64) -> Bool { all_within(@top, limit) }
 
+// Says whether this is the lowest threshold at which some two sibling clusters may merge.
+pub spec fn Tree.has_pair_costing(self, cost: F64) -> Bool { pair_costs(@top, cost) }
+
 // Says whether the group has the tree's dimensions, and adding it would overflow no count.
 pub spec fn Tree.can_take(self, group: Summary) -> Bool {
   group.dimensions() == @dimensions and @items() + group.count <= Int.max_value()
@@ -137,6 +140,8 @@ pub fn Tree.remove_all(edit self) -> List<Summary> {
 
 // Estimates the lowest threshold at which rebuilding the tree would merge that many clusters.
 pub fn Tree.threshold_for(self, merges: Count) -> F64 {
+  claim result == 0.0 or @has_pair_costing(result)
+
   var costs = List<F64>()
   list_merge_costs(@top, edit costs)
   costs.sort_by(cost => cost)
@@ -227,6 +232,9 @@ fn move_clusters(take nodes: List<Node>, edit clusters: List<Summary>) {
 // left to right, so only the earlier ones count.
 fn list_merge_costs(nodes: [Node], edit costs: List<F64>) {
   proved require can_be_siblings(nodes)
+
+  claim costs.size >= old costs.size and identical(costs[..old costs.size], old costs)
+  claim every i in old costs.size..costs.size { pair_costs(nodes, costs[i]) }
 
   for at, node in nodes {
     if not node.is_cluster() {
