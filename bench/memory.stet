@@ -1,0 +1,60 @@
+// Runs long streams through a build of the package, under the memory limit that README.md gives.
+import birch { Clusterer }
+import random { Rng }
+import tasks
+
+// These keep filling the tree. The last leaves branches with few children, which takes most memory.
+type Shape = rising | widening | heavy_tailed | exponential
+
+data Stream { shape: Shape, dimensions: Int, budget: Int, items: Int }
+
+fn as_is(vector: [F64]) -> List<F64> { vector }
+
+fn Stream.vector_at(self, at: Int, edit rng: Rng) -> List<F64> {
+  List.filled_by(@dimensions, _ => match @shape {
+    :rising => F64(at)
+    :widening => F64(at) * rng.float()
+    :heavy_tailed => rng.normal() / rng.normal()
+    :exponential => (600.0 * F64(at) / F64(@items) - 300.0).exp()
+  })
+}
+
+fn Stream.fits_in(self, memory: Int) -> Bool {
+  tasks.isolated(tasks.Limits { memory }, () => {
+    var rng = random.new(1)
+    var clusterer = Clusterer<[F64]>.new(as_is, @dimensions, @budget)
+    for at in 0..@items { clusterer.add(@vector_at(at, edit rng)) }
+  }) catch tasks.StopReport { reason: :memory, .. } {
+    return false
+  }
+
+  true
+}
+
+fn main() -> u8 {
+  var code: u8 = 0
+  for shape in Shape.all {
+    for (dimensions, budget, items) in [
+      (1, 1000, 1_000_000),
+      (3, 1000, 1_000_000),
+      (3, 20_000, 400_000),
+      (128, 300, 30_000),
+    ] {
+      stream = Stream { shape, dimensions, budget, items }
+
+      // A coordinate takes 16 bytes, and there are at most 4/3 as many nodes as clusters. So in
+      // many dimensions, this has no room for a rebuild that copies the clusters.
+      if not stream.fits_in(budget * (350 + 22 * dimensions)) {
+        Console.print("{stream} took too much memory")
+        code = 1
+      }
+
+      if stream.fits_in(budget * (64 + 16 * dimensions)) {
+        Console.print("{stream} fitted in less than its clusters take, so the limit isn't enforced")
+        code = 1
+      }
+    }
+  }
+
+  code
+}
