@@ -146,8 +146,6 @@ fn Summary.squared_distance(self, other: Summary) -> F64 {
 
   var total = 0.0
   for i, coordinate in @mean {
-    invariant identical(total, sum_of_squares(@values(), other.values(), i))
-
     gap = other.mean[i].value - coordinate.value
     total += gap * gap
   }

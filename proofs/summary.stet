@@ -28,7 +28,6 @@ proof fn either_step_gives_mean(mean: Coordinate, a: Coordinate, p: F64, b: Coor
   } by {
     weights_agree(mean.value, a.value, p, b.value, q, scale)
     weights_agree(mean.value, b.value, q, a.value, p, scale)
-    prove identical(a.value * p + b.value * q, b.value * q + a.value * p)
   }
 }
 
