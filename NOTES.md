@@ -10,7 +10,9 @@
 2. A cluster's centre and radius are those of its items, up to rounding. So the centres, weighted by count, average to the mean of my data.
 3. I never get more clusters than my budget, and memory doesn't grow with the length of the stream.
 4. A vector with the wrong length or a value that isn't finite is refused, and changes nothing. Every other vector is accepted.
-5. No cluster's radius is above the threshold, and the threshold only rises when the tree is full.
+5. No cluster's radius is above the threshold, and the threshold only rises when the tree is full and my item joins no cluster.
+6. `nearest` gives me the position in `clusters()` of the nearest centre, and its distance.
+7. Every call ends, and no vector makes one panic.
 
 ## Other rules
 - Two groups merge only if their joint radius is within the threshold and their centres are at most twice the threshold apart. So a large cluster can't swallow a far item.

@@ -38,10 +38,11 @@ demo/palette.stet reduces a picture to 16 colours, and demo/monitor.stet discove
 - Distances are Euclidean, so scale your vector's values to be comparable.
 - The clusters depend on the order of the items, and an item's nearest centre may not be the one that absorbed it.
 - The budget is a limit and not a goal. Once it has been reached, you have between three quarters of it and all of it. One natural group may be spread over several clusters.
+- Give a budget of at least twice the number of groups that you expect. If they take more than about 60% of it, coarsening may merge two that are far apart.
 - A far outlier gets a cluster of its own, and clusters never split again. So filter out wild readings, or leave room for them in the budget, or they will push your ordinary clusters together.
 
 ## Memory and speed
-Memory depends on the budget and the dimensions, and not on the length of the stream. A rebuild moves the summaries and doesn't copy them, so it only adds a list of them and a list of distances. With that included, a cluster measured about 240 bytes in 3 dimensions, and 2.5 KB in 128.
+Memory depends on the budget and the dimensions, and not on the length of the stream. A rebuild moves the summaries and doesn't copy them, so it only adds a list of them and a list of distances. With that included, a cluster measured about 240 bytes in 3 dimensions, and 2.5 KB in 128. The order of the items can raise that, so allow 350 bytes for each cluster in the budget, and 22 more for each of its dimensions.
 
 bench/main.stet measured these times on one core:
 
@@ -55,20 +56,29 @@ bench/main.stet measured these times on one core:
 Those are averages. The `add` that overfills the tree waits for it to be rebuilt, usually one to three times.
 
 ## What's proved
-These hold for every call that returns.
+`add`, `clusters` and `nearest` always end, if your `to_vector` does. Inside the package, no index can be out of range, no two lengths can differ and no cluster's count can overflow. What can still panic is under "What's checked at run time". The rest of these hold for every call that returns.
+- `new` keeps the arguments that you give it, and no call changes `to_vector`, `dimensions` or the budget.
 - `add` accepts an item exactly when its vector has the right length and finite values. A refusal changes nothing.
-- The clusters' counts add up to the number of items accepted, however often the tree coarsens.
+- The clusters' counts add up to the number of items accepted, however often the tree coarsens. No cluster is empty, and each centre has `dimensions` values.
 - There are never more clusters than the budget between calls, nor more than 4/3 as many nodes in the tree.
-- No cluster's reported radius is above the threshold. The threshold never falls, and only rises when the tree is full.
-- Coarsening leaves at least three quarters of the budget in use.
-- `nearest` gives the index of a cluster whenever there is one and the vector is accepted.
+- Merging two groups gives the mean of their centres, weighted by count. On each axis, that's to 14 digits of the largest value that any centre has had there, if that's between 1e-30 and 1e30. This covers one merge, and not how errors add up over many.
+- No cluster's reported radius is above the threshold. The threshold never falls, and only rises when the tree is full and the search finds no cluster for the item to join.
+- Coarsening leaves three quarters of the budget in use, rounded up, and stops rebuilding once it's there. Each rebuild raises the threshold either by a step, or to just what two neighbours in the tree need to merge. The step's factor starts at 1.01 and is squared each time, so an 18th rebuild has an infinite threshold. That the neighbours are well chosen is only tested.
+- `nearest` refuses what `add` would, and otherwise finds a cluster if there is one. Its `index` is that of the first of the nearest centres in `clusters()`, and its `distance` is that centre's Euclidean distance. This leaves out a centre that's more than about 1e154 away, or less than 1e-140 and not at the item itself.
 
-The proofs are checked for the item types in this folder's programs.
+The proofs are checked for the item types in this folder's programs, and trust Stet's standard library.
+
+## What's checked at run time
+Each of these panics if it fails, as does running out of memory or stack.
+- `new` needs `dimensions` and `max_clusters` of at least 1, and a `threshold` that isn't negative or NaN.
+- `add` can't accept more than 2^63 - 1 items.
+- Every merge checks that the new centre is finite, so you never get one that isn't. No input is known to fail that, and the tests try the largest floats.
+- The standard library's `hypot` has to return a length, and not NaN.
 
 ## What's only tested
-- Each item goes into exactly one cluster, whose centre and radius are those of its items up to rounding. So the weighted centres average to the data's mean. The tests include data far from the origin, and the largest and smallest floats.
-- `nearest` finds the nearest centre.
-- Memory in bytes stays bounded, the tree stays balanced, and coarsening always ends.
+- Each item goes into exactly one cluster, whose centre and radius are those of its items up to rounding. So the weighted centres average to the data's mean. The tests follow each of 4,096 items through trees of three levels or more, and include data far from the origin, and the largest and smallest floats.
+- With a budget below 16, an item joins its nearest cluster whenever the threshold allows. In a larger tree the search may miss it.
+- The clusters stay tight. On the tests' streams, the threshold never rises to more than 1.6 times the old one or what a search of every pair would need, whichever is larger. The clusters of a square have a typical radius within 25% of a grid's with the same budget.
+- `nearest` finds the nearest centre at the distances that its proof leaves out.
+- Memory stays within the bytes given above, with budgets from 300 to 20,000 and on streams of up to 1,000 times the budget. The tree stays balanced, so it needs little stack.
 - Well separated groups are found, even if they're rare or come late.
-
-The arguments of `new` are checked at run time: it panics if `dimensions` or `max_clusters` is below 1, or `threshold` is negative or NaN.
