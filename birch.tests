@@ -264,3 +264,14 @@ test "a stream that keeps filling the tree stays within a fixed amount of memory
 
   expect accepted == budget * 20
 }
+
+test "values that keep halving stay within the memory that README.md gives" {
+  budget = 1000
+  accepted = tasks.isolated(tasks.Limits { memory: budget * (350 + 22) }, () => {
+    var clusterer = Clusterer<List<F64>>.new(as_is, dimensions: 1, max_clusters: budget)
+    for i in 0..budget { clusterer.add([0.5.powi(i)]) }
+    clusterer.count
+  })
+
+  expect accepted == budget
+}
