@@ -42,7 +42,7 @@ demo/palette.stet reduces a picture to 16 colours, and demo/monitor.stet discove
 - A far outlier gets a cluster of its own, and clusters never split again. So filter out wild readings, or leave room for them in the budget, or they will push your ordinary clusters together.
 
 ## Memory and speed
-Memory depends on the budget and the dimensions, and not on the length of the stream. A rebuild moves the summaries and doesn't copy them, so it only adds a list of them and a list of distances. With that included, a cluster measured about 240 bytes in 3 dimensions, and 2.5 KB in 128. The order of the items can raise that, so allow 350 bytes for each cluster in the budget, and 22 more for each of its dimensions.
+Memory depends on the budget and the dimensions, and not on the length of the stream. A rebuild moves the summaries and doesn't copy them, so it only adds a list of them and a list of distances. With that included, a cluster measured about 240 bytes in 3 dimensions, and 2.5 KB in 128. The order of the items can raise that, so allow 350 bytes for each cluster and 22 more for each of its dimensions, for the budget and 10 clusters more.
 
 bench/main.stet measured these times on one core:
 
@@ -80,5 +80,5 @@ Each of these panics if it fails, as does running out of memory or stack.
 - With a budget below 16, an item joins its nearest cluster whenever the threshold allows. In a larger tree the search may miss it.
 - The clusters stay tight. On the tests' streams, the threshold never rises to more than 1.6 times the old one or what a search of every pair would need, whichever is larger. The clusters of a square have a typical radius within 25% of a grid's with the same budget.
 - `nearest` finds the nearest centre at the distances that its proof leaves out.
-- Memory stays within the bytes given above, with budgets from 300 to 20,000 and on streams of up to 1,000 times the budget. The tree stays balanced, so it needs little stack.
+- Memory stays within the bytes given above, with budgets from 1 to 20,000, on values that rise or fall steeply, and on streams of up to 1,000 times the budget. The tree stays balanced, so it needs little stack.
 - Well separated groups are found, even if they're rare or come late.

@@ -1,0 +1,26 @@
+// Checks the memory that README.md gives. bench/memory.stet does that for much longer streams.
+import random
+import tasks
+import ./streams { new_clusterer }
+
+// How fast a stream spreads or closes in decides how lopsided its splits are, and on which side.
+test "memory stays within its bound however fast the values rise or fall" {
+  ratio = each(0.5, 0.7, 0.9, 1.0, 1.1, 1.4, 2.0)
+  scatter = each(0.0, 1.0)
+  (budget, dimensions) = each((600, 1), (600, 3), (300, 17), (16, 129), (1, 4097))
+  items = budget * 3 / 2 + 1
+
+  limits = tasks.Limits { memory: (budget + 10) * (350 + 22 * dimensions) }
+  accepted = tasks.isolated(limits, () => {
+    var rng = random.new(1), clusterer = new_clusterer(dimensions, budget)
+    for at in 0..items {
+      clusterer.add(
+        List.filled_by(dimensions, _ => ratio.powi(at) * (1.0 + scatter * rng.normal()))
+      )
+    }
+
+    clusterer.count
+  })
+
+  expect accepted == items
+}
