@@ -420,5 +420,8 @@ fn branch_of(take children: List<Node>) -> Node {
 
   var summary = children[0].summary
   for child in children[1..] { summary.absorb(child.summary) }
+
+  // The first half of a split would otherwise keep room for both, and it may never grow again.
+  children.shrink_to_fit()
   Node { summary, children }
 }
