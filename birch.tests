@@ -275,3 +275,8 @@ test "values that keep halving stay within the memory that README.md gives" {
 
   expect accepted == budget
 }
+
+test "the nearest cluster is found even if every distance is beyond the largest float" {
+  clusterer = clustered([[-1.7e308], [-1e308]], 2)
+  expect clusterer.nearest([1e308]) == Nearest { index: 1, distance: F64.infinity() }
+}
