@@ -280,3 +280,32 @@ test "the nearest cluster is found even if every distance is beyond the largest 
   clusterer = clustered([[-1.7e308], [-1e308]], 2)
   expect clusterer.nearest([1e308]) == Nearest { index: 1, distance: F64.infinity() }
 }
+
+// A power of two changes no digits, so the textbook distance can judge the scaled-down vectors.
+fn nearest_when_scaled_down(clusters: [Cluster], vector: [F64]) -> Int {
+  small = vector.map(value => value.ldexp(-1023))
+  clusters.find_min_by(cluster => {
+    plain.distance(cluster.centre.map(value => value.ldexp(-1023)), small)
+  }) else panic("there are clusters")
+}
+
+test "among the largest floats, nearest and add both choose the nearest cluster" {
+  dimensions = each(1, 2, 8, 64)
+  budget = each(4, 15)
+  var rng = random.new(9)
+  vectors = List.filled_by(100, _ => {
+    List.filled_by(dimensions, _ => (2.0 * rng.float() - 1.0) * F64.max_value())
+  })
+
+  var clusterer = clustered(vectors[..1], budget)
+  for vector in vectors[1..] {
+    (before, threshold) = (clusterer.clusters(), clusterer.threshold)
+    nearest = nearest_when_scaled_down(before, vector)
+    expect clusterer.nearest(vector)?.index == nearest
+
+    clusterer.add(vector)
+    if clusterer.threshold == threshold and clusterer.cluster_count() == before.size {
+      expect clusterer.clusters()[nearest].count == before[nearest].count + 1
+    }
+  }
+}
