@@ -137,9 +137,14 @@ pub fn Clusterer.nearest(self, item: Item) -> Nearest? fails BadVector {
 
   claim if succeeds and result is some(found) { found.is_nearest_in(@clusters(), @to_vector(item)) }
 
-  distances = @tree.distances(@summary_of(item))
+  group = @summary_of(item)
+  distances = @tree.distances(group)
   index = try distances.find_min_by(distance => distance)
-  Nearest { index, distance: distances[index] }
+  if distances[index].is_finite() { return Nearest { index, distance: distances[index] } }
+
+  // Every distance overflowed, so they don't say which cluster is nearest.
+  least_remote = try @tree.clusters().find_min_by(cluster => cluster.remoteness(group))
+  Nearest { index: least_remote, distance: F64.infinity() }
 }
 
 // Says whether this has its own cluster's distance, every earlier cluster is farther, and no later

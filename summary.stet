@@ -10,6 +10,9 @@ part proofs/summary
 type Coordinate { value: F64, residue: F64 }
   claim @value.is_finite()
 
+// No distance overflows at this scale, in as many dimensions as a list can hold.
+const overflow_scale = 1e-10
+
 pub type Count = Int where it >= 1
 
 // `radius` is the root mean square of the vectors' distances from their mean.
@@ -22,6 +25,8 @@ pub spec fn Summary.values(self) -> [F64] { @mean.map(coordinate => coordinate.v
 // The textbook distance between two vectors, or none if its squares would overflow or underflow.
 pub spec fn plain_distance(a: [F64], b: [F64]) -> F64? {
   opaque
+
+  claim if result is some(distance) { distance.is_finite() }
 
   squares = sum_of_squares(a, b, a.size)
   if 1e-280 <= squares <= F64.max_value() { squares.sqrt() } else if a == b { 0.0 } else { none }
@@ -62,6 +67,14 @@ pub fn Summary.distance(self, other: Summary) -> F64 {
 
   squared = @squared_distance(other)
   if is_accurate(squared) { squared.sqrt() } else { @scaled_distance(other, 1.0) }
+}
+
+// Returns a key that orders groups by their distance from another, even if the distances overflow.
+pub fn Summary.remoteness(self, other: Summary) -> (F64, F64) {
+  proved require @dimensions() == other.dimensions()
+
+  distance = @distance(other)
+  (distance, if distance.is_finite() { 0.0 } else { @scaled_distance(other, overflow_scale) })
 }
 
 // Returns the radius that the two groups would have together.

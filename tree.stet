@@ -250,7 +250,7 @@ fn nearest_node(nodes: [Node], group: Summary) -> Size? {
 
   claim if result is some(at) { at < nodes.size } else { nodes.size == 0 }
 
-  nodes.find_min_by(node => node.summary.distance(group))
+  nodes.find_min_by(node => node.summary.remoteness(group))
 }
 
 fn Node.is_cluster(self) -> Bool { @children.is_empty() }
@@ -329,7 +329,7 @@ fn by_distance(nodes: [Node], group: Summary) -> List<Size> {
 
   claim every at in result { at < nodes.size }
 
-  distances = nodes.map(node => node.summary.distance(group))
+  distances = nodes.map(node => node.summary.remoteness(group))
   var positions: List<Size> = List.filled_by(nodes.size, at => at)
   positions.sort_by(at => distances[at])
   positions
