@@ -309,3 +309,14 @@ test "among the largest floats, nearest and add both choose the nearest cluster"
     }
   }
 }
+
+test "200 distinct vectors of very different sizes are kept exactly, with a budget of 400" {
+  var rng = random.new(1)
+  sites = List.filled_by(200, _ => {
+    size = (20.0 * rng.float()).exp()
+    List.filled_by(2, _ => size * rng.normal())
+  })
+
+  clusterer = clustered(List.filled_by(6000, _ => sites[rng.below(sites.size)]), 400)
+  expect clusterer.clusters().filter(cluster => cluster.radius > 0.0).sum(each => each.count) == 0
+}
