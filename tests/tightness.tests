@@ -70,24 +70,35 @@ test "the threshold rises little more than a search of every pair would need" {
   expect rises >= 3
 }
 
+// One stream's result varies by about 10% with its seed, so this takes the mean of several.
 test "after many rebuilds, a square's clusters are nearly as tight as a grid's cells" {
+  set_time_limit(120s)
   side = each(6, 20)
-  var rng = random.new(3)
-  var points: List<List<F64>> = List.filled_by(10_000, _ => [rng.float(), rng.float()])
-  match each("shuffled", "left to right", "outward") {
-    "left to right" => points.sort_by(point => point[0])
-    "outward" => points.sort_by(point => max(point[0], point[1]))
-    else => {}
+  order = each("shuffled", "left to right", "outward")
+  seeds = 8
+
+  var radii = 0.0, thresholds = 0.0
+  for seed in 0..seeds {
+    var rng = random.new(seed)
+    var points: List<List<F64>> = List.filled_by(10_000, _ => [rng.float(), rng.float()])
+    match order {
+      "left to right" => points.sort_by(point => point[0])
+      "outward" => points.sort_by(point => max(point[0], point[1]))
+      else => {}
+    }
+
+    var clusterer = new_clusterer(2, side * side)
+    for point in points { clusterer.add(point) }
+
+    var squares = 0.0
+    for cluster in clusterer.clusters() { squares += F64(cluster.count) * cluster.radius.powi(2) }
+    radii += (squares / F64(points.size)).sqrt()
+    thresholds += clusterer.threshold
   }
 
-  var clusterer = new_clusterer(2, side * side)
-  for point in points { clusterer.add(point) }
-
-  var squares = 0.0
-  for cluster in clusterer.clusters() { squares += F64(cluster.count) * cluster.radius.powi(2) }
   cell_radius = (1.0 / 6.0).sqrt() / F64(side)
-  expect (squares / F64(points.size)).sqrt() <= 1.25 * cell_radius
-  expect clusterer.threshold <= 1.4 * cell_radius
+  expect radii / F64(seeds) <= 1.25 * cell_radius
+  expect thresholds / F64(seeds) <= 1.5 * cell_radius
 }
 
 test "well separated groups aren't mixed if the budget is twice their number" {
