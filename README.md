@@ -38,7 +38,7 @@ demo/palette.stet reduces a picture to 16 colours, and demo/monitor.stet discove
 - Distances are Euclidean, so scale your vector's values to be comparable.
 - The clusters depend on the order of the items, and an item's nearest centre may not be the one that absorbed it.
 - The budget is a limit and not a goal. Once it has been reached, you have between three quarters of it and all of it. One natural group may be spread over several clusters.
-- Give a budget of at least twice the number of groups that you expect. If they take more than about 60% of it, coarsening may merge two that are far apart.
+- Give a budget of at least twice the number of groups that you expect. Coarsening always frees a quarter of it, so it has to merge far-apart groups if they take more than three quarters, and it may if they take more than about two thirds.
 - A far outlier gets a cluster of its own, and clusters never split again. So filter out wild readings, or leave room for them in the budget, or they will push your ordinary clusters together.
 
 ## Memory and speed
@@ -63,7 +63,7 @@ Those are averages. The `add` that overfills the tree waits for it to be rebuilt
 - There are never more clusters than the budget between calls, nor more than 4/3 as many nodes in the tree.
 - Merging two groups gives the mean of their centres, weighted by count. On each axis, that's to 14 digits of the largest value that any centre has had there, if that's between 1e-30 and 1e30. This covers one merge, and not how errors add up over many.
 - No cluster's reported radius is above the threshold. The threshold never falls, and only rises when the tree is full and the search finds no cluster for the item to join.
-- Coarsening leaves three quarters of the budget in use, rounded up, and stops rebuilding once it's there. Each rebuild raises the threshold either by a step, or to just what two neighbours in the tree need to merge. The step's factor starts at 1.01 and is squared each time, so an 18th rebuild has an infinite threshold. That the neighbours are well chosen is only tested.
+- Coarsening leaves three quarters of the budget in use, rounded up, and stops rebuilding once it's there. Each rebuild raises the threshold either by a step, or to just what some two clusters need to merge. The step's factor starts at 1.01 and is squared each time, so an 18th rebuild has an infinite threshold. That those two are close is only tested.
 - `nearest` refuses what `add` would, and otherwise finds a cluster if there is one. Its `index` is that of the first of the nearest centres in `clusters()`, and its `distance` is that centre's Euclidean distance. This leaves out a centre that's more than about 1e154 away, or less than 1e-140 and not at the item itself.
 
 The proofs are checked for the item types in this folder's programs, and trust Stet's standard library.
@@ -78,7 +78,7 @@ Each of these panics if it fails, as does running out of memory or stack.
 ## What's only tested
 - Each item goes into exactly one cluster, whose centre and radius are those of its items up to rounding. So the weighted centres average to the data's mean. The tests follow each of 4,096 items through trees of three levels or more, and include data far from the origin, and the largest and smallest floats.
 - With a budget below 16, an item joins its nearest cluster whenever the threshold allows. In a larger tree the search may miss it.
-- The clusters stay tight. On the tests' streams, the threshold never rises to more than 1.6 times the old one or what a search of every pair would need, whichever is larger. The clusters of a square have a typical radius within 25% of a grid's with the same budget.
+- The clusters stay tight. On the tests' streams, the threshold never rises to more than 1.6 times the old one or what a search of every pair would need, whichever is larger. On average, the clusters of a square have a typical radius within 25% of a grid's with the same budget.
 - `nearest` finds the nearest centre at the distances that its proof leaves out, even if they're too large for a float.
 - Memory stays within the bytes given above, with budgets from 1 to 20,000, on values that rise or fall steeply, and on streams of up to 1,000 times the budget. The tree stays balanced, so it needs little stack.
-- Well separated groups are found, even if they're rare or come late.
+- Well separated groups are found, even if they're rare or come late. They stay apart while they take at most two thirds of the budget, even among wild values or values of very different sizes.

@@ -1,6 +1,8 @@
 // Makes room in a full tree, by raising the threshold and rebuilding it from its own clusters.
-import ./summary { Count }
-import ./tree { Tree }
+import random
+import ./neighbours { arrange, has_pair_costing, threshold_for }
+import ./summary { Count, Summary }
+import ./tree { Tree, radii_within, summaries_sized }
 
 // The least that the first rebuild multiplies the threshold by. Each further one squares that, so
 // the threshold soon overtakes any distance even if the estimates are poor.
@@ -21,10 +23,10 @@ pub fn coarsen(edit tree: Tree, threshold: F64, target: Count) -> F64 {
   claim tree.size == min(old tree.size, target) and tree.items() == (old tree).items()
 
   // There's only a rebuild while the tree is too large, and each one's rise is limited.
-  claim before rebuild(full, raised, _) {
+  claim before rebuild(_, full, raised, _) {
     full.size > target
       and if rebuild.calls.size < finite_rounds {
-        if last rebuild(_, previous, _) returned _ {
+        if last rebuild(_, _, previous, _) returned _ {
           may_follow(raised, previous, growth_after(rebuild.calls.size), full)
         } else {
           may_follow(raised, threshold, first_growth, full)
@@ -32,26 +34,34 @@ pub fn coarsen(edit tree: Tree, threshold: F64, target: Count) -> F64 {
       }
   }
 
-  claim if last rebuild(_, raised, _) returned _ { result == raised } else { result == threshold }
+  claim if last rebuild(_, _, raised, _) returned _ {
+    result == raised
+  } else {
+    result == threshold
+  }
 
   var raised = threshold, growth = first_growth
+  var rng = random.new(1)  // With a fixed seed, the same stream always gives the same clusters.
   for round in 0..finite_rounds {
     invariant rebuild.calls.size == round and identical(growth, growth_after(round))
-    invariant if last rebuild(_, previous, _) returned _ {
+    invariant if last rebuild(_, _, previous, _) returned _ {
       identical(raised, previous)
     } else {
       identical(raised, threshold) and round == 0
     }
 
     if tree.size <= target { break }
-    raised = next_threshold(tree, raised, growth, tree.size - target)
-    rebuild(edit tree, raised, target)
+    var clusters = tree.remove_all()
+    arrange(edit clusters, tree.dimensions, edit rng)
+    raised = next_threshold(clusters, raised, growth, clusters.size - target)
+    rebuild(edit tree, clusters, raised, target)
     growth *= growth
   }
 
   if tree.size > target {
     raised = F64.infinity()
-    rebuild(edit tree, raised, target)
+    clusters = tree.remove_all()
+    rebuild(edit tree, clusters, raised, target)
   }
 
   raised
@@ -64,30 +74,36 @@ spec fn growth_after(rounds: Int) -> F64 {
 }
 
 // A threshold can only rise by more than its growth to just what two of the clusters need to merge.
-spec fn may_follow(raised: F64, previous: F64, growth: F64, tree: Tree) -> Bool {
-  raised == previous or raised == previous * growth + smallest_step or tree.has_pair_costing(raised)
+spec fn may_follow(raised: F64, previous: F64, growth: F64, clusters: [Summary]) -> Bool {
+  raised == previous
+    or raised == previous * growth + smallest_step
+    or has_pair_costing(clusters, raised)
 }
 
-fn next_threshold(tree: Tree, threshold: F64, growth: F64, merges: Count) -> F64 {
+fn next_threshold(clusters: [Summary], threshold: F64, growth: F64, merges: Count) -> F64 {
+  proved require merges < clusters.size and summaries_sized(clusters, clusters[0].dimensions())
+
   claim if threshold >= 0.0 {
-    result >= threshold and may_follow(result, threshold, growth, tree)
+    result >= threshold and may_follow(result, threshold, growth, clusters)
   }
 
   least = threshold * growth + smallest_step
-  threshold.max_ignoring_nan(least).max_ignoring_nan(tree.threshold_for(merges))
+  threshold.max_ignoring_nan(least).max_ignoring_nan(threshold_for(clusters, merges))
 }
 
-// Inserts every cluster again, but stops merging once only `target` would be left. Where many pairs
-// are about equally close, as in a grid or in many dimensions, the tree could otherwise collapse.
-fn rebuild(edit tree: Tree, threshold: F64, target: Count) {
-  claim min(old tree.size, target) <= tree.size <= old tree.size
-  claim if threshold == F64.infinity() { tree.size <= target }
-  claim tree.items() == (old tree).items()
-  claim every lower: F64 {
-    if lower <= threshold and (old tree).is_within(lower) { tree.is_within(threshold) }
-  }
+// Fills the emptied tree again, but stops merging once only `target` would be left. Where many
+// pairs are about equally close, as in a grid or in many dimensions, the tree could otherwise
+// collapse.
+fn rebuild(edit tree: Tree, take clusters: List<Summary>, threshold: F64, target: Count) {
+  proved require tree.size == 0 and tree.items() == 0 and summaries_sized(clusters, tree.dimensions)
+  proved require clusters.sum(cluster => cluster.count) <= Int.max_value()
+  proved require tree.is_within(threshold) and radii_within(clusters, threshold)
 
-  clusters = tree.remove_all()
+  claim min(old clusters.size, target) <= tree.size <= old clusters.size
+  claim if threshold == F64.infinity() { tree.size <= target }
+  claim tree.items() == (old clusters).sum(cluster => cluster.count)
+  claim tree.is_within(threshold)
+
   total = clusters.size
   for at, cluster in take clusters {
     // The clusters that are in the tree or still waiting never number fewer than the target.

@@ -41,9 +41,6 @@ pub spec fn Tree.nodes(self) -> Int {
 // Says whether every cluster's radius is at most the limit.
 pub spec fn Tree.is_within(self, limit: F64) -> Bool { all_within(@top, limit) }
 
-// Says whether this is the lowest threshold at which some two sibling clusters may merge.
-pub spec fn Tree.has_pair_costing(self, cost: F64) -> Bool { pair_costs(@top, cost) }
-
 // Says whether the group has the tree's dimensions, and adding it would overflow no count.
 pub spec fn Tree.can_take(self, group: Summary) -> Bool {
   group.dimensions() == @dimensions and @items() + group.count <= Int.max_value()
@@ -138,16 +135,6 @@ pub fn Tree.remove_all(edit self) -> List<Summary> {
   clusters
 }
 
-// Estimates the lowest threshold at which rebuilding the tree would merge that many clusters.
-pub fn Tree.threshold_for(self, merges: Count) -> F64 {
-  claim result == 0.0 or @has_pair_costing(result)
-
-  var costs = List<F64>()
-  list_merge_costs(@top, edit costs)
-  costs.sort_by(cost => cost)
-  costs.first_items(merges).last() else 0.0  // With no pair to merge, any threshold is as good.
-}
-
 fn copy_clusters(nodes: [Node], edit clusters: List<Summary>) {
   claim identical(clusters, old clusters + leaves_in(nodes))
   claim clusters.size == old clusters.size + clusters_in(nodes)
@@ -228,23 +215,6 @@ fn move_clusters(take nodes: List<Node>, edit clusters: List<Summary>) {
   }
 }
 
-// Lists what it would cost each cluster to join one of its siblings. A rebuild inserts them from
-// left to right, so only the earlier ones count.
-fn list_merge_costs(nodes: [Node], edit costs: List<F64>) {
-  proved require can_be_siblings(nodes)
-
-  claim costs.size >= old costs.size and identical(costs[..old costs.size], old costs)
-  claim every i in old costs.size..costs.size { pair_costs(nodes, costs[i]) }
-
-  for at, node in nodes {
-    if not node.is_cluster() {
-      list_merge_costs(node.children, edit costs)
-    } else if nearest_node(nodes[..at], node.summary) is some(sibling) {
-      costs.push(merge_cost(nodes[sibling].summary, node.summary))
-    }
-  }
-}
-
 fn nearest_node(nodes: [Node], group: Summary) -> Size? {
   proved require all_sized(nodes, group.dimensions())
 
@@ -260,7 +230,7 @@ fn Node.is_cluster(self) -> Bool { @children.is_empty() }
 // BIRCH's own test is the merged radius. But one item hardly changes the radius of a million, so
 // by that test alone a large cluster swallows the first items of a new one, however far they are.
 // So the centres also have to be as close as those of two single items would have to be.
-fn merge_cost(a: Summary, b: Summary) -> F64 {
+pub fn merge_cost(a: Summary, b: Summary) -> F64 {
   proved require a.dimensions() == b.dimensions()
 
   max(a.merged_radius(b), a.distance(b) / 2.0)

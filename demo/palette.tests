@@ -8,5 +8,5 @@ test "the picture is redrawn with a palette that fits the budget" {
   text = stdout.out.utf8_lossy()
   lines = text.lines()
   expect lines.size == 2 * (height + 1)
-  expect lines[0] == "398 colours" and lines[height + 1] == "15 colours"
+  expect lines[0] == "398 colours" and lines[height + 1] == "16 colours"
 }

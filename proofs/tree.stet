@@ -36,7 +36,7 @@ spec fn all_sized(nodes: [Node], dimensions: Int) -> Bool {
   every node in nodes { node.summary.dimensions() == dimensions }
 }
 
-spec fn summaries_sized(clusters: [Summary], dimensions: Int) -> Bool {
+pub spec fn summaries_sized(clusters: [Summary], dimensions: Int) -> Bool {
   every cluster in clusters { cluster.dimensions() == dimensions }
 }
 
@@ -50,21 +50,11 @@ spec fn can_join(nodes: [Node], group: Summary) -> Bool {
   all_sized(nodes, group.dimensions()) and items_in(nodes) + group.count <= Int.max_value()
 }
 
-spec fn pair_costs(nodes: [Node], cost: F64) -> Bool {
-  any at, node in nodes {
-    pair_costs(node.children, cost) or any sibling in nodes[..at] {
-      sibling.summary.dimensions() == node.summary.dimensions()
-        and merge_cost(sibling.summary, node.summary) returns _
-        and identical(merge_cost(sibling.summary, node.summary), cost)
-    }
-  }
-}
-
 spec fn all_within(nodes: [Node], limit: F64) -> Bool {
   every node in nodes { node.is_within(limit) }
 }
 
-spec fn radii_within(clusters: [Summary], limit: F64) -> Bool {
+pub spec fn radii_within(clusters: [Summary], limit: F64) -> Bool {
   every cluster in clusters { cluster.radius <= limit }
 }
 

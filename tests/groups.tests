@@ -5,7 +5,8 @@ import ./streams { new_clusterer }
 
 const group_count = 200
 
-// Each group fills a cube with sides of at most 1, and the layouts put the cubes much farther apart.
+// Each group fills a cube with sides of at most 1, and the layouts put the cubes much farther
+// apart.
 const spacing = 1e6
 
 type Layout = even | heavy_tailed | with_outliers | many_sizes | two_hot
