@@ -45,3 +45,8 @@ test "far-apart groups aren't mixed while they take at most two thirds of the bu
   budget = each(300, 400)
   expect items_mixed(layout, dimensions, side, budget, 4000) == 0
 }
+
+test "a long stream from the same groups doesn't end up mixing them" {
+  set_time_limit(120s)
+  expect items_mixed(:many_sizes, 16, 10_000.0, 300, 300_000) == 0
+}
