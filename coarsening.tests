@@ -65,3 +65,18 @@ test "coarsening meets its target, and keeps the count and the mean" (
   expect total.count == points.size
   expect plain.distance(total.centre(), plain.mean(vectors)) <= 1e-12
 }
+
+// Even a small needless rise would compound, since a stream can fill the tree any number of times.
+test "making room among duplicates hardly raises the threshold, however often it's done" (
+  points: List<(i8, i8)>,
+  power: i8,
+) {
+  start = 1.0.ldexp(power)
+  var tree = unmerged_tree([[0.0, 0.0]]), threshold = start
+  for (x, y) in points {
+    for _ in 0..2 { tree.push(Summary.of([F64(x), F64(y)])) }
+    threshold = coarsen(edit tree, threshold, tree.size - 1)
+  }
+
+  expect threshold <= start * (1.0 + 1e-9)
+}
