@@ -17,5 +17,6 @@
 ## Other rules
 - Two groups merge only if their joint radius is within the threshold and their centres are at most twice the threshold apart. So a large cluster can't swallow a far item.
 - The search for a cluster to join isn't exhaustive. So two clusters may have the same centre, and a stream with fewer distinct vectors than the budget may still be coarsened. That blurs some of them if they number more than three quarters of it.
+- Each coarsening raises the threshold, but only in its last digit if the old one is ample. So it doesn't creep up on a long, steady stream.
 - If a vector has both the wrong length and a value that isn't finite, the length is what's reported.
 - No finite value is too large. But a distance or a radius beyond the largest float is reported as infinite, and that cluster's radius and the threshold then stay infinite.

@@ -63,7 +63,7 @@ Those are averages. The `add` that overfills the tree waits for it to be rebuilt
 - There are never more clusters than the budget between calls, nor more than 4/3 as many nodes in the tree.
 - Merging two groups gives the mean of their centres, weighted by count. On each axis, that's to 14 digits of the largest value that any centre has had there, if that's between 1e-30 and 1e30. This covers one merge, and not how errors add up over many.
 - No cluster's reported radius is above the threshold. The threshold never falls, and only rises when the tree is full and the search finds no cluster for the item to join.
-- Coarsening leaves three quarters of the budget in use, rounded up, and stops rebuilding once it's there. Each rebuild raises the threshold either by a step, or to just what some two clusters need to merge. The step's factor starts at 1.01 and is squared each time, so an 18th rebuild has an infinite threshold. That those two are close is only tested.
+- Coarsening leaves three quarters of the budget in use, rounded up, and stops rebuilding once it's there. Each rebuild raises the threshold either by a step, or to just what some two clusters need to merge. The step's factor starts at 1.01 and is squared each time, so an 18th rebuild has an infinite threshold. A step may also be in just the last digit. That those two are close is only tested.
 - `nearest` refuses what `add` would, and otherwise finds a cluster if there is one. Its `index` is that of the first of the nearest centres in `clusters()`, and its `distance` is that centre's Euclidean distance. This leaves out a centre that's more than about 1e154 away, or less than 1e-140 and not at the item itself.
 
 The proofs are checked for the item types in this folder's programs, and trust Stet's standard library.
@@ -81,4 +81,4 @@ Each of these panics if it fails, as does running out of memory or stack.
 - The clusters stay tight. On the tests' streams, the threshold never rises to more than 1.6 times the old one or what a search of every pair would need, whichever is larger. On average, the clusters of a square have a typical radius within 25% of a grid's with the same budget.
 - `nearest` finds the nearest centre at the distances that its proof leaves out, even if they're too large for a float.
 - Memory stays within the bytes given above, with budgets from 1 to 20,000, on values that rise or fall steeply, and on streams of up to 1,000 times the budget. The tree stays balanced, so it needs little stack.
-- Well separated groups are found, even if they're rare or come late. They stay apart while they take at most two thirds of the budget, even among wild values or values of very different sizes.
+- Well separated groups are found, even if they're rare or come late. They stay apart while they take at most two thirds of the budget, even among wild values or values of very different sizes, and on a stream of 1,000 times the budget.

@@ -4,9 +4,14 @@ import ./neighbours { arrange, has_pair_costing, threshold_for }
 import ./summary { Count, Summary }
 import ./tree { Tree, radii_within, summaries_sized }
 
-// The least that the first rebuild multiplies the threshold by. Each further one squares that, so
-// the threshold soon overtakes any distance even if the estimates are poor.
+// The least that the first rebuild multiplies the threshold by, unless that's ample already. Each
+// further one squares that, so the threshold soon overtakes any distance even if the estimates are
+// poor.
 const first_growth = 1.01
+
+// An ample threshold only rises in its last digit. Duplicates can fill the tree again and again, so
+// any more would compound until it merged groups that are far apart.
+const least_growth = 1.0 + F64.epsilon()
 
 // After this many rebuilds, that factor has overflowed, and the threshold can only be infinite.
 const finite_rounds = 17
@@ -76,6 +81,7 @@ spec fn growth_after(rounds: Int) -> F64 {
 // A threshold can only rise by more than its growth to just what two of the clusters need to merge.
 spec fn may_follow(raised: F64, previous: F64, growth: F64, clusters: [Summary]) -> Bool {
   raised == previous
+    or raised == previous * least_growth + smallest_step
     or raised == previous * growth + smallest_step
     or has_pair_costing(clusters, raised)
 }
@@ -87,8 +93,10 @@ fn next_threshold(clusters: [Summary], threshold: F64, growth: F64, merges: Coun
     result >= threshold and may_follow(result, threshold, growth, clusters)
   }
 
-  least = threshold * growth + smallest_step
-  threshold.max_ignoring_nan(least).max_ignoring_nan(threshold_for(clusters, merges))
+  needed = threshold_for(clusters, merges)
+  is_ample = needed * growth < threshold
+  least = threshold * (if is_ample { least_growth } else { growth }) + smallest_step
+  threshold.max_ignoring_nan(least).max_ignoring_nan(needed)
 }
 
 // Fills the emptied tree again, but stops merging once only `target` would be left. Where many
