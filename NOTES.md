@@ -1,6 +1,8 @@
 # Notes
 
 ## Open questions
+- **Should coarsening keep far-apart groups even if that frees less room?** Here it always frees a quarter of the budget, so 13 noisy groups don't stay apart in a budget of 16. It could stop early where the next merge costs far more, but then it would rebuild more often.
+- **Should wild readings be able to push ordinary clusters together?** Here each keeps a cluster, so with a budget of 8, six of them merge a machine's three states into one for good. The BIRCH paper sets outliers aside, but SPEC.md puts every item in a cluster.
 - **What is the budget counted in?** SPEC.md says "a budget on the tree's size". Here it's a number of clusters, which also limits the tree's nodes, and so its bytes.
 - **Who is "the builder"** that chooses branching and threshold growth? Here it's the package's author, so callers can't set them.
 - **What is a radius?** Here it's BIRCH's: the root mean square of the items' Euclidean distances from the centre. So some items lie outside it.
@@ -19,4 +21,5 @@
 - The search for a cluster to join isn't exhaustive. So two clusters may have the same centre, and a stream with fewer distinct vectors than the budget may still be coarsened. That blurs some of them if they number more than three quarters of it.
 - Each coarsening raises the threshold, but only in its last digit if the old one is ample. So it doesn't creep up on a long, steady stream.
 - If a vector has both the wrong length and a value that isn't finite, the length is what's reported.
-- No finite value is too large. But a distance or a radius beyond the largest float is reported as infinite, and that cluster's radius and the threshold then stay infinite.
+- No finite value is too large. But a distance or a radius that rounds beyond the largest float is reported as infinite. If a merge needs one, the threshold stays infinite, and every later item joins a cluster.
+- An item that would move a centre by less than the smallest float, 5e-324, doesn't move it. So the mean of values below about 1e-308 loses digits as the count grows.

@@ -42,15 +42,15 @@ demo/palette.stet reduces a picture to 16 colours, and demo/monitor.stet discove
 - A far outlier gets a cluster of its own, and clusters never split again. So filter out wild readings, or leave room for them in the budget, or they will push your ordinary clusters together.
 
 ## Memory and speed
-Memory depends on the budget and the dimensions, and not on the length of the stream. A rebuild moves the summaries and doesn't copy them, so it only adds a list of them and a list of distances. With that included, a cluster measured about 240 bytes in 3 dimensions, and 2.5 KB in 128. The order of the items can raise that, so allow 350 bytes for each cluster and 22 more for each of its dimensions, for the budget and 10 clusters more.
+Memory depends on the budget and the dimensions, and not on the length of the stream. A rebuild moves the summaries and doesn't copy them, so it only adds a list of them, room to sort it and a list of distances. With that included, a cluster measured about 240 bytes in 3 dimensions, and 2.5 KB in 128. The order of the items can raise that, so allow 350 bytes for each cluster and 22 more for each of its dimensions, for the budget and 10 clusters more.
 
 bench/main.stet measured these times on one core:
 
 | Dimensions | Budget | Time for an item |
 |-:|-:|-:|
-| 3 | 16 | 0.15 µs |
+| 3 | 16 | 0.17 µs |
 | 3 | 256 | 0.3 µs |
-| 8 | 100,000 | 4 µs |
+| 8 | 100,000 | 6 µs |
 | 128 | 1,000 | 6 µs |
 
 Those are averages. The `add` that overfills the tree waits for it to be rebuilt, usually one to three times.
@@ -63,7 +63,7 @@ Those are averages. The `add` that overfills the tree waits for it to be rebuilt
 - There are never more clusters than the budget between calls, nor more than 4/3 as many nodes in the tree.
 - Merging two groups gives the mean of their centres, weighted by count. On each axis, that's to 14 digits of the largest value that any centre has had there, if that's between 1e-30 and 1e30. This covers one merge, and not how errors add up over many.
 - No cluster's reported radius is above the threshold. The threshold never falls, and only rises when the tree is full and the search finds no cluster for the item to join.
-- Coarsening leaves three quarters of the budget in use, rounded up, and stops rebuilding once it's there. Each rebuild raises the threshold either by a step, or to just what some two clusters need to merge. The step's factor starts at 1.01 and is squared each time, so an 18th rebuild has an infinite threshold. A step may also be in just the last digit. That those two are close is only tested.
+- Coarsening leaves three quarters of the budget in use, rounded up, and takes at most 18 rebuilds. Each of the first 17 raises the threshold either by a step, or to just what some two clusters need to merge, and an 18th makes it infinite. The step is at most 1% at first, and that factor is squared each time. That the two clusters are close, and that the step is needed, is only tested.
 - `nearest` refuses what `add` would, and otherwise finds a cluster if there is one. Its `index` is that of the first of the nearest centres in `clusters()`, and its `distance` is that centre's Euclidean distance. This leaves out a centre that's more than about 1e154 away, or less than 1e-140 and not at the item itself.
 
 The proofs are checked for the item types in this folder's programs, and trust Stet's standard library.
@@ -78,6 +78,7 @@ Each of these panics if it fails, as does running out of memory or stack.
 ## What's only tested
 - Each item goes into exactly one cluster, whose centre and radius are those of its items up to rounding. So the weighted centres average to the data's mean. The tests follow each of 4,096 items through trees of three levels or more, and include data far from the origin, and the largest and smallest floats.
 - With a budget below 16, an item joins its nearest cluster whenever the threshold allows. In a larger tree the search may miss it.
+- The threshold doesn't creep up when only duplicates have to merge.
 - The clusters stay tight. On the tests' streams, the threshold never rises to more than 1.6 times the old one or what a search of every pair would need, whichever is larger. On average, the clusters of a square have a typical radius within 25% of a grid's with the same budget.
 - `nearest` finds the nearest centre at the distances that its proof leaves out, even if they're too large for a float.
 - Memory stays within the bytes given above, with budgets from 1 to 20,000, on values that rise or fall steeply, and on streams of up to 1,000 times the budget. The tree stays balanced, so it needs little stack.
