@@ -320,3 +320,14 @@ test "200 distinct vectors of very different sizes are kept exactly, with a budg
   clusterer = clustered(List.filled_by(6000, _ => sites[rng.below(sites.size)]), 400)
   expect clusterer.clusters().filter(cluster => cluster.radius > 0.0).sum(each => each.count) == 0
 }
+
+test "a sensor that always reports a huge 'no data' value doesn't blur the others' readings" {
+  var rng = random.new(1)
+  sites = List.filled_by(200, _ => {
+    size = (20.0 * rng.float()).exp()
+    List.filled_by(2, _ => size * rng.normal()) + [9.97e36]
+  })
+
+  clusterer = clustered(List.filled_by(6000, _ => sites[rng.below(sites.size)]), 400)
+  expect clusterer.clusters().filter(cluster => cluster.radius > 0.0).sum(each => each.count) == 0
+}
