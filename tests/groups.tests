@@ -1,5 +1,5 @@
 // Checks that groups which are far apart stay apart, wherever they lie, if the budget has room.
-import birch { Budget }
+import birch { Budget, Cluster }
 import random { Rng }
 import ./streams { new_clusterer }
 
@@ -9,7 +9,10 @@ const group_count = 200
 // apart.
 const spacing = 1e6
 
-type Layout = even | heavy_tailed | with_outliers | many_sizes | two_hot
+// What some sensors report when they have no reading.
+const no_data = 9.97e36
+
+type Layout = even | heavy_tailed | with_outliers | many_sizes | two_hot | few_blank | most_blank
 
 fn site_of(layout: Layout, group: Int, dimensions: Size, edit rng: Rng) -> List<F64> {
   size = (15.0 * rng.float()).exp()
@@ -21,6 +24,8 @@ fn site_of(layout: Layout, group: Int, dimensions: Size, edit rng: Rng) -> List<
       :with_outliers => if group % 20 == 0 { 1e6 * rng.normal() } else { rng.float() }
       :many_sizes => size * rng.normal()
       :two_hot => F64(Int(axis == group % dimensions or axis == group / dimensions % dimensions))
+      :few_blank => if rng.chance(0.1) { no_data } else { size * rng.normal() }
+      :most_blank => if axis == 0 and group % 5 > 0 { no_data } else { size * rng.normal() }
     },
   )
 }
@@ -49,4 +54,22 @@ test "far-apart groups aren't mixed while they take at most two thirds of the bu
 test "a long stream from the same groups doesn't end up mixing them" {
   set_time_limit(120s)
   expect items_mixed(:many_sizes, 16, 10_000.0, 300, 300_000) == 0
+}
+
+test "a dimension that never varies doesn't affect the clusters, whatever its value" (
+  constant: F64,
+  seed: u16,
+) {
+  if not constant.is_finite() { return }
+  var rng = random.new(seed), near = new_clusterer(3, 40), far = new_clusterer(3, 40)
+  for _ in 0..150 {
+    (x, y) = (rng.normal(), rng.normal())
+    near.add([x, y, 0.0])
+    far.add([x, y, constant])
+  }
+
+  expect far.threshold == near.threshold
+  expect far.clusters() == near.clusters().map(cluster => {
+    Cluster { ..cluster, centre: cluster.centre[..2] + [constant] }
+  })
 }
