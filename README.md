@@ -78,8 +78,9 @@ Each of these panics if it fails, as does running out of memory or stack.
 ## What's only tested
 - Each item goes into exactly one cluster, whose centre and radius are those of its items up to rounding. So the weighted centres average to the data's mean. The tests follow each of 4,096 items through trees of three levels or more, and include data far from the origin, and the largest and smallest floats.
 - With a budget below 16, an item joins its nearest cluster whenever the threshold allows. In a larger tree the search may miss it.
+- A dimension that never varies doesn't affect the clusters, however large its value.
 - The threshold doesn't creep up when only duplicates have to merge.
 - The clusters stay tight. On the tests' streams, the threshold never rises to more than 1.6 times the old one or what a search of every pair would need, whichever is larger. On average, the clusters of a square have a typical radius within 25% of a grid's with the same budget.
 - `nearest` finds the nearest centre at the distances that its proof leaves out, even if they're too large for a float.
 - Memory stays within the bytes given above, with budgets from 1 to 20,000, on values that rise or fall steeply, and on streams of up to 1,000 times the budget. The tree stays balanced, so it needs little stack.
-- Well separated groups are found, even if they're rare or come late. They stay apart while they take at most two thirds of the budget, even among wild values or values of very different sizes, and on a stream of 1,000 times the budget.
+- Well separated groups are found, even if they're rare or come late. They stay apart while they take at most two thirds of the budget, even among wild values, huge "no data" values or values of very different sizes, and on a stream of 1,000 times the budget.

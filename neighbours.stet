@@ -65,9 +65,15 @@ fn sort_and_cut(edit clusters: [Summary], dimensions: Size, edit rng: Rng) -> Si
   }
 
   // The direction is short enough that no position along it overflows.
-  direction = List.filled_by(dimensions, _ => (rng.float() - 0.5) / F64(dimensions))
-  clusters.sort_by(cluster => cluster.position_along(direction))
-  widest_gap(clusters.map(cluster => cluster.position_along(direction)))
+  direction = List.filled_by(dimensions, _ => (rng.float() - 0.5) / (2.0 * F64(dimensions)))
+
+  // Far from the origin, one huge value rounds away the differences on every other axis. So a first
+  // sort finds the median, and the positions that decide the cut are measured from there.
+  guess = clusters[clusters.size / 2].centre()
+  clusters.sort_by(cluster => cluster.position_along(direction, origin: guess))
+  median = clusters[clusters.size / 2].centre()
+  clusters.sort_by(cluster => cluster.position_along(direction, origin: median))
+  widest_gap(clusters.map(cluster => cluster.position_along(direction, origin: median)))
 }
 
 // Returns the index just after the widest gap, where a cut is least likely to divide a group. It

@@ -77,12 +77,15 @@ pub fn Summary.remoteness(self, other: Summary) -> (F64, F64) {
   (distance, if distance.is_finite() { 0.0 } else { @scaled_distance(other, overflow_scale) })
 }
 
-// Returns the dot product of the centre and the direction.
-pub fn Summary.position_along(self, direction: [F64]) -> F64 {
-  proved require @dimensions() == direction.size
+// Returns the dot product of the direction and the step from the origin to the centre.
+pub fn Summary.position_along(self, direction: [F64], origin: [F64]) -> F64 {
+  proved require @dimensions() == direction.size == origin.size
 
   var position = 0.0
-  for i, coordinate in @mean { position += coordinate.value * direction[i] }
+  for i, coordinate in @mean {
+    position += scaled_gap(origin[i], coordinate.value, direction[i])
+  }
+
   position
 }
 
