@@ -331,3 +331,15 @@ test "a sensor that always reports a huge 'no data' value doesn't blur the other
   clusterer = clustered(List.filled_by(6000, _ => sites[rng.below(sites.size)]), 400)
   expect clusterer.clusters().filter(cluster => cluster.radius > 0.0).sum(each => each.count) == 0
 }
+
+test "a very remote item doesn't take nearest past the memory that README.md gives" {
+  (budget, dimensions) = (300, 128)
+  limits = tasks.Limits { memory: (budget + 10) * (350 + 22 * dimensions) }
+  found = tasks.isolated(limits, () => {
+    var rng = random.new(1), clusterer = Clusterer<List<F64>>.new(as_is, dimensions, budget)
+    for _ in 0..budget { clusterer.add(List.filled_by(dimensions, _ => rng.float())) }
+    clusterer.nearest(List.filled(dimensions, F64.max_value()))
+  })
+
+  expect found?.distance == F64.infinity()
+}
