@@ -24,3 +24,28 @@ test "memory stays within its bound however fast the values rise or fall" {
 
   expect accepted == items
 }
+
+type Question = clusters | nearest | nearest_to_remote
+
+test "reading a full tree only adds the memory of the answer" {
+  question = each(Question.all)
+  ratio = each(0.5, 1.0, 2.0)
+  (budget, dimensions) = each((600, 1), (600, 3), (300, 17), (300, 129), (16, 129), (1, 4097))
+
+  answer_size = if question == :clusters { budget * (64 + 10 * dimensions) } else { 0 }
+  limits = tasks.Limits { memory: (budget + 10) * (350 + 22 * dimensions) + answer_size }
+  is_answered = tasks.isolated(limits, () => {
+    var rng = random.new(1), clusterer = new_clusterer(dimensions, budget)
+    for at in 0..budget {
+      clusterer.add(List.filled_by(dimensions, _ => ratio.powi(at) * (1.0 + rng.float())))
+    }
+
+    match question {
+      :clusters => clusterer.clusters().size == budget
+      :nearest => clusterer.nearest(List.filled(dimensions, 0.0)) is not none
+      :nearest_to_remote => clusterer.nearest(List.filled(dimensions, -F64.max_value())) is not none
+    }
+  })
+
+  expect is_answered
+}
