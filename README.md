@@ -42,7 +42,7 @@ demo/palette.stet reduces a picture to 16 colours, and demo/monitor.stet discove
 - A far outlier gets a cluster of its own, and clusters never split again. So filter out wild readings, or leave room for them in the budget, or they will push your ordinary clusters together.
 
 ## Memory and speed
-Memory depends on the budget and the dimensions, and not on the length of the stream. A rebuild moves the summaries and doesn't copy them, so it only adds a list of them, room to sort it and a list of distances. With that included, a cluster measured about 240 bytes in 3 dimensions, and 2.5 KB in 128. The order of the items can raise that, so allow 350 bytes for each cluster and 22 more for each of its dimensions, for the budget and 10 clusters more.
+Memory depends on the budget and the dimensions, and not on the length of the stream. A rebuild moves the summaries and doesn't copy them, so it only adds a list of them, room to sort it and a list of distances. With that included, a cluster measured about 240 bytes in 3 dimensions, and 2.5 KB in 128. The order of the items can raise that, so allow 350 bytes for each cluster and 22 more for each of its dimensions, for the budget and 10 clusters more. That covers `nearest` too. The list that `clusters()` returns is extra, so allow it 64 bytes for each cluster and 10 more for each of its dimensions.
 
 bench/main.stet measured these times on one core:
 

@@ -87,8 +87,8 @@ pub fn Tree.push(edit self, take group: Summary) {
   }
 }
 
-// Returns copies of the clusters, from left to right.
-pub fn Tree.clusters(self) -> List<Summary> {
+// Lends the clusters, from left to right. Copies would take as much memory again as the tree.
+pub fn Tree.clusters(self) -> List<read Summary> {
   claim identical(result, @leaves())
   claim result.size == @size and result.sum(cluster => cluster.count) == @items()
   claim every cluster in result { cluster.dimensions() == @dimensions }
@@ -98,8 +98,9 @@ pub fn Tree.clusters(self) -> List<Summary> {
     }
   }
 
-  var clusters = List<Summary>()
-  copy_clusters(@top, edit clusters)
+  var clusters = List<read Summary>()
+  clusters.reserve(@size)
+  list_clusters(@top, edit clusters)
   clusters
 }
 
@@ -135,7 +136,9 @@ pub fn Tree.remove_all(edit self) -> List<Summary> {
   clusters
 }
 
-fn copy_clusters(nodes: [Node], edit clusters: List<Summary>) {
+fn list_clusters(nodes: [Node], edit clusters: List<read Summary>) {
+  from nodes
+
   claim identical(clusters, old clusters + leaves_in(nodes))
   claim clusters.size == old clusters.size + clusters_in(nodes)
   claim every dimensions: Int {
@@ -156,7 +159,7 @@ fn copy_clusters(nodes: [Node], edit clusters: List<Summary>) {
     if node.is_cluster() {
       clusters.push(node.summary)
     } else {
-      copy_clusters(node.children, edit clusters)
+      list_clusters(node.children, edit clusters)
     }
   }
 }
