@@ -27,15 +27,19 @@ pub fn coarsen(edit tree: Tree, threshold: F64, target: Count) -> F64 {
   claim result >= threshold and tree.is_within(result)
   claim tree.size == min(old tree.size, target) and tree.items() == (old tree).items()
 
-  // There's only a rebuild while the tree is too large, and each one's rise is limited.
+  // There's only a rebuild while the tree is too large, and each one's rise is limited. These are
+  // README.md's numbers and not the constants above, so that a slip in one of those is caught.
+  claim rebuild.calls.size <= 18
   claim before rebuild(_, full, raised, _) {
     full.size > target
-      and if rebuild.calls.size < finite_rounds {
+      and if rebuild.calls.size < 17 {
         if last rebuild(_, _, previous, _) returned _ {
           may_follow(raised, previous, growth_after(rebuild.calls.size), full)
         } else {
-          may_follow(raised, threshold, first_growth, full)
+          may_follow(raised, threshold, growth_after(0), full)
         }
+      } else {
+        raised == F64.infinity()
       }
   }
 
@@ -73,7 +77,7 @@ pub fn coarsen(edit tree: Tree, threshold: F64, target: Count) -> F64 {
 }
 
 spec fn growth_after(rounds: Int) -> F64 {
-  if rounds <= 0 { return first_growth }
+  if rounds <= 0 { return 1.01 }
   growth = growth_after(rounds - 1)
   growth * growth
 }
@@ -81,8 +85,8 @@ spec fn growth_after(rounds: Int) -> F64 {
 // A threshold can only rise by more than its growth to just what two of the clusters need to merge.
 spec fn may_follow(raised: F64, previous: F64, growth: F64, clusters: [Summary]) -> Bool {
   raised == previous
-    or raised == previous * least_growth + smallest_step
-    or raised == previous * growth + smallest_step
+    or raised == previous * (1.0 + F64.epsilon()) + 5e-324
+    or raised == previous * growth + 5e-324
     or has_pair_costing(clusters, raised)
 }
 
