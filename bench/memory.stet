@@ -1,5 +1,6 @@
 // Runs long streams through a build of the package, under the memory limit that README.md gives.
 import birch { Clusterer }
+import cores
 import random { Rng }
 import tasks
 
@@ -31,8 +32,20 @@ fn Stream.fits_in(self, memory: Int) -> Bool {
   true
 }
 
+// Returns what's wrong with the stream's use of memory, if anything is.
+fn Stream.problem(self) -> Text? {
+  // A coordinate takes 16 bytes, and there are at most 4/3 as many nodes as clusters. So in many
+  // dimensions, this has no room for a rebuild that copies the clusters.
+  if not @fits_in(@budget * (350 + 22 * @dimensions)) { return "{self} took too much memory" }
+  if @fits_in(@budget * (64 + 16 * @dimensions)) {
+    return "{self} fitted in less than its clusters take, so the limit isn't enforced"
+  }
+
+  none
+}
+
 fn main() -> u8 {
-  var code: u8 = 0
+  var streams = List<Stream>()
   for shape in Shape.all {
     for (dimensions, budget, items) in [
       (1, 1000, 1_000_000),
@@ -40,21 +53,11 @@ fn main() -> u8 {
       (3, 20_000, 400_000),
       (128, 300, 30_000),
     ] {
-      stream = Stream { shape, dimensions, budget, items }
-
-      // A coordinate takes 16 bytes, and there are at most 4/3 as many nodes as clusters. So in
-      // many dimensions, this has no room for a rebuild that copies the clusters.
-      if not stream.fits_in(budget * (350 + 22 * dimensions)) {
-        Console.print("{stream} took too much memory")
-        code = 1
-      }
-
-      if stream.fits_in(budget * (64 + 16 * dimensions)) {
-        Console.print("{stream} fitted in less than its clusters take, so the limit isn't enforced")
-        code = 1
-      }
+      streams.push(Stream { shape, dimensions, budget, items })
     }
   }
 
-  code
+  problems = cores.map(streams, stream => stream.problem()).filter_map(problem => problem)
+  for problem in problems { Console.print(problem) }
+  if problems.is_empty() { 0 } else { 1 }
 }
