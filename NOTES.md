@@ -2,7 +2,8 @@
 
 ## Open questions
 - **Should coarsening keep far-apart groups even if that frees less room?** Here it always frees a quarter of the budget, so 13 noisy groups don't stay apart in a budget of 16. It could stop early where the next merge costs far more, but then it would rebuild more often.
-- **Should wild readings be able to push ordinary clusters together?** Here each keeps a cluster, so with a budget of 8, six of them merge a machine's three states into one for good. The BIRCH paper sets outliers aside, but SPEC.md puts every item in a cluster.
+- **Should wild readings be able to push ordinary clusters together?** Here each keeps a cluster, so with a budget of 8, six of them can merge a machine's three states into one for good. The BIRCH paper sets outliers aside, but SPEC.md puts every item in a cluster.
+- **Does "up to rounding" cover the very smallest floats?** Here it does, so 1,000 zeros and then two million readings of 5e-322 have a centre of 0. A wider exponent in each centre would mend that, and cost memory and time for all data.
 - **What is the budget counted in?** SPEC.md says "a budget on the tree's size". Here it's a number of clusters, which also limits the tree's nodes, and so its bytes.
 - **Who is "the builder"** that chooses branching and threshold growth? Here it's the package's author, so callers can't set them.
 - **What is a radius?** Here it's BIRCH's: the root mean square of the items' Euclidean distances from the centre. So some items lie outside it.

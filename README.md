@@ -53,7 +53,7 @@ bench/main.stet measured these times on one core:
 | 8 | 100,000 | 6 µs |
 | 128 | 1,000 | 6 µs |
 
-Those are averages. The `add` that overfills the tree waits for it to be rebuilt, usually one to three times.
+Those are averages. The `add` that overfills the tree waits for it to be rebuilt, usually one to three times. Values that keep growing exponentially took five.
 
 ## What's proved
 `add`, `clusters` and `nearest` always end, if your `to_vector` does. Inside the package, no index can be out of range, no two lengths can differ and no cluster's count can overflow. What can still panic is under "What's checked at run time". The rest of these hold for every call that returns.
