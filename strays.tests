@@ -1,0 +1,48 @@
+// Each pair is a cluster's count and its centre.
+fn tree_of(clusters: [(Int, F64)]) -> Tree {
+  var tree = Tree.new(1)
+  for (count, centre) in clusters {
+    var cluster = Summary.of([centre])
+    for _ in 1..count { cluster.absorb(Summary.of([centre])) }
+    tree.push(cluster)
+  }
+
+  tree
+}
+
+fn centres_kept(clusters: [(Int, F64)], kept: Size) -> List<F64> {
+  var tree = tree_of(clusters), strays = Strays.new()
+  expect strays.try_pool(edit tree, kept, limit: 100.0)
+  tree.clusters().map(cluster => cluster.centre()[0]).sorted_by(centre => centre)
+}
+
+test "the smallest clusters are pooled, however near they are" {
+  expect centres_kept([(1, 1.0), (3, 900.0), (9, 0.0), (2, 2.0)], 2) == [0.0, 900.0]
+}
+
+test "among equal counts, the farthest from the largest cluster is pooled first" {
+  expect centres_kept([(1, 0.0), (1, 130.0), (5, 100.0), (1, 90.0)], 2) == [90.0, 100.0]
+}
+
+test "the farthest is pooled first even if the distances overflow" {
+  expect centres_kept([(1, -1.7e308), (1, -1e308), (2, 1e308)], 2) == [-1e308, 1e308]
+}
+
+test "the first of the largest is measured from, and the last of the equally far is pooled" {
+  expect centres_kept([(2, 0.0), (2, 10.0), (1, 11.0), (1, -1.0)], 3) == [-1.0, 0.0, 10.0]
+  expect centres_kept([(1, 5.0), (2, 0.0), (1, -5.0)], 2) == [0.0, 5.0]
+}
+
+test "the limit covers the earlier strays too, and a refusal changes nothing" {
+  var tree = tree_of([(2, 10.0), (9, 0.0), (2, 30.0)]), strays = Strays.new()
+  expect strays.places() == 0 and strays.items() == 0
+  expect strays.try_pool(edit tree, kept: 2, limit: 2.0)
+
+  before = (tree, strays)
+  expect not strays.try_pool(edit tree, kept: 1, limit: each(0.0, 3.9))
+  expect (tree, strays) == before
+
+  expect strays.try_pool(edit tree, kept: 1, limit: 4.0)
+  expect tree.size == 1 and strays.places() == 1 and strays.items() == 4
+  expect strays.cluster is some(pool) and pool.centre() == [20.0] and pool.radius == 10.0
+}
