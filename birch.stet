@@ -1,23 +1,27 @@
 // Clusters a stream of items in one pass, within a fixed budget, on a BIRCH tree.
 //
 // The items aren't kept. Each one joins a nearby cluster or starts its own, and when there are too
-// many clusters, the threshold for "nearby" rises and the closest ones merge.
+// many clusters, the threshold for "nearby" rises and the closest ones merge. A caller may allow a
+// share of the items to be pooled as strays instead, so that wild values don't raise the threshold.
 
 pub module
 
 must only panic explicitly
 
 import ./coarsening { coarsen }
+import ./strays { Strays }
 import ./summary { Summary, plain_distance }
 import ./tree { Tree }
 
 pub type Dimensions = Int where it >= 1
 pub type Budget = Int where it >= 1
 pub type Threshold = F64 where it >= 0.0
+pub type StrayShare = F64 where 0.0 <= it <= 0.5
 
 // `centre` is the mean of the cluster's vectors, and `radius` is the root mean square of their
 // distances from it. So the radius is a typical distance, and some items lie farther out.
-pub data Cluster { count: Int, centre: List<F64>, radius: F64 }
+// `is_strays` marks the one cluster of strays, whose items needn't be near each other.
+pub data Cluster { count: Int, centre: List<F64>, radius: F64, is_strays: Bool = false }
 
 // `index` is a position in the list that `clusters` returns, and is good until the next `add`.
 pub data Nearest { index: Size, distance: F64 }
@@ -38,15 +42,20 @@ pub type Clusterer<Item> {
   to_vector: fn(Item) -> List<F64>,
   pub readonly dimensions: Dimensions,
   pub readonly max_clusters: Budget,
+  pub readonly stray_share: StrayShare,
 
-  // The largest radius that a cluster may have for now.
+  // The largest radius that an ordinary cluster may have for now.
   pub readonly threshold: F64,
 
   // How many items have been accepted.
   pub readonly count: Int,
+
+  // The tree has only the ordinary clusters.
   tree: Tree,
+  strays: Strays,
 }
-  claim @tree.items() == @count and @tree.size <= @max_clusters
+  claim @tree.items() + @strays.items() == @count
+  claim @tree.size + @strays.places() <= @max_clusters
   claim 3 * @tree.nodes() <= 4 * @max_clusters
   claim @tree.dimensions == @dimensions
   claim @threshold >= 0.0 and @tree.is_within(@threshold)
@@ -54,22 +63,35 @@ pub type Clusterer<Item> {
     identical(@to_vector, old @to_vector)
       and @dimensions == old @dimensions
       and @max_clusters == old @max_clusters
+      and @stray_share == old @stray_share
   }
 
 // `to_vector` has to return `dimensions` finite numbers for each item. Distances are Euclidean, so
 // it should scale them to be comparable. Give a starting `threshold` if you know of a radius that's
-// too small to matter, such as a sensor's noise.
+// too small to matter, such as a sensor's noise. Give a `stray_share` to let up to that share of
+// the items be pooled as strays, where they would otherwise push the ordinary clusters together.
 pub fn Clusterer.new(
   take to_vector: fn(Item) -> List<F64>,
   dimensions: Dimensions,
   max_clusters: Budget,
   threshold: Threshold = 0.0,
+  stray_share: StrayShare = 0.0,
 ) -> Clusterer<Item> {
   claim result.count == 0 and result.cluster_count() == 0
   claim result.dimensions == dimensions and result.max_clusters == max_clusters
   claim result.threshold == threshold and identical(result.to_vector, to_vector)
+  claim result.stray_share == stray_share
 
-  Clusterer { to_vector, dimensions, max_clusters, threshold, count: 0, tree: Tree.new(dimensions) }
+  Clusterer {
+    to_vector,
+    dimensions,
+    max_clusters,
+    stray_share,
+    threshold,
+    count: 0,
+    tree: Tree.new(dimensions),
+    strays: Strays.new(),
+  }
 }
 
 // Adds an item to exactly one cluster, or refuses it and changes nothing.
@@ -84,7 +106,7 @@ pub fn Clusterer.add(edit self, item: Item) fails BadVector {
   claim @cluster_count() >= (old self).cluster_count() or 4 * @cluster_count() >= 3 * @max_clusters
 
   // An item that joins a cluster leaves the threshold alone. Any other starts a cluster, and only
-  // coarsens the tree if that's one too many.
+  // pools strays or coarsens the tree if that's one too many.
   claim if succeeds {
     if (old self).would_join(item) {
       @threshold == old @threshold and @cluster_count() == (old self).cluster_count()
@@ -92,8 +114,11 @@ pub fn Clusterer.add(edit self, item: Item) fails BadVector {
       @cluster_count() == (old self).cluster_count() + 1
     } else {
       @cluster_count() == (3 * @max_clusters + 3) / 4
-        and last coarsen returned raised
-        and raised == @threshold
+        and if last coarsen returned raised {
+          raised == @threshold
+        } else {
+          @threshold == old @threshold
+        }
     }
   }
 
@@ -101,33 +126,40 @@ pub fn Clusterer.add(edit self, item: Item) fails BadVector {
 
   group = @summary_of(item)
 
-  // No count in the tree is above this one, so it's the only one that could overflow.
+  // No cluster's count is above this one, so it's the only one that could overflow.
   @count = @count.checked_add(1) else too_many_items()
   if not @tree.try_merge(group, @threshold) { @tree.push(group) }
-  if @tree.size > @max_clusters {
-    @threshold = coarsen(edit @tree, @threshold, size_after_coarsening(@max_clusters))
+  if @tree.size + @strays.places() <= @max_clusters { return }
+
+  target = size_after_coarsening(@max_clusters)
+  if not @strays.try_pool(edit @tree, kept: target - 1, limit: @stray_share * F64(@count)) {
+    @threshold = coarsen(edit @tree, @threshold, target - @strays.places())
   }
 }
 
-// Returns how many clusters there are, without copying them.
-pub fn Clusterer.cluster_count(self) -> Size { @tree.size }
+// Returns how many clusters there are, counting any strays as one, without copying them.
+pub fn Clusterer.cluster_count(self) -> Size { @tree.size + @strays.places() }
 
-// Returns the clusters so far. Their order means nothing, and any `add` may change it.
+// Returns the clusters so far, with any strays last. The order of the others means nothing, and any
+// `add` may change it.
 pub fn Clusterer.clusters(self) -> List<Cluster> {
   claim terminates
   claim result.sum(cluster => cluster.count) == @count
   claim result.size == @cluster_count() and result.size <= @max_clusters
-  claim every cluster in result { cluster.count >= 1 and 0.0 <= cluster.radius <= @threshold }
+  claim every cluster in result { cluster.count >= 1 and cluster.radius >= 0.0 }
+  claim every cluster in result { cluster.is_strays or cluster.radius <= @threshold }
   claim every cluster in result { is_acceptable(cluster.centre, @dimensions) }
 
-  @tree.clusters().map(cluster => {
-    Cluster { count: cluster.count, centre: cluster.centre(), radius: cluster.radius }
-  })
+  var clusters = List<Cluster>()
+  clusters.reserve(@cluster_count())
+  for cluster in @tree.clusters() { clusters.push(cluster_of(cluster, is_strays: false)) }
+  if @strays.cluster is some(pool) { clusters.push(cluster_of(pool, is_strays: true)) }
+  clusters
 }
 
 // Finds the cluster whose centre is nearest to the item, or none if there are no clusters yet. It
-// looks at every cluster, and a tie goes to the first. If the item was added earlier, this may not
-// be the cluster that absorbed it.
+// looks at every cluster but the strays, and a tie goes to the first. If the item was added
+// earlier, this may not be the cluster that absorbed it.
 pub fn Clusterer.nearest(self, item: Item) -> Nearest? fails BadVector {
   claim terminates
   claim succeeds == is_acceptable(@to_vector(item), @dimensions)
@@ -172,6 +204,10 @@ fn Clusterer.summary_of(self, item: Item) -> Summary fails BadVector {
   if vector.size != @dimensions { fail :wrong_length(@dimensions, vector.size) }
   if vector.find_where(value => not value.is_finite()) is some(at) { fail :not_finite(at) }
   Summary.of(vector)
+}
+
+fn cluster_of(summary: Summary, is_strays: Bool) -> Cluster {
+  Cluster { count: summary.count, centre: summary.centre(), radius: summary.radius, is_strays }
 }
 
 // Only claims use this, since it copies the tree.

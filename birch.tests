@@ -18,10 +18,10 @@ test "a new clusterer has no clusters" {
   expect clusterer.clusters().is_empty() and clusterer.count == 0 and clusterer.threshold == 0.0
 }
 
-fn new_panics(dimensions: Int, max_clusters: Int, threshold: F64) -> Bool {
+fn new_panics(dimensions: Int, max_clusters: Int, threshold: F64, share: F64 = 0.0) -> Bool {
   sim.allow_panics(1)
   tasks.isolated(() => {
-    _ = Clusterer<List<F64>>.new(as_is, dimensions, max_clusters, threshold)
+    _ = Clusterer<List<F64>>.new(as_is, dimensions, max_clusters, threshold, share)
   }) catch stop {
     return stop.reason == :panic
   }
@@ -33,6 +33,11 @@ test "new panics on arguments that are out of range" {
   expect new_panics(each(0, -1, Int.min_value()), 1, 0.0)
   expect new_panics(1, each(0, -1, Int.min_value()), 0.0)
   expect new_panics(1, 1, each(-5e-324, -F64.infinity(), F64.nan()))
+}
+
+test "a stray share has to be from 0 to 0.5" {
+  expect not new_panics(1, 1, 0.0, each(0.0, -0.0, 0.5))
+  expect new_panics(1, 1, 0.0, each(-0.01, 0.51, F64.infinity(), F64.nan()))
 }
 
 test "new takes the ends of each range, and reserves nothing for a budget that isn't used" {

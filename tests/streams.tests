@@ -1,5 +1,5 @@
 // Made-up streams that fill a tree in different ways.
-import birch { Budget, Clusterer }
+import birch { Budget, Clusterer, StrayShare }
 import random { Rng }
 
 pub type Shape = uniform | drifting | widening | heavy_tailed
@@ -15,6 +15,10 @@ pub fn vector_at(shape: Shape, at: Int, dimensions: Size, edit rng: Rng) -> List
 
 fn as_is(vector: List<F64>) -> List<F64> { vector }
 
-pub fn new_clusterer(dimensions: Int, budget: Budget) -> Clusterer<List<F64>> {
-  Clusterer<List<F64>>.new(as_is, dimensions, budget)
+pub fn new_clusterer(
+  dimensions: Int,
+  budget: Budget,
+  stray_share: StrayShare = 0.0,
+) -> Clusterer<List<F64>> {
+  Clusterer<List<F64>>.new(as_is, dimensions, budget, stray_share: stray_share)
 }
