@@ -7,8 +7,12 @@ import ./plain
 fn as_is(vector: List<F64>) -> List<F64> { vector }
 fn byte_count(word: Str) -> List<F64> { [F64(word.size)] }
 
-fn clustered(vectors: [List<F64>], max_clusters: Budget) -> Clusterer<List<F64>> {
-  var clusterer = Clusterer<List<F64>>.new(as_is, vectors[0].size, max_clusters)
+fn clustered(
+  vectors: [List<F64>],
+  max_clusters: Budget,
+  share: StrayShare = 0.0,
+) -> Clusterer<List<F64>> {
+  var clusterer = Clusterer<List<F64>>.new(as_is, vectors[0].size, max_clusters, stray_share: share)
   for vector in vectors { clusterer.add(vector) }
   clusterer
 }
@@ -180,7 +184,7 @@ test "the mean survives values of every size, up to the largest float" (seed: u1
     })
   })
 
-  clusters = clustered(vectors, Int(room) % 60 + 1).clusters()
+  clusters = clustered(vectors, Int(room) % 60 + 1, each(0.0, 0.5)).clusters()
   expect clusters.all(cluster => cluster.radius >= 0.0)
 
   // Scaling by a power of two keeps the test's own sums from overflowing or underflowing.

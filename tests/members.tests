@@ -35,11 +35,11 @@ fn items_of(cluster: Cluster) -> List<Int> {
 
 test "in a deep tree, each item is in exactly one cluster, which has its items' mean and radius" {
   shape = each(Shape.all)
-  budget = each(350, 1200)
+  (budget, share) = each((350, 0.0), (1200, 0.0), (350, 0.2))
   var rng = random.new(5)
   points = List.filled_by(item_count, at => vector_at(shape, at, 2, edit rng))
 
-  var clusterer = new_clusterer(2 + tag_count, budget), rises = 0
+  var clusterer = new_clusterer(2 + tag_count, budget, share), rises = 0
   for item, point in points {
     threshold = clusterer.threshold
     clusterer.add(point + tags_of(item))
@@ -48,6 +48,7 @@ test "in a deep tree, each item is in exactly one cluster, which has its items' 
 
   // Two levels only have room for 256 clusters.
   expect clusterer.cluster_count() > 256 and rises >= 3
+  expect clusterer.clusters().any(cluster => cluster.is_strays) == (share > 0.0)
 
   var owners = List.filled(item_count, 0)
   for cluster in clusterer.clusters() {

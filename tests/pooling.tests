@@ -1,6 +1,8 @@
 // Checks what a caller sees of the strays.
-import birch { Budget, Clusterer, StrayShare }
-import ./streams { new_clusterer }
+import birch { Budget, Cluster, Clusterer, StrayShare }
+import random
+import ../plain
+import ./streams { Shape, new_clusterer, vector_at }
 
 // A cluster in one dimension: its count, and its centre and radius to two places.
 type Row = (Int, F64, F64)
@@ -85,4 +87,103 @@ test "nothing is pooled if the strays would be too many" {
 test "a budget of 1 has no room for strays" {
   clusterer = clustered(List.filled(9, 0.0) + [100.0], 1, 0.5)
   expect_clusters(clusterer, [(10, 10.0, 30.0)], strays: none)
+}
+
+test "five states stay apart though one reading in 1,000 is wild" {
+  set_time_limit(120s)
+  var rng = random.new(1), clusterer = new_clusterer(4, each(16, 64, 256), 0.01)
+  states = List.filled_by(5, state => List.filled_by(4, axis => 30.0 * F64(Int(axis + 1 == state))))
+  for at in 0..400_000 {
+    clusterer.add(states[at / 2000 % 5].map(value => {
+      if at % 1000 == 999 { 1000.0 * rng.float() - 500.0 } else { value + rng.normal() }
+    }))
+  }
+
+  ordinary = clusterer.clusters().filter(cluster => not cluster.is_strays)
+  for state in states {
+    expect ordinary.any(cluster => plain.distance(cluster.centre, state) <= 3.0)
+  }
+
+  expect clusterer.threshold < 5.0 and strays_in(clusterer.clusters()) <= 4000
+}
+
+fn strays_in(clusters: [Cluster]) -> Int {
+  clusters.filter(cluster => cluster.is_strays).sum(cluster => cluster.count)
+}
+
+// A slow model of pooling, which takes one cluster at a time, and returns those that are left.
+fn left_by_pooling(take ordinary: List<Cluster>, largest: Cluster, total: Int) -> List<Cluster> {
+  while ordinary.size + 1 > total {
+    at = ordinary.find_min_by(each => (each.count, -plain.distance(each.centre, largest.centre)))
+      else panic("there are clusters")
+    _ = ordinary.remove(at)
+  }
+
+  ordinary.sorted_by(cluster => cluster.centre[0])
+}
+
+test "each item that overfills the budget pools what a slow model does, or else coarsens" {
+  set_time_limit(120s)
+  budget = each(2, 3, 4, 9, 40, 150)
+  total = (3 * budget + 3) / 4
+  var poolings = 0, refusals = 0
+  for shape in Shape.all {
+    for share in [0.0625, 0.5] {
+      var rng = random.new(3), clusterer = new_clusterer(2, budget, share)
+      for at in 0..1000 {
+        item = Cluster { count: 1, centre: vector_at(shape, at, 2, edit rng), radius: 0.0 }
+        (before, threshold) = (clusterer.clusters(), clusterer.threshold)
+        clusterer.add(item.centre)
+        after = clusterer.clusters()
+
+        is_pooled = after.filter(each => each.is_strays) != before.filter(each => each.is_strays)
+        is_coarsened = clusterer.threshold > threshold
+        if not (is_pooled or is_coarsened) {
+          expect before.size <= after.size <= budget
+          continue
+        }
+
+        expect before.size == budget and after.size == total and is_pooled != is_coarsened
+
+        ordinary = before.filter(each => not each.is_strays) + [item]
+        counts = ordinary.map(each => each.count).sorted()
+        strays = clusterer.count - counts.last_items(total - 1).sum()
+        expect is_pooled == (F64(strays) <= share * F64(clusterer.count))
+
+        if is_pooled {
+          // Any of the largest clusters may be the one that's measured from.
+          left = after[..total - 1].sorted_by(cluster => cluster.centre[0])
+          expect ordinary.any(largest => {
+            largest.count == counts.last() and left == left_by_pooling(ordinary, largest, total)
+          })
+
+          expect strays_in(after) == strays
+          poolings += 1
+        } else {
+          refusals += 1
+        }
+      }
+    }
+  }
+
+  expect poolings >= 10 and refusals >= 10
+}
+
+test "any floats keep the strays within their share, and leave a nearest cluster" (
+  points: List<(F64, F64)>,
+  room: u8,
+  sixteenths: u8,
+) {
+  (budget, share) = (Int(room) % 8 + 1, F64(sixteenths % 9) / 16.0)
+  var clusterer = new_clusterer(2, budget, share)
+  for (x, y) in points {
+    if not (x.is_finite() and y.is_finite()) { continue }
+    for vector in [[0.0, 0.0], [0.0, 0.0], [x, y]] {
+      clusterer.add(vector)
+      clusters = clusterer.clusters()
+      expect clusters.size <= budget and clusters.sum(each => each.count) == clusterer.count
+      expect F64(strays_in(clusters)) <= share * F64(clusterer.count)
+      expect clusterer.nearest(vector) is some(found) and not clusters[found.index].is_strays
+    }
+  }
 }
