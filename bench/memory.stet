@@ -7,7 +7,7 @@ import tasks
 // These keep filling the tree. The last leaves branches with few children, which takes most memory.
 type Shape = rising | widening | heavy_tailed | exponential
 
-data Stream { shape: Shape, dimensions: Int, budget: Int, items: Int }
+data Stream { shape: Shape, dimensions: Int, budget: Int, items: Int, share: F64 }
 
 fn as_is(vector: [F64]) -> List<F64> { vector }
 
@@ -23,7 +23,7 @@ fn Stream.vector_at(self, at: Int, edit rng: Rng) -> List<F64> {
 fn Stream.fits_in(self, memory: Int) -> Bool {
   tasks.isolated(tasks.Limits { memory }, () => {
     var rng = random.new(1)
-    var clusterer = Clusterer<[F64]>.new(as_is, @dimensions, @budget)
+    var clusterer = Clusterer<[F64]>.new(as_is, @dimensions, @budget, stray_share: @share)
     for at in 0..@items { clusterer.add(@vector_at(at, edit rng)) }
   }) catch tasks.StopReport { reason: :memory, .. } {
     return false
@@ -47,13 +47,16 @@ fn Stream.problem(self) -> Text? {
 fn main() -> u8 {
   var streams = List<Stream>()
   for shape in Shape.all {
-    for (dimensions, budget, items) in [
-      (1, 1000, 1_000_000),
-      (3, 1000, 1_000_000),
-      (3, 20_000, 400_000),
-      (128, 300, 30_000),
+    for (dimensions, budget, items, share) in [
+      (1, 1000, 1_000_000, 0.0),
+      (3, 1000, 1_000_000, 0.0),
+      (3, 20_000, 400_000, 0.0),
+      (128, 300, 30_000, 0.0),
+      (1, 1000, 100_000, 0.5),
+      (3, 20_000, 60_000, 0.5),
+      (128, 300, 3000, 0.5),
     ] {
-      streams.push(Stream { shape, dimensions, budget, items })
+      streams.push(Stream { shape, dimensions, budget, items, share })
     }
   }
 

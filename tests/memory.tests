@@ -7,12 +7,13 @@ import ./streams { new_clusterer }
 test "memory stays within its bound however fast the values rise or fall" {
   ratio = each(0.5, 0.7, 0.9, 1.0, 1.1, 1.4, 2.0)
   scatter = each(0.0, 1.0)
+  share = each(0.0, 0.5)
   (budget, dimensions) = each((600, 1), (600, 3), (300, 17), (16, 129), (1, 4097))
   items = budget * 3 / 2 + 1
 
   limits = tasks.Limits { memory: (budget + 10) * (350 + 22 * dimensions) }
   accepted = tasks.isolated(limits, () => {
-    var rng = random.new(1), clusterer = new_clusterer(dimensions, budget)
+    var rng = random.new(1), clusterer = new_clusterer(dimensions, budget, share)
     for at in 0..items {
       clusterer.add(
         List.filled_by(dimensions, _ => ratio.powi(at) * (1.0 + scatter * rng.normal()))
