@@ -12,7 +12,7 @@ fn features(reading: Reading) -> List<F64> {
   [reading.rpm / rpm_step, reading.celsius / celsius_step]
 }
 
-// Stands in for a real sensor, which now and then reports nonsense.
+// Stands in for a real sensor, which now and then reports no number, or a wild one.
 fn read_sensor(second: Int, edit rng: Rng) -> Reading {
   (rpm, celsius) = match second / 3600 {
     0..=5 => (600.0, 30.0)
@@ -21,12 +21,23 @@ fn read_sensor(second: Int, edit rng: Rng) -> Reading {
   }
 
   if second % 10_000 == 9999 { return Reading { rpm, celsius: F64.nan() } }
+  if second % 1000 == 500 {
+    return Reading { rpm: 60_000.0 * rng.float(), celsius: 1000.0 * rng.float() }
+  }
+
   Reading { rpm: rpm + 20.0 * rng.normal(), celsius: celsius + rng.normal() }
 }
 
 fn main() {
-  // Readings that differ by about a step are the same state, so the threshold starts there.
-  var states = Clusterer<Reading>.new(features, dimensions: 2, max_clusters: 8, threshold: 1.0)
+  // Readings that differ by about a step are the same state, so the threshold starts there. With no
+  // stray share, the wild readings would fill the budget and push the states together.
+  var states = Clusterer<Reading>.new(
+    features,
+    dimensions: 2,
+    max_clusters: 8,
+    threshold: 1.0,
+    stray_share: 0.01,
+  )
   var rng = random.new(1)
   for second in 0..24 * 3600 {
     states.add(read_sensor(second, edit rng)) catch e { Log.line("skipped second {second}: {e}") }
@@ -35,7 +46,10 @@ fn main() {
   for state in states.clusters() {
     rpm = (state.centre[0] * rpm_step).round()
     celsius = (state.centre[1] * celsius_step).round()
-    Console.print("{state.count} readings near {rpm} rpm and {celsius} C")
+    relation = if state.is_strays { "pooled as strays, averaging" } else { "near" }
+    Console.print(
+      "{state.count.with_noun("reading", "readings")} {relation} {rpm} rpm and {celsius} C"
+    )
   }
 
   for reading in [Reading { rpm: 1790.0, celsius: 56.0 }, Reading { rpm: 600.0, celsius: 75.0 }] {
