@@ -8,6 +8,8 @@ pub module
 
 must only panic explicitly
 
+part proofs/birch
+
 import ./coarsening { coarsen }
 import ./strays { Strays }
 import ./summary { Summary, plain_distance }
@@ -55,9 +57,11 @@ pub type Clusterer<Item> {
   strays: Strays,
 }
   claim @tree.items() + @strays.items() == @count
-  claim @tree.size + @strays.places() <= @max_clusters
+  claim @tree.size + @strays.places() <= min(@max_clusters, Size.largest())
   claim 3 * @tree.nodes() <= 4 * @max_clusters
-  claim @tree.dimensions == @dimensions
+  claim @tree.dimensions == @dimensions and @strays.is_sized(@dimensions)
+  claim F64(@strays.items()) <= @stray_share * F64(@count)
+  claim if @count > 0 { @tree.size > 0 }
   claim @threshold >= 0.0 and @tree.is_within(@threshold)
   claim every method {
     identical(@to_vector, old @to_vector)
@@ -124,12 +128,24 @@ pub fn Clusterer.add(edit self, item: Item) fails BadVector {
 
   claim before coarsen(_, from, _) { from == old @threshold }
 
+  // It pools whenever the share allows, which spares the threshold. Nothing else changes the
+  // strays.
+  claim if succeeds {
+    if not (old self).would_join(item) and (old self).could_pool(item) {
+      @threshold == old @threshold and @strays.places() == 1
+    } else {
+      identical(@strays, old @strays)
+    }
+  }
+
   group = @summary_of(item)
 
   // No cluster's count is above this one, so it's the only one that could overflow.
   @count = @count.checked_add(1) else too_many_items()
+  proof limit_grows(@stray_share, old @count)
   if not @tree.try_merge(group, @threshold) { @tree.push(group) }
-  if @tree.size + @strays.places() <= @max_clusters { return }
+  size = Size.of(@tree.size + @strays.places()) else panic("the clusters fit in memory")
+  if size <= @max_clusters { return }
 
   target = size_after_coarsening(@max_clusters)
   if not @strays.try_pool(edit @tree, kept: target - 1, limit: @stray_share * F64(@count)) {
@@ -150,6 +166,18 @@ pub fn Clusterer.clusters(self) -> List<Cluster> {
   claim every cluster in result { cluster.is_strays or cluster.radius <= @threshold }
   claim every cluster in result { is_acceptable(cluster.centre, @dimensions) }
 
+  // There's at most one cluster of strays, which is last, and is within the caller's share.
+  claim every at, cluster in result {
+    if cluster.is_strays {
+      at == result.size - 1 and F64(cluster.count) <= @stray_share * F64(@count)
+    }
+  }
+
+  claim every at, cluster in result { cluster.is_strays == (at >= @tree.size) }
+  claim every at, leaf in @tree.leaves() {
+    at < result.size and identical(result[at].centre, leaf.values())
+  }
+
   var clusters = List<Cluster>()
   clusters.reserve(@cluster_count())
   for cluster in @tree.clusters() { clusters.push(cluster_of(cluster, is_strays: false)) }
@@ -164,7 +192,11 @@ pub fn Clusterer.nearest(self, item: Item) -> Nearest? fails BadVector {
   claim terminates
   claim succeeds == is_acceptable(@to_vector(item), @dimensions)
   claim if succeeds {
-    if result is some(found) { found.index < @cluster_count() } else { @cluster_count() == 0 }
+    if result is some(found) {
+      found.index < @cluster_count()
+    } else {
+      @count == 0 and @cluster_count() == 0
+    }
   }
 
   claim if succeeds and result is some(found) { found.is_nearest_in(@clusters(), @to_vector(item)) }
@@ -180,10 +212,12 @@ pub fn Clusterer.nearest(self, item: Item) -> Nearest? fails BadVector {
 }
 
 // Says whether this has its own cluster's distance, every earlier cluster is farther, and no later
-// one is nearer.
+// one is nearer. The strays don't count, and can't be the one that's found.
 spec fn Nearest.is_nearest_in(self, clusters: [Cluster], vector: [F64]) -> Bool {
   @distance >= 0.0 and every i, cluster in clusters {
-    if plain_distance(cluster.centre, vector) is some(distance) {
+    if cluster.is_strays {
+      i != @index
+    } else if plain_distance(cluster.centre, vector) is some(distance) {
       if i == @index {
         distance == @distance
       } else if i < @index {
@@ -214,6 +248,16 @@ fn cluster_of(summary: Summary, is_strays: Bool) -> Cluster {
 fn Clusterer.would_join(self, item: Item) -> Bool fails BadVector {
   var tree = copy @tree
   @count < Int.max_value() and tree.try_merge(@summary_of(item), @threshold)
+}
+
+// Says whether the share would allow pooling, once the item had a cluster of its own in a full
+// budget. Only claims use this, since it copies the tree.
+fn Clusterer.could_pool(self, item: Item) -> Bool fails BadVector {
+  if @cluster_count() < @max_clusters or @count == Int.max_value() { return false }
+  var tree = copy @tree, strays = copy @strays
+  tree.push(@summary_of(item))
+  kept = size_after_coarsening(@max_clusters) - 1
+  strays.try_pool(edit tree, kept, limit: @stray_share * F64(@count + 1))
 }
 
 fn too_many_items() -> never { panic("the count of items has to fit in an Int") }

@@ -1,8 +1,10 @@
 // Makes room in a full tree without raising the threshold, by pooling its smallest clusters.
 //
 // The pool is kept outside the tree, so no search finds it and no rebuild merges it.
+part proofs/strays
+
 import ./summary { Summary }
-import ./tree { Tree, summaries_sized }
+import ./tree { Tree, radii_within, summaries_sized }
 
 // `cluster` is none until something has been pooled.
 pub type Strays { pub readonly cluster: Summary? }
@@ -16,37 +18,115 @@ pub fn Strays.places(self) -> Size {
 
 pub fn Strays.items(self) -> Int { @cluster?.count else 0 }
 
+pub spec fn Strays.is_sized(self, dimensions: Int) -> Bool {
+  if @cluster is some(pool) { pool.dimensions() == dimensions }
+}
+
 // Pools the tree's smallest clusters until only `kept` are left in it. If the strays would then
 // hold more than `limit` items, it returns false and changes nothing.
 pub fn Strays.try_pool(edit self, edit tree: Tree, kept: Size, limit: F64) -> Bool {
-  proved require kept < tree.size
+  proved require kept < tree.size and limit >= 0.0
+  proved require @is_sized(tree.dimensions) and @items() + tree.items() <= Int.max_value()
 
-  // The first test saves a sort for those who allow no strays.
-  if limit == 0.0 or F64(@items() + items_beyond(tree, kept)) > limit { return false }
+  claim if descending_counts(old tree) returns sizes {
+    needed = (old self).items() + sizes[kept..].sum()
+    result == (F64(needed) <= limit) and if result { @items() == needed }
+  }
+
+  claim if result {
+    F64(@items()) <= limit and @places() == 1 and tree.size == kept
+  } else {
+    identical(self, old self) and identical(tree, old tree)
+  }
+
+  claim @items() + tree.items() == (old self).items() + (old tree).items()
+  claim @is_sized(tree.dimensions)
+  claim every threshold: F64 {
+    if (old tree).is_within(threshold) { tree.is_within(threshold) }
+  }
+
+  // This saves a sort for those who allow no strays.
+  if limit == 0.0 { return false }
+
+  // Ties don't affect how many items would be pooled, so the counts alone decide.
+  counts = descending_counts(tree)
+  if F64(@items_with(counts[kept..])) > limit { return false }
 
   var clusters = tree.remove_all()
   rank(edit clusters)
-  for cluster in take clusters.split_off(kept) { @absorb(cluster) }
-  for cluster in take clusters { tree.push(cluster) }
+  proof same_counts(counts, clusters, (old tree).leaves(), kept)
+  @absorb_all(clusters.split_off(kept))
+  refill(edit tree, clusters)
   true
 }
 
-fn Strays.absorb(edit self, take group: Summary) {
-  if edit @cluster is some(cluster) { cluster.absorb(group) } else { @cluster = group }
+fn Strays.items_with(self, counts: [Int]) -> Int {
+  proved require every count in counts { count >= 1 }
+  proved require @items() + counts.sum() <= Int.max_value()
+
+  claim result == @items() + counts.sum()
+
+  var items = @items()
+  for count in counts { items += count }
+  items
 }
 
-// Returns how many items aren't in the `kept` largest clusters, which is the same however ties go.
-fn items_beyond(tree: Tree, kept: Size) -> Int {
-  proved require kept < tree.size
+fn Strays.absorb_all(edit self, take clusters: List<Summary>) {
+  proved require clusters.size > 0 and summaries_sized(clusters, clusters[0].dimensions())
+  proved require @is_sized(clusters[0].dimensions())
+  proved require @items() + clusters.sum(cluster => cluster.count) <= Int.max_value()
 
-  var counts = tree.clusters().map(cluster => cluster.count)
+  claim @items() == (old self).items() + (old clusters).sum(cluster => cluster.count)
+  claim @places() == 1 and @is_sized((old clusters)[0].dimensions())
+
+  for at, cluster in take clusters {
+    invariant @items() == (old self).items() + (old clusters)[..at].sum(each => each.count)
+    invariant @is_sized((old clusters)[0].dimensions()) and (at == 0 or @places() == 1)
+
+    if edit @cluster is some(pool) { pool.absorb(cluster) } else { @cluster = cluster }
+  }
+}
+
+fn refill(edit tree: Tree, take clusters: List<Summary>) {
+  proved require tree.size == 0 and tree.items() == 0 and summaries_sized(clusters, tree.dimensions)
+  proved require clusters.sum(cluster => cluster.count) <= Int.max_value()
+
+  claim tree.size == old clusters.size
+  claim tree.items() == (old clusters).sum(cluster => cluster.count)
+  claim every limit: F64 {
+    if (old tree).is_within(limit) and radii_within(old clusters, limit) { tree.is_within(limit) }
+  }
+
+  for cluster in take clusters { tree.push(cluster) }
+}
+
+// Returns the clusters' counts, from the largest to the smallest.
+pub fn descending_counts(tree: Tree) -> List<Int> {
+  claim is_descending(result) and is_permutation(result, counts_of(tree.leaves()))
+  claim result.size == tree.size and result.sum() == tree.items()
+  claim every at, count in result { count >= 1 and 1 <= result[at..].sum() <= tree.items() }
+
+  var counts: List<Int> = tree.clusters().map(cluster => cluster.count)
+  prove counts == counts_of(tree.leaves())
+  prove counts.sum() == tree.items()
   counts.sort_by(count => -count)
-  counts[kept..].sum()
+  prove every at in 0..counts.size { 1 <= counts[at..].sum() <= counts.sum() } by {
+    tail_is_part(counts, at)
+  }
+
+  counts
 }
 
 // Puts the largest clusters first, and among equal counts the nearest to the largest of all.
 fn rank(edit clusters: [Summary]) {
   proved require clusters.size > 0 and summaries_sized(clusters, clusters[0].dimensions())
+
+  claim summaries_sized(clusters, (old clusters)[0].dimensions())
+  claim clusters.sum(cluster => cluster.count) == (old clusters).sum(cluster => cluster.count)
+  claim is_descending(counts_of(clusters)) and is_permutation(clusters, old clusters)
+  claim every limit: F64 {
+    if radii_within(old clusters, limit) { radii_within(clusters, limit) }
+  }
 
   largest = copy clusters.max_by(cluster => cluster.count) else panic("there are clusters")
   clusters.sort_by(cluster => (-cluster.count, cluster.remoteness(largest)))

@@ -73,6 +73,9 @@ pub fn Summary.distance(self, other: Summary) -> F64 {
 pub fn Summary.remoteness(self, other: Summary) -> (F64, F64) {
   proved require @dimensions() == other.dimensions()
 
+  claim result.0 >= 0.0 and result.1 >= 0.0
+  claim if plain_distance(@values(), other.values()) is some(plain) { result.0 == plain }
+
   distance = @distance(other)
   (distance, if distance.is_finite() { 0.0 } else { @scaled_distance(other, overflow_scale) })
 }

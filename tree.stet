@@ -119,6 +119,7 @@ pub fn Tree.distances(self, group: Summary) -> List<F64> {
 
 // Empties the tree, and returns its clusters from left to right without copying them.
 pub fn Tree.remove_all(edit self) -> List<Summary> {
+  claim identical(result, (old self).leaves())
   claim result.size == old @size and result.sum(cluster => cluster.count) == (old self).items()
   claim @size == 0 and @items() == 0
   claim every cluster in result { cluster.dimensions() == @dimensions }
@@ -191,6 +192,7 @@ fn list_distances(nodes: [Node], group: Summary, edit distances: List<F64>) {
 
 fn move_clusters(take nodes: List<Node>, edit clusters: List<Summary>) {
   claim terminates
+  claim identical(clusters, old clusters + leaves_in(old nodes))
   claim clusters.size == old clusters.size + clusters_in(old nodes)
   claim every dimensions: Int {
     if all_sized(old nodes, dimensions) and summaries_sized(old clusters, dimensions) {
