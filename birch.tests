@@ -67,6 +67,15 @@ test "items stay apart until the budget is exceeded" {
   ]
 }
 
+test "the threshold rises to what the neighbours need, and not the farthest pair" {
+  clusterer = clustered([[0.0], [100.0], [101.0]], 2)
+  expect clusterer.threshold == 0.5
+  expect clusterer.clusters() == [
+    Cluster { count: 1, centre: [0.0], radius: 0.0 },
+    Cluster { count: 2, centre: [100.5], radius: 0.5 },
+  ]
+}
+
 test "a starting threshold merges items from the start, and items may be borrowed" {
   var clusterer = Clusterer<Str>.new(byte_count, dimensions: 1, max_clusters: 9, threshold: 1.0)
   for word in "a to the unquestionably".words() { clusterer.add(word) }

@@ -1,6 +1,6 @@
 // Makes room in a full tree, by raising the threshold and rebuilding it from its own clusters.
 import random
-import ./neighbours { arrange, has_pair_costing, threshold_for }
+import ./neighbours { arrange, has_neighbours_costing, threshold_for }
 import ./summary { Count, Summary }
 import ./tree { Tree, radii_within, summaries_sized }
 
@@ -82,12 +82,12 @@ spec fn growth_after(rounds: Int) -> F64 {
   growth * growth
 }
 
-// A threshold can only rise by more than its growth to just what two of the clusters need to merge.
+// A threshold can only rise by more than its growth to just what two neighbours need to merge.
 spec fn may_follow(raised: F64, previous: F64, growth: F64, clusters: [Summary]) -> Bool {
   raised == previous
     or raised == previous * (1.0 + F64.epsilon()) + 5e-324
     or raised == previous * growth + 5e-324
-    or has_pair_costing(clusters, raised)
+    or has_neighbours_costing(clusters, raised)
 }
 
 fn next_threshold(clusters: [Summary], threshold: F64, growth: F64, merges: Count) -> F64 {

@@ -3,7 +3,7 @@
 // The tree can't be asked. Its branches' centres move as items arrive, so one group often ends up
 // as several clusters in different branches, and those are just the ones that ought to merge.
 import random { Rng }
-import ./summary { Count, Summary }
+import ./summary { Count, Summary, plain_distance }
 import ./tree { merge_cost, radii_within, summaries_sized }
 
 // How many of the clusters before it in the list each one is compared with.
@@ -35,22 +35,38 @@ pub fn arrange(edit clusters: [Summary], dimensions: Size, edit rng: Rng) {
 pub fn threshold_for(clusters: [Summary], merges: Count) -> F64 {
   proved require merges < clusters.size and summaries_sized(clusters, clusters[0].dimensions())
 
-  claim has_pair_costing(clusters, result)
+  claim has_neighbours_costing(clusters, result)
 
   var costs = List.filled_by(clusters.size - 1, at => cost_to_join(clusters, at + 1))
   costs.sort_by(cost => cost)
   costs[merges - 1]
 }
 
-// Says whether this is the lowest threshold at which some two of the clusters may merge.
-pub spec fn has_pair_costing(clusters: [Summary], cost: F64) -> Bool {
+// Says whether this is the lowest threshold at which some cluster may merge with its neighbour.
+pub spec fn has_neighbours_costing(clusters: [Summary], cost: F64) -> Bool {
   any at, cluster in clusters {
-    any earlier in clusters[..at] {
-      earlier.dimensions() == cluster.dimensions()
-        and merge_cost(earlier, cluster) returns _
-        and identical(merge_cost(earlier, cluster), cost)
+    any earlier in 0..at {
+      is_neighbour(clusters, earlier, at)
+        and clusters[earlier].dimensions() == cluster.dimensions()
+        and merge_cost(clusters[earlier], cluster) returns _
+        and identical(merge_cost(clusters[earlier], cluster), cost)
     }
   }
+}
+
+// A cluster's neighbour is the nearest of the 16 before it. That's README.md's number and not
+// `window`, so that a slip in the constant is caught.
+spec fn is_neighbour(clusters: [Summary], earlier: Int, at: Int) -> Bool {
+  first = max(at - 16, 0)
+  first <= earlier < at < clusters.size and every other in first..at {
+    not is_nearer(clusters[other], clusters[earlier], to: clusters[at])
+  }
+}
+
+spec fn is_nearer(a: Summary, b: Summary, to: Summary) -> Bool {
+  plain_distance(a.values(), to.values()) is some(from_a)
+    and plain_distance(b.values(), to.values()) is some(from_b)
+    and from_a < from_b
 }
 
 // Sorts the clusters along a random direction, and returns where to cut them.
@@ -96,14 +112,27 @@ fn widest_gap(positions: [F64]) -> Size {
 fn cost_to_join(clusters: [Summary], at: Size) -> F64 {
   proved require 0 < at < clusters.size and summaries_sized(clusters, clusters[0].dimensions())
 
-  claim has_pair_costing(clusters, result)
+  claim has_neighbours_costing(clusters, result)
 
   first = max(at - window, 0)
   var nearest = first, least = clusters[first].remoteness(clusters[at])
   for earlier in first + 1..at {
+    invariant first <= nearest < earlier and least.0 >= 0.0
+    invariant if plain_distance(clusters[nearest].values(), clusters[at].values())
+        is some(distance) {
+      distance == least.0
+    }
+
+    invariant every other in first..earlier {
+      if plain_distance(clusters[other].values(), clusters[at].values()) is some(distance) {
+        distance >= least.0
+      }
+    }
+
     remoteness = clusters[earlier].remoteness(clusters[at])
     if remoteness < least { (nearest, least) = (earlier, remoteness) }
   }
 
+  prove is_neighbour(clusters, nearest, at)
   merge_cost(clusters[nearest], clusters[at])
 }
