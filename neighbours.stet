@@ -37,8 +37,15 @@ pub fn threshold_for(clusters: [Summary], merges: Count) -> F64 {
 
   claim has_neighbours_costing(clusters, result)
 
-  var costs = List.filled_by(clusters.size - 1, at => cost_to_join(clusters, at + 1))
+  // Even a far outlier has a neighbour, so it also matters that cheaper pairs aren't passed over.
+  claim costs_to_join(clusters).count(cost => cost < result) < merges
+
+  var costs = costs_to_join(clusters)
   costs.sort_by(cost => cost)
+  spec chosen = costs[merges - 1]
+  prove every cost in costs[merges - 1..] { not (cost < chosen) }
+  proof count_join(costs[..merges - 1], costs[merges - 1..], cost => cost < chosen)
+  prove costs.count(cost => cost < chosen) < merges
   costs[merges - 1]
 }
 
@@ -106,6 +113,15 @@ fn widest_gap(positions: [F64]) -> Size {
   }
 
   widest
+}
+
+fn costs_to_join(clusters: [Summary]) -> List<F64> {
+  proved require clusters.size > 0 and summaries_sized(clusters, clusters[0].dimensions())
+
+  claim result.size == clusters.size - 1
+  claim every cost in result { has_neighbours_costing(clusters, cost) }
+
+  List.filled_by(clusters.size - 1, at => cost_to_join(clusters, at + 1))
 }
 
 // Returns what it would cost this cluster to join the nearest one in the window before it.
