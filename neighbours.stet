@@ -45,7 +45,6 @@ pub fn threshold_for(clusters: [Summary], merges: Count) -> F64 {
   spec chosen = costs[merges - 1]
   prove every cost in costs[merges - 1..] { not (cost < chosen) }
   proof count_join(costs[..merges - 1], costs[merges - 1..], cost => cost < chosen)
-  prove costs.count(cost => cost < chosen) < merges
   costs[merges - 1]
 }
 

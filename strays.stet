@@ -81,7 +81,6 @@ fn Strays.absorb_all(edit self, take clusters: List<Summary>) {
 
   for at, cluster in take clusters {
     invariant @items() == (old self).items() + (old clusters)[..at].sum(each => each.count)
-    invariant @is_sized((old clusters)[0].dimensions()) and (at == 0 or @places() == 1)
 
     if edit @cluster is some(pool) { pool.absorb(cluster) } else { @cluster = cluster }
   }

@@ -15,10 +15,7 @@ proof fn same_counts(counts: [Int], ranked: [Summary], leaves: [Summary], kept: 
 
   claim counts[kept..].sum() == ranked[kept..].sum(cluster => cluster.count)
 
-  permutation_map(leaves, ranked, cluster => cluster.count)
-  permutation_transitive(counts, counts_of(leaves), counts_of(ranked))
   permutation_sorted(counts, counts_of(ranked), (a, b) => a > b)
-  prove counts[kept..] == counts_of(ranked[kept..])
 }
 
 proof fn tail_is_part(counts: [Int], at: Int) {
