@@ -20,7 +20,7 @@ None.
 - A radius is the root mean square of the items' Euclidean distances from the centre. So some items lie outside it.
 - Coarsening always frees a quarter of the budget, even if that merges far-apart groups. So 13 noisy groups don't stay apart in a budget of 16.
 - Pooling is tried first, and frees just as much, counting the strays as one cluster. If that would exceed the share of the items accepted, the new one included, nothing is pooled. So a budget of 1 never has strays.
-- The smallest clusters are pooled first, and among equal counts the farthest from the largest ordinary cluster's centre. Other ties go by the tree's order, which is that of `clusters()`: the first of the largest is measured from, and the last of the equally far is pooled first.
+- The smallest clusters are pooled first, and among equal counts the farthest from the largest ordinary cluster's centre. Other ties go by the tree's order once the new item is in it, so they're repeatable: the first of the largest is measured from, and the last of the equally far is pooled first.
 - Two groups merge only if their joint radius is within the threshold and their centres are at most twice the threshold apart. So a large cluster can't swallow a far item.
 - The search for a cluster to join isn't exhaustive. So two clusters may have the same centre, and a stream with fewer distinct vectors than the budget may still be coarsened. That blurs some of them if they number more than three quarters of it.
 - Each coarsening raises the threshold, but only in its last digit if the old one is ample. So it doesn't creep up on a long, steady stream.
