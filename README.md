@@ -75,7 +75,7 @@ Those are averages. The `add` that overfills the tree waits for it to be rebuilt
 - No ordinary cluster's reported radius is above the threshold. The threshold never falls, and only rises when the budget is full, the search finds no cluster for the item to join, and pooling the smallest clusters would exceed the share.
 - There's at most one cluster of strays, and it's last. Its count is at most the share times the items accepted, as floats work that out. It changes only by pooling, when an item overfills the budget.
 - Pooling and coarsening both leave three quarters of the budget in use, rounded up. Coarsening takes at most 18 rebuilds. Each of the first 17 raises the threshold either by a step, or to just what some cluster needs to merge with its neighbour, and an 18th makes it infinite. The step is at most 1% at first, and that factor is squared each time. That the step is needed is only tested.
-- A cluster's neighbour is the nearest of the 16 before it in the rebuild's order, apart from the distances that the next point leaves out. Fewer clusters could join their neighbours below the estimated threshold than have to merge. That the order puts close clusters together, and what a merge needs, are only tested.
+- A cluster's neighbour is the nearest of the 16 before it in the rebuild's order, apart from the distances that the next point leaves out. The estimate of the new threshold never picks a costlier pair of neighbours when there are enough cheaper ones. That the order puts close clusters together, and what a merge needs, are only tested.
 - `nearest` refuses what `add` would, and otherwise finds a cluster once you've added an item, and never the strays. Its `index` is that of the first of the nearest ordinary centres in `clusters()`, and its `distance` is that centre's Euclidean distance. This leaves out a centre that's more than about 1e154 away, or less than 1e-140 and not at the item itself.
 
 The proofs are checked for the item types in this folder's programs, and trust Stet's standard library.
