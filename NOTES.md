@@ -13,6 +13,9 @@ None.
 7. Every call ends, and no vector makes one panic.
 8. The strays never hold more than my share of the items, up to rounding in that product. With no share, there are none.
 9. There's at most one cluster of strays, which is marked and comes last. It grows only by pooling: no item joins it directly, and no rebuild merges it.
+10. Every item that I added is in exactly one group or set aside, so the counts add up and the weighted centres give my mean.
+11. I never get more than k groups, an empty one, or one that holds strays. I only get fewer than k if every kept cluster's centre is within the reach of its group's, up to rounding.
+12. Asking for groups never changes my summary or its later answers, and later adds never change a grouping.
 
 ## Other rules
 - The budget is counted in clusters, which also limits the tree's nodes, and so its bytes.
@@ -27,3 +30,7 @@ None.
 - If a vector has both the wrong length and a value that isn't finite, the length is what's reported.
 - No finite value is too large. But a distance or a radius that rounds beyond the largest float is reported as infinite. If a merge needs one, the threshold stays infinite, and every later item joins a cluster. If the strays' radius becomes infinite it stays so, but the threshold isn't affected.
 - "Up to rounding" covers the smallest floats. An item that would move a centre by less than the smallest float, 5e-324, doesn't move it. So the mean of values below about 1e-308 loses digits as the count grows.
+- A grouping sets aside the strays and every cluster below the least count. The groups depend only on the other clusters, and not even on their order in `clusters()`.
+- If the kept centres fall into at most k sets, each no wider than the reach and more than twice the reach from the others, those sets are the groups. So at a reach of 0, clusters with the same centre share a group even if k has room for both.
+- Meeting the reach with few groups comes before being settled. So a cluster stays in a farther group if refining would break the reach, and the grouping says that it isn't settled.
+- Groups are ordered by their reported counts and centres, so rounding in a centre can decide between equal counts.
