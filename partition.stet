@@ -1,0 +1,72 @@
+// A division of clusters into parts, and the refinement that moves each to its nearest part.
+import ./summary { Summary }
+
+// One distance has to be below this share of another to count as nearer beyond rounding.
+const beyond_rounding = 1.0 - 1e-13
+
+// `members` are positions in the list of clusters, and `summary` is that of all their items.
+pub data Part { summary: Summary, members: List<Size> }
+
+// `owners` has the position in `parts` for each of the clusters.
+pub type Partition {
+  pub readonly clusters: [Summary],
+  pub readonly owners: List<Size>,
+  pub readonly parts: List<Part>,
+}
+
+// Makes `size` parts, each of which has to own a cluster.
+pub fn Partition.new(clusters: [Summary], take owners: List<Size>, size: Size) -> Partition {
+  var slots = List<Part?>.filled(size, none)
+  for at, cluster in clusters {
+    if edit slots[owners[at]] is some(part) {
+      part.summary.absorb(cluster)
+      part.members.push(at)
+    } else {
+      slots[owners[at]] = Part { summary: cluster, members: [at] }
+    }
+  }
+
+  var parts = List<Part>()
+  parts.reserve(size)
+  for slot in take slots { parts.push(slot else panic("every part has a cluster")) }
+  Partition { clusters, owners, parts }
+}
+
+// Says whether no cluster is nearer, beyond rounding, to another part's centre than to its own.
+pub fn Partition.is_settled(self) -> Bool {
+  for at in 0..@clusters.size {
+    if @nearer_part(at) is not none { return false }
+  }
+
+  true
+}
+
+// Moves each cluster to its nearest part, and returns none if they're all there already. This is a
+// round of Lloyd's k-means, except that a part's last cluster stays, so no part is lost.
+pub fn Partition.refined(self) -> Partition? {
+  var owners = copy @owners, sizes = @parts.map(part => part.members.size)
+  for at, owner in @owners {
+    if sizes[owner] > 1 and @nearer_part(at) is some(nearer) {
+      owners[at] = nearer
+      sizes[owner] -= 1
+      sizes[nearer] += 1
+    }
+  }
+
+  if owners == @owners { none } else { Partition.new(@clusters, owners, @parts.size) }
+}
+
+// Finds the part whose centre is nearest to this cluster, unless its own is as near.
+fn Partition.nearer_part(self, at: Size) -> Size? {
+  cluster = @clusters[at]
+  own = cluster.remoteness(@parts[@owners[at]].summary)
+  if own.0 == 0.0 { return none }
+
+  var nearest: Size? = none, least = (own.0 * beyond_rounding, own.1 * beyond_rounding)
+  for index, part in @parts {
+    remoteness = cluster.remoteness(part.summary)
+    if remoteness < least { (nearest, least) = (index, remoteness) }
+  }
+
+  nearest
+}
