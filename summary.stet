@@ -80,6 +80,16 @@ pub fn Summary.remoteness(self, other: Summary) -> (F64, F64) {
   (distance, if distance.is_finite() { 0.0 } else { @scaled_distance(other, overflow_scale) })
 }
 
+// Returns a key that orders pairs of groups by how much merging them would add to the items'
+// squared distances from their centres. It's the root of twice that, so that it can't underflow.
+pub fn Summary.merging_loss(self, other: Summary) -> (F64, F64) {
+  proved require @dimensions() == other.dimensions()
+
+  weight = (2.0 * F64(@count) * shares(@count, other.count).1).sqrt()
+  loss = weight * @distance(other)
+  (loss, if loss.is_finite() { 0.0 } else { weight * @scaled_distance(other, overflow_scale) })
+}
+
 // Returns the dot product of the direction and the step from the origin to the centre.
 pub fn Summary.position_along(self, direction: [F64], origin: [F64]) -> F64 {
   proved require @dimensions() == direction.size == origin.size

@@ -1,0 +1,56 @@
+import random
+import ./summary { Summary }
+
+fn apart(clusters: [Summary]) -> Partition {
+  Partition.new(clusters, List.filled_by(clusters.size, at => at), clusters.size)
+}
+
+fn members_of(partition: Partition) -> List<List<Size>> {
+  partition.parts.map(part => part.members).sorted()
+}
+
+fn copies(vector: [F64], count: Int) -> Summary {
+  var summary = Summary.of(vector)
+  for _ in 1..count { summary.absorb(Summary.of(vector)) }
+  summary
+}
+
+test "a small far cluster is joined before two large near ones, at any scale" {
+  scale = each(5e-324, 1e-300, 1.0, 4e306)
+  clusters = [copies([0.0], 100), copies([10.0 * scale], 100), copies([40.0 * scale], 1)]
+  expect members_of(join_down(apart(clusters), 2)) == [[0], [1, 2]]
+}
+
+// A slow model, which tries every pair and measures the squares before and after.
+fn plain_join(clusters: [Summary], target: Size) -> List<List<Size>> {
+  var parts = copy apart(clusters).parts
+  while parts.size > target {
+    var best = (F64.infinity(), 0, 0)
+    for j, b in parts {
+      for i, a in parts[..j] {
+        var both = copy a.summary
+        both.absorb(b.summary)
+        best = min(best, (squares(both) - squares(a.summary) - squares(b.summary), i, j))
+      }
+    }
+
+    gone = parts.remove(best.2)
+    parts[best.1].summary.absorb(gone.summary)
+    parts[best.1].members.extend(gone.members)
+  }
+
+  parts.map(part => part.members.sorted()).sorted()
+}
+
+fn squares(summary: Summary) -> F64 { F64(summary.count) * summary.radius * summary.radius }
+
+test "the joins are those that a search of every pair makes" {
+  dimensions = each(1, 2, 20)
+  target = each(1, 2, 7, 39, 40)
+  var rng = random.new(target)
+  clusters = List.filled_by(40, _ => {
+    copies(List.filled_by(dimensions, _ => rng.normal()), 1 << rng.below(6))
+  })
+
+  expect members_of(join_down(apart(clusters), target)) == plain_join(clusters, target)
+}
