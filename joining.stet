@@ -1,12 +1,13 @@
 // Joins parts two at a time, by Ward's rule: the pair that adds least to the squared distances.
 import ./partition { Part, Partition }
+import ./summary { Count }
 
 // `loss` is that of joining `partner`, which was the best choice when it was last looked for. Other
 // joins only make the choices worse, so it stays a lower bound after `partner` has gone stale.
 type Piece { part: Part, loss: (F64, F64) = (0.0, 0.0), partner: Size? = none }
 
 // Joins parts until only `target` are left.
-pub fn join_down(partition: Partition, target: Size) -> Partition {
+pub fn join_down(take partition: Partition, target: Count) -> Partition {
   var pieces = partition.parts.map(part => Piece { part })
   while pieces.size > target {
     (first, second) = best_pair(edit pieces) else break

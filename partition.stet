@@ -41,9 +41,9 @@ pub fn Partition.is_settled(self) -> Bool {
   true
 }
 
-// Moves each cluster to its nearest part, and returns none if they're all there already. This is a
-// round of Lloyd's k-means, except that a part's last cluster stays, so no part is lost.
-pub fn Partition.refined(self) -> Partition? {
+// Moves each cluster to its nearest part, and returns false if they're all there already. This is
+// a round of Lloyd's k-means, except that a part's last cluster stays, so no part is lost.
+pub fn Partition.refine(edit self) -> Bool {
   var owners = copy @owners, sizes = @parts.map(part => part.members.size)
   for at, owner in @owners {
     if sizes[owner] > 1 and @nearer_part(at) is some(nearer) {
@@ -53,7 +53,9 @@ pub fn Partition.refined(self) -> Partition? {
     }
   }
 
-  if owners == @owners { none } else { Partition.new(@clusters, owners, @parts.size) }
+  if owners == @owners { return false }
+  self = Partition.new(@clusters, owners, @parts.size)
+  true
 }
 
 // Finds the part whose centre is nearest to this cluster, unless its own is as near.

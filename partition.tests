@@ -14,11 +14,12 @@ test "each part summarises the clusters that it owns" {
 test "refining moves a cluster to a nearer part, at any scale" {
   scale = each(1e-300, 1.0, 1e307)
   clusters = singles([-17.0, -16.0, 16.0, 17.0].map(value => value * scale))
-  partition = Partition.new(clusters, [0, 1, 1, 1], 2)
+  var partition = Partition.new(clusters, [0, 1, 1, 1], 2)
   expect not partition.is_settled()
 
-  refined = try partition.refined()
-  expect refined.owners == [0, 0, 1, 1] and refined.is_settled() and refined.refined() is none
+  expect partition.refine()
+  expect partition.owners == [0, 0, 1, 1] and partition.is_settled()
+  expect not partition.refine()
 }
 
 test "a cluster moves to a nearer part even if both distances overflow" {
@@ -31,11 +32,13 @@ test "a cluster moves to a nearer part even if both distances overflow" {
 
 test "a cluster that's as near to another part stays" {
   clusters = singles([0.0, 0.2, 0.3])
-  expect Partition.new(clusters, [0, 0, 1], 2).refined() is none
+  var partition = Partition.new(clusters, [0, 0, 1], 2)
+  expect not partition.refine()
 }
 
 test "a part whose clusters all want to leave keeps one" {
   clusters = singles([0.0, 1.0, 9.0, 10.0])
-  refined = try Partition.new(clusters, [0, 1, 1, 2], 3).refined()
-  expect refined.owners == [0, 0, 1, 2] and refined.is_settled()
+  var partition = Partition.new(clusters, [0, 1, 1, 2], 3)
+  expect partition.refine()
+  expect partition.owners == [0, 0, 1, 2] and partition.is_settled()
 }

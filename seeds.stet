@@ -1,0 +1,42 @@
+// Cuts the clusters into pieces, by choosing some as seeds and giving each its nearest seed.
+import random { Rng }
+import ./partition { Partition }
+import ./summary { Summary }
+
+// `gaps` has each cluster's remoteness from its seed, and `size` is the number of seeds.
+pub type Seeds {
+  clusters: [Summary],
+  owners: List<Size>,
+  gaps: List<(F64, F64)>,
+  pub readonly size: Size,
+}
+
+// Starts with the first cluster as the only seed.
+pub fn Seeds.new(clusters: [Summary]) -> Seeds {
+  gaps = clusters.map(cluster => cluster.remoteness(clusters[0]))
+  Seeds { clusters, owners: List.filled(clusters.size, 0), gaps, size: 1 }
+}
+
+// Makes a seed of a cluster that isn't at one already.
+pub fn Seeds.add(edit self, seed: Size) {
+  for at, cluster in @clusters {
+    gap = cluster.remoteness(@clusters[seed])
+    if gap < @gaps[at] { (@owners[at], @gaps[at]) = (@size, gap) }
+  }
+
+  @size += 1
+}
+
+// Draws a cluster in proportion to its items' squared distance from its seed, as k-means++ does.
+// Returns none if every cluster is at a seed.
+pub fn Seeds.draw(self, edit rng: Rng) -> Size? {
+  widest = try @gaps.max_by(gap => gap)
+  if widest.0 == 0.0 { return none }
+
+  rng.weighted(List.filled_by(@gaps.size, at => {
+    ratio = if widest.0.is_finite() { @gaps[at].0 / widest.0 } else { @gaps[at].1 / widest.1 }
+    F64(@clusters[at].count) * ratio * ratio
+  }))
+}
+
+pub fn Seeds.partition(take self) -> Partition { Partition.new(@clusters, @owners, @size) }
