@@ -3,6 +3,7 @@
 // The items aren't kept. Each one joins a nearby cluster or starts its own, and when there are too
 // many clusters, the threshold for "nearby" rises and the closest ones merge. A caller may allow a
 // share of the items to be pooled as strays instead, so that wild values don't raise the threshold.
+// At any time, the clusters can be gathered into a few final groups.
 
 pub module
 
@@ -11,6 +12,7 @@ must only panic explicitly
 part proofs/birch
 
 import ./coarsening { coarsen }
+import ./grouping { group_clusters }
 import ./strays { Strays }
 import ./summary { Summary, plain_distance }
 import ./tree { Tree }
@@ -19,11 +21,16 @@ pub type Dimensions = Int where it >= 1
 pub type Budget = Int where it >= 1
 pub type Threshold = F64 where it >= 0.0
 pub type StrayShare = F64 where 0.0 <= it <= 0.5
+pub type MaxGroups = Int where it >= 1
+pub type LeastCount = Int where it >= 1
 
 // `centre` is the mean of the cluster's vectors, and `radius` is the root mean square of their
 // distances from it. So the radius is a typical distance, and some items lie farther out.
 // `is_strays` marks the one cluster of strays, whose items needn't be near each other.
 pub data Cluster { count: Int, centre: List<F64>, radius: F64, is_strays: Bool = false }
+
+// The count, centre and radius of the items in one or more whole clusters.
+pub data Group { count: Int, centre: List<F64>, radius: F64 }
 
 // `index` is a position in the list that `clusters` returns, and is good until the next `add`.
 pub data Nearest { index: Size, distance: F64 }
@@ -69,6 +76,21 @@ pub type Clusterer<Item> {
       and @max_clusters == old @max_clusters
       and @stray_share == old @stray_share
   }
+
+// A few groups of a summary's clusters, as they were when it was asked for.
+pub type Grouping<Item> {
+  // The largest count comes first. Among equal counts, the lower centre does, axis by axis.
+  pub readonly groups: List<Group>,
+
+  // The strays and the clusters that have too few items, together.
+  pub readonly set_aside: Group?,
+
+  // For each position in `clusters()`, a position in `groups`, or none if it's set aside.
+  pub readonly group_of: List<Size?>,
+
+  // Whether no kept cluster is nearer, beyond rounding, to another group's centre than to its own.
+  pub readonly is_settled: Bool,
+}
 
 // `to_vector` has to return `dimensions` finite numbers for each item. Distances are Euclidean, so
 // it should scale them to be comparable. Give a starting `threshold` if you know of a radius that's
@@ -211,6 +233,22 @@ pub fn Clusterer.nearest(self, item: Item) -> Nearest? fails BadVector {
   Nearest { index: least_remote, distance: F64.infinity() }
 }
 
+// Gathers whole clusters into at most `max_groups` groups, aiming for the least sum of squared
+// distances. The strays, and clusters with fewer items than `least_count`, are set aside.
+pub fn Clusterer.grouping(
+  self,
+  max_groups: MaxGroups,
+  least_count: LeastCount = 1,
+) -> Grouping<Item> {
+  grouped = group_clusters(@tree.clusters(), @strays.cluster, max_groups, least_count)
+  Grouping {
+    groups: grouped.groups.map(as_group),
+    set_aside: grouped.set_aside.map(as_group),
+    group_of: grouped.group_of,
+    is_settled: grouped.is_settled,
+  }
+}
+
 // Says whether this has its own cluster's distance, every earlier cluster is farther, and no later
 // one is nearer. The strays don't count, and can't be the one that's found.
 spec fn Nearest.is_nearest_in(self, clusters: [Cluster], vector: [F64]) -> Bool {
@@ -242,6 +280,10 @@ fn Clusterer.summary_of(self, item: Item) -> Summary fails BadVector {
 
 fn cluster_of(summary: Summary, is_strays: Bool) -> Cluster {
   Cluster { count: summary.count, centre: summary.centre(), radius: summary.radius, is_strays }
+}
+
+fn as_group(summary: Summary) -> Group {
+  Group { count: summary.count, centre: summary.centre(), radius: summary.radius }
 }
 
 // Only claims use this, since it copies the tree.

@@ -58,6 +58,14 @@ pub fn Partition.refine(edit self) -> Bool {
   true
 }
 
+// Puts the largest part first, and among equal counts the one with the lowest centre.
+pub fn Partition.rank(edit self) {
+  @parts.sort_by(part => (-part.summary.count, part.summary.centre()))
+  for owner, part in @parts {
+    for member in part.members { @owners[member] = owner }
+  }
+}
+
 // Finds the part whose centre is nearest to this cluster, unless its own is as near.
 fn Partition.nearer_part(self, at: Size) -> Size? {
   cluster = @clusters[at]

@@ -1,0 +1,117 @@
+// Checks what a caller sees of a grouping, on examples.
+import birch { Clusterer, Group, StrayShare }
+import sim
+import tasks
+import ./streams { new_clusterer }
+
+// A group in one dimension: its count, centre and radius.
+type Row = (Int, F64, F64)
+
+fn clustered(values: [F64], share: StrayShare = 0.0) -> Clusterer<List<F64>> {
+  var clusterer = new_clusterer(1, 8, share)
+  for value in values { clusterer.add([value]) }
+  clusterer
+}
+
+fn row_of(group: Group, places: Int = 4) -> Row {
+  (group.count, group.centre[0].round_to(places), group.radius.round_to(places))
+}
+
+fn rows(groups: [Group]) -> List<Row> { groups.map(group => row_of(group)) }
+
+const six_values = [0.0, 2.0, 2.0, 10.0, 12.0, 30.0]
+
+test "five clusters make three groups, with the largest first" {
+  clusterer = clustered(six_values)
+  grouping = clusterer.grouping(3)
+  expect rows(grouping.groups) == [(3, 1.3333, 0.9428), (2, 11.0, 1.0), (1, 30.0, 0.0)]
+  expect clusterer.clusters().map(cluster => cluster.centre[0]) == [0.0, 2.0, 10.0, 12.0, 30.0]
+  expect grouping.group_of == [0, 0, 1, 1, 2]
+  expect grouping.set_aside is none and grouping.is_settled
+}
+
+test "one group has all the items" {
+  grouping = clustered(six_values).grouping(1)
+  expect rows(grouping.groups) == [(6, 9.3333, 10.2415)] and grouping.is_settled
+}
+
+test "with room to spare, each cluster is a group" {
+  grouping = clustered(six_values).grouping(each(5, 1_000_000_000_000, Int.max_value()))
+  expect grouping.groups.map(group => group.centre[0]) == [2.0, 0.0, 10.0, 12.0, 30.0]
+  expect grouping.group_of == [1, 0, 2, 3, 4] and grouping.is_settled
+}
+
+test "equal counts are ordered axis by axis, and the two zeros are equal" {
+  var clusterer = new_clusterer(2, 8)
+  for point in [[1.0, -9.0], [-0.0, 5.0], [0.0, 1.0], [-1.0, 9.0]] { clusterer.add(point) }
+  expect clusterer.grouping(4).group_of == [3, 2, 1, 0]
+}
+
+test "before any item, there are no groups and nothing is set aside" {
+  grouping = clustered([]).grouping(3)
+  expect grouping.groups.is_empty() and grouping.group_of.is_empty()
+  expect grouping.set_aside is none and grouping.is_settled
+}
+
+fn asking_panics(max_groups: Int, least_count: Int) -> Bool {
+  sim.allow_panics(1)
+  tasks.isolated(() => { _ = new_clusterer(1, 8).grouping(max_groups, least_count) }) catch stop {
+    return stop.reason == :panic
+  }
+
+  false
+}
+
+test "asking panics on arguments that are out of range" {
+  expect not asking_panics(1, 1)
+  expect asking_panics(each(0, -1), 1)
+  expect asking_panics(1, each(0, -1))
+}
+
+fn two_crowds_and_one() -> List<F64> { List.filled(100, 0.0) + List.filled(100, 10.0) + [40.0] }
+
+test "one far item doesn't take a group from two crowds" {
+  grouping = clustered(two_crowds_and_one()).grouping(2)
+  expect rows(grouping.groups) == [(101, 10.297, 2.9703), (100, 0.0, 0.0)] and grouping.is_settled
+}
+
+fn states_then_wild() -> Clusterer<List<F64>> {
+  states = List.filled_by(3000, i => F64(i % 3 * 10))
+  clustered(states + List.filled_by(6, i => F64(i + 1) * 1000.0), share: 0.01)
+}
+
+test "the strays are set aside, and take none of the places" {
+  grouping = states_then_wild().grouping(5)
+  expect grouping.groups.map(group => group.centre[0]) == [0.0, 10.0, 20.0, 1000.0, 2000.0]
+  expect row_of(try grouping.set_aside, places: 2) == (4, 4500.0, 1118.03)
+  expect grouping.group_of.size == 6 and grouping.group_of[5] is none and grouping.is_settled
+}
+
+test "clusters below the least count are set aside with the strays" {
+  grouping = states_then_wild().grouping(3, least_count: each(2, 1000))
+  expect rows(grouping.groups) == [(1000, 0.0, 0.0), (1000, 10.0, 0.0), (1000, 20.0, 0.0)]
+  expect row_of(try grouping.set_aside, places: 2) == (6, 3500.0, 1707.83) and grouping.is_settled
+}
+
+test "if no cluster is kept, there are no groups" {
+  grouping = states_then_wild().grouping(3, least_count: 1001)
+  expect grouping.groups.is_empty() and grouping.is_settled
+  expect grouping.group_of.size == 6 and grouping.group_of.all(group => group is none)
+
+  aside = try grouping.set_aside
+  expect row_of(aside).0 == 3006 and row_of(aside).1 == 16.9661 and row_of(aside, 2).2 == 173.64
+}
+
+test "the largest and smallest values are grouped like any others" {
+  (values, centres, radius) = each(
+    ([-1.7e308, -1.6e308, 1.6e308, 1.7e308], [-1.65e308, 1.65e308], 5e306),
+    ([1e-300, 2e-300, 1.1e-299, 1.2e-299], [1.5e-300, 1.15e-299], 5e-301),
+  )
+
+  grouping = clustered(values).grouping(2)
+  expect grouping.groups.size == 2 and grouping.is_settled
+  for at, group in grouping.groups {
+    expect group.count == 2 and (group.centre[0] / centres[at]).is_near(1.0, 1e-14)
+    expect (group.radius / radius).is_near(1.0, 1e-14)
+  }
+}
