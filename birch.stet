@@ -32,7 +32,8 @@ pub data Cluster { count: Int, centre: List<F64>, radius: F64, is_strays: Bool =
 // The count, centre and radius of the items in one or more whole clusters.
 pub data Group { count: Int, centre: List<F64>, radius: F64 }
 
-// `index` is a position in the list that `clusters` returns, and is good until the next `add`.
+// From `nearest`, `index` is a position in the list that `clusters` returns, and is good until the
+// next `add`. From `label`, it's a position in the grouping's `groups`.
 pub data Nearest { index: Size, distance: F64 }
 
 // Why an item's vector was refused. `at` is the position of the first value that's NaN or infinite.
@@ -79,6 +80,12 @@ pub type Clusterer<Item> {
 
 // A few groups of a summary's clusters, as they were when it was asked for.
 pub type Grouping<Item> {
+  to_vector: fn(Item) -> List<F64>,
+  dimensions: Dimensions,
+
+  // The same groups, in the form that distances are measured from.
+  summaries: List<Summary>,
+
   // The largest count comes first. Among equal counts, the lower centre does, axis by axis.
   pub readonly groups: List<Group>,
 
@@ -242,11 +249,22 @@ pub fn Clusterer.grouping(
 ) -> Grouping<Item> {
   grouped = group_clusters(@tree.clusters(), @strays.cluster, max_groups, least_count)
   Grouping {
+    to_vector: @to_vector,
+    dimensions: @dimensions,
     groups: grouped.groups.map(as_group),
+    summaries: grouped.groups,
     set_aside: grouped.set_aside.map(as_group),
     group_of: grouped.group_of,
     is_settled: grouped.is_settled,
   }
+}
+
+// Finds the group whose centre is nearest to the item, whatever the reach, or none if there are no
+// groups. A tie goes to the first.
+pub fn Grouping.label(self, item: Item) -> Nearest? fails BadVector {
+  point = summary_of_vector(@to_vector(item), @dimensions)
+  index = try @summaries.find_min_by(group => group.remoteness(point))
+  Nearest { index, distance: @summaries[index].distance(point) }
 }
 
 // Says whether this has its own cluster's distance, every earlier cluster is farther, and no later
@@ -272,8 +290,11 @@ spec fn is_acceptable(vector: [F64], dimensions: Int) -> Bool {
 }
 
 fn Clusterer.summary_of(self, item: Item) -> Summary fails BadVector {
-  vector = @to_vector(item)
-  if vector.size != @dimensions { fail :wrong_length(@dimensions, vector.size) }
+  summary_of_vector(@to_vector(item), @dimensions)
+}
+
+fn summary_of_vector(vector: [F64], dimensions: Int) -> Summary fails BadVector {
+  if vector.size != dimensions { fail :wrong_length(dimensions, vector.size) }
   if vector.find_where(value => not value.is_finite()) is some(at) { fail :not_finite(at) }
   Summary.of(vector)
 }

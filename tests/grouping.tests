@@ -1,5 +1,6 @@
 // Checks what a caller sees of a grouping, on examples.
-import birch { Clusterer, Group, StrayShare }
+import birch { Clusterer, Group, Nearest, StrayShare }
+import random
 import sim
 import tasks
 import ./streams { new_clusterer }
@@ -51,6 +52,34 @@ test "before any item, there are no groups and nothing is set aside" {
   grouping = clustered([]).grouping(3)
   expect grouping.groups.is_empty() and grouping.group_of.is_empty()
   expect grouping.set_aside is none and grouping.is_settled
+  expect grouping.label([1.0]) is none
+  expect grouping.label([F64.nan()]) fails :not_finite(0)
+}
+
+test "a label is the nearest group, and the first of two that tie" {
+  grouping = clustered(six_values).grouping(3)
+  expect grouping.label([20.5]) == Nearest { index: 1, distance: 9.5 }
+  expect grouping.label([21.0]) == Nearest { index: 2, distance: 9.0 }
+}
+
+test "labelling refuses what adding would" {
+  grouping = clustered(six_values).grouping(3)
+  expect grouping.label([F64.nan()]) fails :not_finite(0)
+  expect grouping.label([1.0, 2.0]) fails :wrong_length(1, 2)
+}
+
+test "a label is the nearest group even if every distance overflows" {
+  grouping = clustered([-1.7e308, -1.6e308]).grouping(2)
+  expect grouping.label([1.7e308]) == Nearest { index: 1, distance: F64.infinity() }
+}
+
+test "later adds don't change a grouping" {
+  var clusterer = clustered(six_values)
+  grouping = clusterer.grouping(3)
+  for _ in 0..100 { clusterer.add([20.5]) }
+  expect rows(grouping.groups) == [(3, 1.3333, 0.9428), (2, 11.0, 1.0), (1, 30.0, 0.0)]
+  expect grouping.group_of == [0, 0, 1, 1, 2]
+  expect grouping.label([20.5]) == Nearest { index: 1, distance: 9.5 }
 }
 
 fn asking_panics(max_groups: Int, least_count: Int) -> Bool {
@@ -91,11 +120,13 @@ test "clusters below the least count are set aside with the strays" {
   grouping = states_then_wild().grouping(3, least_count: each(2, 1000))
   expect rows(grouping.groups) == [(1000, 0.0, 0.0), (1000, 10.0, 0.0), (1000, 20.0, 0.0)]
   expect row_of(try grouping.set_aside, places: 2) == (6, 3500.0, 1707.83) and grouping.is_settled
+  expect grouping.label([3500.0]) == Nearest { index: 2, distance: 3480.0 }
 }
 
 test "if no cluster is kept, there are no groups" {
   grouping = states_then_wild().grouping(3, least_count: 1001)
   expect grouping.groups.is_empty() and grouping.is_settled
+  expect grouping.label([3500.0]) is none
   expect grouping.group_of.size == 6 and grouping.group_of.all(group => group is none)
 
   aside = try grouping.set_aside
@@ -114,4 +145,21 @@ test "the largest and smallest values are grouped like any others" {
     expect group.count == 2 and (group.centre[0] / centres[at]).is_near(1.0, 1e-14)
     expect (group.radius / radius).is_near(1.0, 1e-14)
   }
+}
+
+test "sixteen colours fit a speckled picture closely" {
+  var rng = random.new(each(1..=3)), clusterer = new_clusterer(3, 1000)
+  picture = List.filled_by(256 * 256, at => {
+    (x, y) = (at % 256, at / 256)
+    plain: List<Int> = [x / 2, y / 4, if y < 128 { 200 } else { 40 }]
+    plain.map(level => F64(if at % 300 == 299 { rng.below(256) } else { level }))
+  })
+
+  for pixel in picture { clusterer.add(pixel) }
+  grouping = clusterer.grouping(16)
+  expect grouping.groups.size == 16 and grouping.is_settled
+
+  var squares = 0.0
+  for pixel in picture { squares += (try grouping.label(pixel)).distance.powi(2) }
+  expect (squares / F64(picture.size)).sqrt() < 12.5
 }
