@@ -1,20 +1,28 @@
 // Joins parts two at a time, by Ward's rule: the pair that adds least to the squared distances.
 import ./partition { Part, Partition }
-import ./summary { Count }
+import ./summary { Count, Summary }
 
 // `loss` is that of joining `partner`, which was the best choice when it was last looked for. Other
 // joins only make the choices worse, so it stays a lower bound after `partner` has gone stale.
-type Piece { part: Part, loss: (F64, F64) = (0.0, 0.0), partner: Size? = none }
+// A piece that `is_alone` found no partner within the reach, but a later piece may still choose it.
+type Piece {
+  part: Part,
+  loss: (F64, F64) = (0.0, 0.0),
+  partner: Size? = none,
+  is_alone: Bool = false,
+}
 
-// Joins parts until only `target` are left.
-pub fn join_down(take partition: Partition, target: Count) -> Partition {
+// Joins parts until only `target` are left, or no two would be within the reach together.
+pub fn join_down(
+  take partition: Partition,
+  target: Count,
+  reach: F64 = F64.infinity(),
+) -> Partition {
   var pieces = partition.parts.map(part => Piece { part })
   while pieces.size > target {
-    (first, second) = best_pair(edit pieces) else break
+    (first, second) = best_pair(edit pieces, partition.clusters, reach) else break
     var part = pieces.swap_remove(max(first, second)).part
-    other = pieces.swap_remove(min(first, second)).part
-    part.summary.absorb(other.summary)
-    part.members.extend(other.members)
+    part.absorb(pieces.swap_remove(min(first, second)).part)
     pieces.push(Piece { part })
     for edit piece in pieces { piece.partner = none }
   }
@@ -28,24 +36,39 @@ pub fn join_down(take partition: Partition, target: Count) -> Partition {
 }
 
 // Only the piece with the lowest bound looks for a partner, which saves most of the search.
-fn best_pair(edit pieces: [Piece]) -> (Size, Size)? {
+fn best_pair(edit pieces: [Piece], clusters: [Summary], reach: F64) -> (Size, Size)? {
   loop {
-    at = try pieces.find_min_by(piece => piece.loss)
+    at = try pieces.find_min_by(piece => (piece.is_alone, piece.loss))
+    if pieces[at].is_alone { return none }
     if pieces[at].partner is some(partner) { return (at, partner) }
 
-    (partner, loss) = try best_partner(pieces, at)
-    pieces[at].partner = partner
-    pieces[at].loss = loss
+    if best_partner(pieces, at, clusters, reach) is some((partner, loss)) {
+      pieces[at].partner = partner
+      pieces[at].loss = loss
+    } else {
+      pieces[at].is_alone = true
+    }
   }
 }
 
-fn best_partner(pieces: [Piece], at: Size) -> (Size, (F64, F64))? {
+fn best_partner(pieces: [Piece], at: Size, clusters: [Summary], reach: F64) -> (Size, (F64, F64))? {
   var best: (Size, (F64, F64))? = none
   for other, piece in pieces {
     if other == at { continue }
     loss = pieces[at].part.summary.merging_loss(piece.part.summary)
-    if best is not some((_, least)) or loss < least { best = (other, loss) }
+    is_better = best is not some((_, least)) or loss < least
+    if is_better and may_join(pieces[at].part, piece.part, clusters, reach) { best = (other, loss) }
   }
 
   best
+}
+
+fn may_join(a: Part, b: Part, clusters: [Summary], reach: F64) -> Bool {
+  // These two settle most pairs without a look at their members.
+  if reach == F64.infinity() { return true }
+  if a.summary.distance(b.summary) > 2.0 * reach { return false }
+
+  var both = copy a
+  both.absorb(b)
+  both.is_within(clusters, reach)
 }

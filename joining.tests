@@ -54,3 +54,27 @@ test "the joins are those that a search of every pair makes" {
 
   expect members_of(join_down(apart(clusters), target)) == plain_join(clusters, target)
 }
+
+test "a cheap join is passed over if it would leave a cluster beyond the reach" {
+  clusters = [copies([0.0], 100), copies([10.0], 100), copies([21.0], 1)]
+  expect members_of(join_down(apart(clusters), 1, reach: 6.0)) == [[0, 1], [2]]
+}
+
+test "joining goes on until no two parts would be within the reach" {
+  dimensions = each(1, 2, 5)
+  reach = each(0.2, 1.0, 2.0)
+  var rng = random.new(1)
+  clusters = List.filled_by(80, _ => {
+    copies(List.filled_by(dimensions, _ => rng.normal()), 1 << rng.below(6))
+  })
+
+  partition = join_down(apart(clusters), 1, reach)
+  expect partition.is_within(reach)
+  for j, b in partition.parts {
+    for a in partition.parts[..j] {
+      var both = copy a.summary
+      both.absorb(b.summary)
+      expect (a.members + b.members).any(member => clusters[member].distance(both) > reach)
+    }
+  }
+}

@@ -32,6 +32,28 @@ pub fn Partition.new(clusters: [Summary], take owners: List<Size>, size: Size) -
   Partition { clusters, owners, parts }
 }
 
+// Says whether every cluster's centre is within the reach of its part's.
+pub fn Partition.is_within(self, reach: F64) -> Bool {
+  @parts.all(part => part.is_within(@clusters, reach))
+}
+
+// Rounding can put a mean just beyond the reach. That's excused if a member is within the reach of
+// all the others, but never if it's more than twice as far from one of them.
+pub fn Part.is_within(self, clusters: [Summary], reach: F64) -> Bool {
+  @members.all(member => {
+    distance = clusters[member].distance(@summary)
+    if distance <= reach { return true }
+
+    limit = if distance * beyond_rounding <= reach { 2.0 * reach } else { reach }
+    @members.all(other => clusters[member].distance(clusters[other]) <= limit)
+  })
+}
+
+pub fn Part.absorb(edit self, other: Part) {
+  @summary.absorb(other.summary)
+  @members.extend(other.members)
+}
+
 // Says whether no cluster is nearer, beyond rounding, to another part's centre than to its own.
 pub fn Partition.is_settled(self) -> Bool {
   for at in 0..@clusters.size {

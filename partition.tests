@@ -42,3 +42,28 @@ test "a part whose clusters all want to leave keeps one" {
   expect partition.refine()
   expect partition.owners == [0, 0, 1, 2] and partition.is_settled()
 }
+
+fn is_one_within(clusters: [Summary], reach: F64) -> Bool {
+  Partition.new(clusters, List.filled(clusters.size, 0), 1).is_within(reach)
+}
+
+test "the reach is included, however the mean is rounded" {
+  half = each(1..60)
+  clusters = singles(List.filled_by(2 * half + 1, at => F64(at * 127 % (2 * half + 1))))
+  expect is_one_within(clusters, F64(half))
+  expect not is_one_within(clusters, F64(half) - 1e-9)
+}
+
+test "rounding never excuses two clusters that are more than twice the reach apart" {
+  expect is_one_within(singles([0.0, 20.0]), 10.0)
+  expect not is_one_within(singles([0.0, (20.0).nextafter(21.0)]), 10.0)
+  expect not is_one_within(singles([1.0, (1.0).nextafter(2.0)]), 0.0)
+}
+
+test "a part that's no wider than the reach is within it, though its mean is rounded out of it" {
+  // Floats are 1 apart here, so the mean is rounded to the corner that's opposite the last.
+  corners = [[0, 1, 1, 0, 1], [1, 0, 1, 0, 1], [1, 1, 0, 0, 1], [1, 1, 1, 1, 1], [0, 0, 0, 1, 0]]
+  clusters = corners.map(corner => Summary.of(corner.map(value => 6e15 + F64(value))))
+  expect Partition.new(clusters, [0, 0, 0, 0, 0], 1).parts[0].summary.distance(clusters[4]) > 2.0
+  expect is_one_within(clusters, 2.0)
+}
