@@ -23,6 +23,7 @@ pub type Threshold = F64 where it >= 0.0
 pub type StrayShare = F64 where 0.0 <= it <= 0.5
 pub type MaxGroups = Int where it >= 1
 pub type LeastCount = Int where it >= 1
+pub type Reach = F64 where it >= 0.0
 
 // `centre` is the mean of the cluster's vectors, and `radius` is the root mean square of their
 // distances from it. So the radius is a typical distance, and some items lie farther out.
@@ -240,14 +241,17 @@ pub fn Clusterer.nearest(self, item: Item) -> Nearest? fails BadVector {
   Nearest { index: least_remote, distance: F64.infinity() }
 }
 
-// Gathers whole clusters into at most `max_groups` groups, aiming for the least sum of squared
-// distances. The strays, and clusters with fewer items than `least_count`, are set aside.
+// Gathers whole clusters into as few groups as it readily can that bring each one's centre within
+// `reach` of its group's. If `max_groups` aren't enough for that, it makes that many, and aims for
+// the least sum of squared distances. The strays, and clusters with fewer items than `least_count`,
+// are set aside.
 pub fn Clusterer.grouping(
   self,
   max_groups: MaxGroups,
   least_count: LeastCount = 1,
+  reach: Reach = 0.0,
 ) -> Grouping<Item> {
-  grouped = group_clusters(@tree.clusters(), @strays.cluster, max_groups, least_count)
+  grouped = group_clusters(@tree.clusters(), @strays.cluster, max_groups, least_count, reach)
   Grouping {
     to_vector: @to_vector,
     dimensions: @dimensions,

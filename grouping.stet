@@ -1,5 +1,5 @@
 // Turns a summary's clusters into a few groups, and sets aside the strays and the small ones.
-import ./search { tightest }
+import ./search { choose_parts }
 import ./summary { Count, Summary }
 
 // `group_of` has a position in `groups` for each cluster, or none if that one is set aside.
@@ -15,6 +15,7 @@ pub fn group_clusters(
   strays: Summary?,
   max_groups: Count,
   least_count: Count,
+  reach: F64,
 ) -> Grouped {
   var positions = List<Size>(), aside = List<Summary>()
   for at, cluster in clusters {
@@ -36,7 +37,7 @@ pub fn group_clusters(
   positions.sort_by(at => (clusters[at].centre(), clusters[at].count, clusters[at].radius))
   kept: List<Summary> = positions.map(at => copy clusters[at])
 
-  var partition = tightest(kept, max_groups)
+  var partition = choose_parts(kept, max_groups, reach)
   partition.rank()
   for index, at in positions { group_of[at] = partition.owners[index] }
   groups = partition.parts.map(part => part.summary)

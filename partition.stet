@@ -63,21 +63,33 @@ pub fn Partition.is_settled(self) -> Bool {
   true
 }
 
-// Moves each cluster to its nearest part, and returns false if they're all there already. This is
-// a round of Lloyd's k-means, except that a part's last cluster stays, so no part is lost.
-pub fn Partition.refine(edit self) -> Bool {
-  var owners = copy @owners, sizes = @parts.map(part => part.members.size)
+// Moves clusters to their nearest parts, and returns false if it moves none. This is a round of
+// Lloyd's k-means, except that no part loses all its clusters or is taken beyond the reach.
+pub fn Partition.refine(edit self, reach: F64 = F64.infinity()) -> Bool {
+  var owners = copy @owners, staying = @parts.map(part => part.members.size)
   for at, owner in @owners {
-    if sizes[owner] > 1 and @nearer_part(at) is some(nearer) {
+    if staying[owner] > 1 and @nearer_part(at) is some(nearer) {
       owners[at] = nearer
-      sizes[owner] -= 1
-      sizes[nearer] += 1
+      staying[owner] -= 1
     }
   }
 
-  if owners == @owners { return false }
-  self = Partition.new(@clusters, owners, @parts.size)
-  true
+  // Taking back one part's moves can spoil another, but each part is only spoiled once.
+  for _ in 0..@parts.size {
+    if owners == @owners { break }
+    next = Partition.new(@clusters, owners, @parts.size)
+    is_spoiled = next.parts.map(part => not part.is_within(@clusters, reach))
+    if not is_spoiled.has(true) {
+      self = next
+      return true
+    }
+
+    for at, owner in @owners {
+      if is_spoiled[owner] or is_spoiled[owners[at]] { owners[at] = owner }
+    }
+  }
+
+  false
 }
 
 // Puts the largest part first, and among equal counts the one with the lowest centre.

@@ -67,3 +67,13 @@ test "a part that's no wider than the reach is within it, though its mean is rou
   expect Partition.new(clusters, [0, 0, 0, 0, 0], 1).parts[0].summary.distance(clusters[4]) > 2.0
   expect is_one_within(clusters, 2.0)
 }
+
+test "a move that would break the reach is taken back, and the others are made" {
+  // The 5 is nearer to the second part, but would pull its centre too far from the 13.
+  clusters = singles([-3.0, 5.0, 6.0, 6.0, 13.0, 100.0, 103.0, 104.0])
+  var partition = Partition.new(clusters, [0, 0, 1, 1, 1, 2, 2, 3], 4)
+  expect partition.is_within(5.0)
+  expect partition.refine(5.0) and partition.owners == [0, 0, 1, 1, 1, 2, 3, 3]
+  expect not partition.refine(5.0) and not partition.is_settled()
+  expect partition.refine() and not partition.is_within(5.0)
+}

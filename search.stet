@@ -8,18 +8,95 @@ import ./summary { Count, Summary }
 // The most rounds of refining that one attempt gets.
 const max_rounds = 300
 
+// Returns as few parts as it readily can that are within the reach, or if that takes more than
+// `max_parts`, that many tight ones. The clusters have to be sorted by their centres.
+pub fn choose_parts(clusters: [Summary], max_parts: Count, reach: F64) -> Partition {
+  // The search below would give the same parts, but slowly if they're many.
+  if reach == 0.0 {
+    exact = by_centre(clusters)
+    return if exact.parts.size <= max_parts { exact } else { tightest(clusters, max_parts) }
+  }
+
+  // Seeds that are more than twice the reach apart can't share a part. If the clusters fall into
+  // narrow sets that far apart, this puts one seed in each, and their pieces are the answer.
+  var seeds = Seeds.new(clusters)
+  while seeds.farthest_beyond(2.0 * reach) is some(at) {
+    if seeds.size == max_parts { return tightest(clusters, max_parts) }
+    seeds.add(at)
+  }
+
+  least = seeds.size
+  if cover(seeds, max_parts, reach) is some(found) {
+    fewest = with_fewer(found, least, reach)
+    if fewest.parts.size <= max_parts { return fewest }
+  }
+
+  tight = tightest(clusters, max_parts)
+  if tight.is_within(reach) { with_fewer(thinned(tight, reach), least, reach) } else { tight }
+}
+
+// Gives each run of clusters with the same centre a part.
+fn by_centre(clusters: [Summary]) -> Partition {
+  var owners: List<Size> = [0], size = 1
+  for at in 1..clusters.size {
+    if clusters[at].distance(clusters[at - 1]) > 0.0 { size += 1 }
+    owners.push(size - 1)
+  }
+
+  Partition.new(clusters, owners, size)
+}
+
+// Adds seeds until every piece is within the reach, and then joins what it can. Unlike `tightest`,
+// this serves a small cluster as well as a large one. Returns none if it needs far too many parts.
+fn cover(take seeds: Seeds, max_parts: Count, reach: F64) -> Partition? {
+  while seeds.farthest_unreached(reach) is some(at) {
+    if seeds.size >= piece_limit(max_parts, seeds.clusters.size) { return none }
+    seeds.add(at)
+  }
+
+  partition = thinned(seeds.partition(), reach)
+  if partition.parts.size / 2 <= max_parts { partition } else { none }
+}
+
+// Joins and refines parts that are within the reach, for as long as that leaves fewer.
+fn thinned(take partition: Partition, reach: F64) -> Partition {
+  partition = join_down(partition, 1, reach)
+  loop {
+    size = partition.parts.size
+    settle(edit partition, reach)
+    partition = join_down(partition, 1, reach)
+    if partition.parts.size == size { return partition }
+  }
+}
+
+fn settle(edit partition: Partition, reach: F64 = F64.infinity()) {
+  for _ in 0..max_rounds {
+    if not partition.refine(reach) { break }
+  }
+}
+
+// Where clusters are evenly spread, fewer tight parts may be within the reach too. This tries one
+// fewer, and if that works, bisects down toward `least`.
+fn with_fewer(take best: Partition, least: Size, reach: F64) -> Partition {
+  var low = least, size = best.parts.size - 1
+  while low < best.parts.size {
+    tight = tightest(best.clusters, size)
+    if tight.is_within(reach) { best = thinned(tight, reach) } else { low = size + 1 }
+    size = (low + best.parts.size) / 2
+  }
+
+  best
+}
+
 // Returns `size` parts with a low sum of squared distances, or fewer if there aren't that many
 // different centres.
-pub fn tightest(clusters: [Summary], size: Count) -> Partition {
+fn tightest(clusters: [Summary], size: Count) -> Partition {
   var rng = random.new(1)  // With a fixed seed, the same clusters always give the same parts.
   var seeds = Seeds.new(clusters)
   while seeds.size < piece_limit(size, clusters.size) { seeds.add(seeds.draw(edit rng) else break) }
 
   var partition = join_down(seeds.partition(), size)
-  for _ in 0..max_rounds {
-    if not partition.refine() { break }
-  }
-
+  settle(edit partition)
   partition
 }
 

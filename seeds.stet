@@ -5,7 +5,7 @@ import ./summary { Summary }
 
 // `gaps` has each cluster's remoteness from its seed, and `size` is the number of seeds.
 pub type Seeds {
-  clusters: [Summary],
+  pub readonly clusters: [Summary],
   owners: List<Size>,
   gaps: List<(F64, F64)>,
   pub readonly size: Size,
@@ -25,6 +25,25 @@ pub fn Seeds.add(edit self, seed: Size) {
   }
 
   @size += 1
+}
+
+// Finds the cluster that's farthest from its seed, unless they're all within the limit.
+pub fn Seeds.farthest_beyond(self, limit: F64) -> Size? {
+  at = try @gaps.find_max_by(gap => gap)
+  if @gaps[at].0 > limit { at } else { none }
+}
+
+// Finds the cluster that's farthest from its seed, among the pieces that aren't within the reach.
+pub fn Seeds.farthest_unreached(self, reach: F64) -> Size? {
+  var farthest: Size? = none
+  for part in @partition().parts {
+    if part.is_within(@clusters, reach) { continue }
+    for at in part.members {
+      if farthest is not some(other) or @gaps[at] > @gaps[other] { farthest = at }
+    }
+  }
+
+  farthest
 }
 
 // Draws a cluster in proportion to its items' squared distance from its seed, as k-means++ does.

@@ -3,6 +3,7 @@ import birch { Clusterer, Group, Nearest, StrayShare }
 import random
 import sim
 import tasks
+import ../plain
 import ./streams { new_clusterer }
 
 // A group in one dimension: its count, centre and radius.
@@ -82,9 +83,11 @@ test "later adds don't change a grouping" {
   expect grouping.label([20.5]) == Nearest { index: 1, distance: 9.5 }
 }
 
-fn asking_panics(max_groups: Int, least_count: Int) -> Bool {
+fn asking_panics(max_groups: Int, least_count: Int, reach: F64 = 0.0) -> Bool {
   sim.allow_panics(1)
-  tasks.isolated(() => { _ = new_clusterer(1, 8).grouping(max_groups, least_count) }) catch stop {
+  tasks.isolated(() => {
+    _ = new_clusterer(1, 8).grouping(max_groups, least_count, reach)
+  }) catch stop {
     return stop.reason == :panic
   }
 
@@ -92,7 +95,8 @@ fn asking_panics(max_groups: Int, least_count: Int) -> Bool {
 }
 
 test "asking panics on arguments that are out of range" {
-  expect not asking_panics(1, 1)
+  expect not asking_panics(1, 1, each(0.0, -0.0, F64.infinity()))
+  expect asking_panics(1, 1, each(-1.0, -5e-324, F64.nan()))
   expect asking_panics(each(0, -1), 1)
   expect asking_panics(1, each(0, -1))
 }
@@ -102,6 +106,26 @@ fn two_crowds_and_one() -> List<F64> { List.filled(100, 0.0) + List.filled(100, 
 test "one far item doesn't take a group from two crowds" {
   grouping = clustered(two_crowds_and_one()).grouping(2)
   expect rows(grouping.groups) == [(101, 10.297, 2.9703), (100, 0.0, 0.0)] and grouping.is_settled
+}
+
+test "a reach gives the far item its own group, and no more groups than it needs" {
+  grouping = clustered(two_crowds_and_one()).grouping(each(2, 5), reach: 10.0)
+  expect rows(grouping.groups) == [(200, 5.0, 5.0), (1, 40.0, 0.0)] and grouping.is_settled
+}
+
+test "an infinite reach makes one group" {
+  grouping = clustered(two_crowds_and_one()).grouping(5, reach: F64.infinity())
+  expect rows(grouping.groups) == [(201, 5.1741, 5.5624)] and grouping.is_settled
+}
+
+test "evenly spread clusters get the fewest groups that the reach allows" {
+  var clusterer = new_clusterer(1, 100)
+  for value in 0..100 { clusterer.add([F64(value)]) }
+
+  (reach, fewest) =
+    each((49.5, 1), (49.0, 2), (20.0, 3), (12.5, 4), (11.0, 5), (3.0, 15), (0.4, 100))
+  size = clusterer.grouping(1000, reach: reach).groups.size
+  expect fewest <= size <= fewest + fewest / 5
 }
 
 fn states_then_wild() -> Clusterer<List<F64>> {
@@ -151,8 +175,8 @@ test "sixteen colours fit a speckled picture closely" {
   var rng = random.new(each(1..=3)), clusterer = new_clusterer(3, 1000)
   picture = List.filled_by(256 * 256, at => {
     (x, y) = (at % 256, at / 256)
-    plain: List<Int> = [x / 2, y / 4, if y < 128 { 200 } else { 40 }]
-    plain.map(level => F64(if at % 300 == 299 { rng.below(256) } else { level }))
+    levels: List<Int> = [x / 2, y / 4, if y < 128 { 200 } else { 40 }]
+    levels.map(level => F64(if at % 300 == 299 { rng.below(256) } else { level }))
   })
 
   for pixel in picture { clusterer.add(pixel) }
@@ -162,4 +186,27 @@ test "sixteen colours fit a speckled picture closely" {
   var squares = 0.0
   for pixel in picture { squares += (try grouping.label(pixel)).distance.powi(2) }
   expect (squares / F64(picture.size)).sqrt() < 12.5
+}
+
+test "five states are found among wild readings, and then a rare sixth" {
+  set_time_limit(120s)
+  var rng = random.new(1), clusterer = new_clusterer(4, each(64, 256), 0.01)
+  states = List.filled_by(5, state => List.filled_by(4, axis => 30.0 * F64(Int(axis + 1 == state))))
+  for at in 0..400_000 {
+    clusterer.add(states[at / 2000 % 5].map(value => {
+      if at % 1000 == 999 { 1000.0 * rng.float() - 500.0 } else { value + rng.normal() }
+    }))
+  }
+
+  five = clusterer.grouping(12, least_count: 5, reach: 12.0)
+  expect five.groups.size == 5 and five.is_settled
+  expect five.groups.all(group => group.count >= 78_000 and group.radius < 2.1)
+  for state in states {
+    expect five.groups.any(group => plain.distance(group.centre, state) <= 0.1)
+  }
+
+  for _ in 0..200 { clusterer.add(List.filled_by(4, _ => 30.0 + rng.normal())) }
+  six = clusterer.grouping(12, least_count: 5, reach: 12.0)
+  expect six.groups.size == 6 and six.is_settled
+  expect plain.distance(six.groups[5].centre, [30.0, 30.0, 30.0, 30.0]) <= 1.0
 }
