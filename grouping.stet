@@ -1,4 +1,5 @@
 // Turns a summary's clusters into a few groups, and sets aside the strays and the small ones.
+import ./partition { Part }
 import ./search { choose_parts }
 import ./summary { Count, Summary }
 
@@ -40,12 +41,19 @@ pub fn group_clusters(
   var partition = choose_parts(kept, max_groups, reach)
   partition.rank()
   for index, at in positions { group_of[at] = partition.owners[index] }
-  groups = partition.parts.map(part => part.summary)
+  groups = partition.parts.map(part => summary_of(part, kept))
   Grouped { groups, set_aside, group_of, is_settled: partition.is_settled() }
+}
+
+fn summary_of(part: Part, clusters: [Summary]) -> Summary {
+  var all = part.summary
+  if not all.radius.is_finite() { all.remeasure(part.members.map(at => copy clusters[at])) }
+  all
 }
 
 fn together(clusters: [Summary]) -> Summary? {
   var all = copy try clusters.first()
   for cluster in clusters[1..] { all.absorb(cluster) }
+  if not all.radius.is_finite() { all.remeasure(clusters) }
   all
 }

@@ -161,6 +161,18 @@ pub fn Summary.absorb(edit self, other: Summary) {
   @count += other.count
 }
 
+// Works out the radius afresh from all the groups that were absorbed. A radius that has overflowed
+// stays infinite in `absorb`, even if later groups would bring it back in range.
+pub fn Summary.remeasure(edit self, absorbed: [Summary]) {
+  var radius = 0.0
+  for group in absorbed {
+    scale = (F64(group.count) / F64(@count)).sqrt()
+    radius = hypot(radius, hypot(scale * group.radius, @scaled_distance(group, scale)))
+  }
+
+  @radius = radius
+}
+
 // Says whether this is the mean of `a` and `b` with the weights `p` and `q`, to 14 digits of any
 // scale that both fit. Its residue has to stay small too, or it would spoil the next merge.
 spec fn Coordinate.is_mean_of(self, a: Coordinate, p: F64, b: Coordinate, q: F64) -> Bool {
