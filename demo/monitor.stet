@@ -1,5 +1,5 @@
 // Discovers a pump's typical operating states from a day of readings, and then judges new ones.
-import birch { Clusterer }
+import birch { Clusterer, Group }
 import random { Rng }
 
 data Reading { rpm: F64, celsius: F64 }
@@ -7,6 +7,9 @@ data Reading { rpm: F64, celsius: F64 }
 // Each measurement is divided by a change that would matter, so that neither outweighs the other.
 const rpm_step = 100.0
 const celsius_step = 5.0
+
+// Readings within this many steps of a state's centre belong to that state.
+const state_reach = 3.0
 
 fn features(reading: Reading) -> List<F64> {
   [reading.rpm / rpm_step, reading.celsius / celsius_step]
@@ -28,32 +31,28 @@ fn read_sensor(second: Int, edit rng: Rng) -> Reading {
   Reading { rpm: rpm + 20.0 * rng.normal(), celsius: celsius + rng.normal() }
 }
 
+fn describe(group: Group, relation: Str) -> Text {
+  rpm = (group.centre[0] * rpm_step).round()
+  celsius = (group.centre[1] * celsius_step).round()
+  "{group.count.with_noun("reading", "readings")} {relation} {rpm} rpm and {celsius} C"
+}
+
 fn main() {
-  // Readings that differ by about a step are the same state, so the threshold starts there. With no
-  // stray share, the wild readings would fill the budget and push the states together.
-  var states = Clusterer<Reading>.new(
-    features,
-    dimensions: 2,
-    max_clusters: 8,
-    threshold: 1.0,
-    stray_share: 0.01,
-  )
+  // With no stray share, the wild readings would fill the budget and push the states together.
+  var summary = Clusterer<Reading>.new(features, dimensions: 2, max_clusters: 64, stray_share: 0.01)
   var rng = random.new(1)
   for second in 0..24 * 3600 {
-    states.add(read_sensor(second, edit rng)) catch e { Log.line("skipped second {second}: {e}") }
+    summary.add(read_sensor(second, edit rng)) catch e { Log.line("skipped second {second}: {e}") }
   }
 
-  for state in states.clusters() {
-    rpm = (state.centre[0] * rpm_step).round()
-    celsius = (state.centre[1] * celsius_step).round()
-    relation = if state.is_strays { "pooled as strays, averaging" } else { "near" }
-    Console.print(
-      "{state.count.with_noun("reading", "readings")} {relation} {rpm} rpm and {celsius} C"
-    )
-  }
+  // We don't know how many states there are, so the reach decides. The least count sets aside the
+  // wild readings that aren't pooled yet.
+  states = summary.grouping(12, least_count: 5, reach: state_reach)
+  for state in states.groups { Console.print(describe(state, "near")) }
+  if states.set_aside is some(rest) { Console.print(describe(rest, "set aside, averaging")) }
 
   for reading in [Reading { rpm: 1790.0, celsius: 56.0 }, Reading { rpm: 600.0, celsius: 75.0 }] {
-    is_typical = states.nearest(reading) is some(found) and found.distance <= 3.0 * states.threshold
+    is_typical = states.label(reading) is some(found) and found.distance <= state_reach
     verdict = if is_typical { "typical" } else { "unusual" }
     Console.print("{reading.rpm} rpm at {reading.celsius} C is {verdict}")
   }

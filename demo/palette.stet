@@ -42,13 +42,15 @@ fn main() {
   Console.print("{Set.of(picture).size} colours")
   draw(picture)
 
-  var colours = Clusterer<Pixel>.new(channels, dimensions: 3, max_clusters: 16)
+  // A summary with many more clusters than the palette has colours gives a closer fit.
+  var colours = Clusterer<Pixel>.new(channels, dimensions: 3, max_clusters: 256)
   for pixel in picture { colours.add(pixel) }
-  palette = colours.clusters().map(cluster => pixel_of(cluster.centre))
+  grouping = colours.grouping(16)
+  palette = grouping.groups.map(group => pixel_of(group.centre))
 
   Console.print("{palette.size} colours")
   draw(picture.map(pixel => {
-    found = colours.nearest(pixel) else panic("the picture has pixels")
+    found = grouping.label(pixel) else panic("the picture has pixels")
     palette[found.index]
   }))
 }

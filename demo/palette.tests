@@ -1,6 +1,6 @@
 import system { FakeLog, FakeStdout }
 
-test "the picture is redrawn with a palette that fits the budget" {
+test "the picture is redrawn with a palette of 16 colours" {
   var stdout = FakeStdout.new()
   code = with Console = edit stdout, Log = FakeLog.new() { main() }
   expect code == 0
