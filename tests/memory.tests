@@ -50,3 +50,18 @@ test "reading a full tree only adds the memory of the answer" {
 
   expect is_answered
 }
+
+test "a grouping's memory stays within its bound, however many groups are allowed" {
+  (budget, dimensions) = each((260, 1), (260, 3), (65, 129), (1, 4097))
+  var rng = random.new(1), clusterer = new_clusterer(dimensions, budget)
+  for _ in 0..budget { clusterer.add(List.filled_by(dimensions, _ => rng.float())) }
+
+  // Nearly as many groups as clusters take most memory.
+  spread = clusterer.grouping(1).groups[0].radius
+  max_groups = each(1, max(budget - 1, 1), 1_000_000_000_000)
+  reach = spread * each(0.0, 0.001, 0.1, 0.66)
+
+  limits = tasks.Limits { memory: (budget + 2) * (900 + 100 * dimensions) }
+  size = tasks.isolated(limits, () => clusterer.grouping(max_groups, reach: reach).groups.size)
+  expect 1 <= size <= min(max_groups, budget)
+}

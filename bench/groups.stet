@@ -1,0 +1,66 @@
+// Times groupings of large summaries, under the memory limit that README.md gives, and then times
+// labelling with them.
+import birch { Clusterer }
+import random
+import tasks
+
+// The values are drawn evenly from 0 to `scale`, which takes k-means longest to settle.
+data Workload {
+  dimensions: Int,
+  clusters: Int,
+  max_groups: Int,
+  reach: F64 = 0.0,
+  scale: F64 = 1.0,
+}
+
+const palette = Workload { dimensions: 3, clusters: 4096, max_groups: 256 }
+
+const workloads = [
+  Workload { dimensions: 3, clusters: 256, max_groups: 16 },
+  Workload { dimensions: 3, clusters: 4096, max_groups: 16 },
+  palette,
+  Workload { dimensions: 3, clusters: 4096, max_groups: 256, reach: 0.1 },
+  Workload { dimensions: 3, clusters: 4096, max_groups: 256, reach: 0.12 },
+  Workload { dimensions: 3, clusters: 4096, max_groups: 256, reach: 0.15 },
+  Workload { dimensions: 3, clusters: 4096, max_groups: 256, scale: 1e300 },
+  Workload { dimensions: 3, clusters: 4096, max_groups: 256, scale: 1e-300 },
+  Workload { dimensions: 3, clusters: 4096, max_groups: 1_000_000, reach: 0.03 },
+  Workload { dimensions: 128, clusters: 1000, max_groups: 16 },
+  Workload { dimensions: 128, clusters: 4096, max_groups: 256 },
+  Workload { dimensions: 8, clusters: 100_000, max_groups: 16 },
+  Workload { dimensions: 8, clusters: 100_000, max_groups: 1_000_000 },
+]
+
+const labels = 1000
+
+fn as_is(vector: [F64]) -> List<F64> { vector }
+
+fn run(workload: Workload) {
+  Workload { dimensions, clusters, max_groups, reach, scale } = workload
+  var rng = random.new(1), clusterer = Clusterer<[F64]>.new(as_is, dimensions, clusters)
+  vectors =
+    List.filled_by(max(clusters, labels), _ => List.filled_by(dimensions, _ => scale * rng.float()))
+  for vector in vectors[..clusters] { clusterer.add(vector) }
+
+  start = Clock.monotonic()
+  limits = tasks.Limits { memory: (clusters + 2) * (900 + 100 * dimensions) }
+  grouping = tasks.isolated(limits, () => clusterer.grouping(max_groups, reach: reach))
+  grouped = Clock.monotonic()
+  if workload == palette and grouped - start > 5s { panic("a palette takes a few seconds at most") }
+
+  var total = 0.0
+  for vector in vectors[..labels] { total += grouping.label(vector)?.distance else 0.0 }
+  microseconds = (Clock.monotonic() - grouped).float_seconds() * 1e6 / F64(labels)
+
+  Console.print("{workload}:")
+  Console.print(
+    "  {grouping.groups.size} groups in {(grouped - start).ms()} ms, settled: {grouping.is_settled}"
+  )
+  Console.print(
+    "  {microseconds.to_fixed(2)} µs a label, at a mean distance of {(total / scale / F64(labels)).to_fixed(4)}"
+  )
+}
+
+fn main() {
+  for workload in workloads { run(workload) }
+}
