@@ -12,7 +12,7 @@ must only panic explicitly
 part proofs/birch
 
 import ./coarsening { coarsen }
-import ./grouping { group_clusters }
+import ./grouping { group_clusters, items_below, items_in_group }
 import ./strays { Strays }
 import ./summary { Summary, plain_distance }
 import ./tree { Tree }
@@ -99,6 +99,9 @@ pub type Grouping<Item> {
   // Whether no kept cluster is nearer, beyond rounding, to another group's centre than to its own.
   pub readonly is_settled: Bool,
 }
+  claim @summaries.size == @groups.size and every at, summary in @summaries {
+    summary.dimensions() == @dimensions and identical(summary.values(), @groups[at].centre)
+  }
 
 // `to_vector` has to return `dimensions` finite numbers for each item. Distances are Euclidean, so
 // it should scale them to be comparable. Give a starting `threshold` if you know of a radius that's
@@ -205,7 +208,9 @@ pub fn Clusterer.clusters(self) -> List<Cluster> {
 
   claim every at, cluster in result { cluster.is_strays == (at >= @tree.size) }
   claim every at, leaf in @tree.leaves() {
-    at < result.size and identical(result[at].centre, leaf.values())
+    at < result.size
+      and identical(result[at].centre, leaf.values())
+      and result[at].count == leaf.count
   }
 
   var clusters = List<Cluster>()
@@ -251,6 +256,30 @@ pub fn Clusterer.grouping(
   least_count: LeastCount = 1,
   reach: Reach = 0.0,
 ) -> Grouping<Item> {
+  claim terminates
+  claim identical(result.to_vector, @to_vector) and result.dimensions == @dimensions
+  claim result.groups.size <= max_groups and every group in result.groups { group.count >= 1 }
+
+  // No item is lost or counted twice.
+  spec aside = result.set_aside?.count else 0
+  claim result.groups.sum(group => group.count) + aside == @count
+
+  // Just the strays and the small clusters are set aside, and each other cluster is in one group.
+  claim aside == @strays.items() + items_below(@tree.leaves(), least_count)
+  claim (result.set_aside is none) == (aside == 0)
+  claim result.group_of.size == @cluster_count()
+  claim every at, group in result.group_of {
+    if at < @tree.size and @tree.leaves()[at].count >= least_count {
+      group is some(own) and own < result.groups.size
+    } else {
+      group is none
+    }
+  }
+
+  claim every at, group in result.groups {
+    group.count == items_in_group(@tree.leaves(), result.group_of, at, @tree.size)
+  }
+
   grouped = group_clusters(@tree.clusters(), @strays.cluster, max_groups, least_count, reach)
   Grouping {
     to_vector: @to_vector,
@@ -266,6 +295,16 @@ pub fn Clusterer.grouping(
 // Finds the group whose centre is nearest to the item, whatever the reach, or none if there are no
 // groups. A tie goes to the first.
 pub fn Grouping.label(self, item: Item) -> Nearest? fails BadVector {
+  claim terminates
+  claim succeeds == is_acceptable(@to_vector(item), @dimensions)
+  claim if succeeds {
+    if result is some(found) {
+      found.is_nearest_of(@groups, @to_vector(item))
+    } else {
+      @groups.size == 0
+    }
+  }
+
   point = summary_of_vector(@to_vector(item), @dimensions)
   index = try @summaries.find_min_by(group => group.remoteness(point))
   Nearest { index, distance: @summaries[index].distance(point) }
@@ -278,6 +317,21 @@ spec fn Nearest.is_nearest_in(self, clusters: [Cluster], vector: [F64]) -> Bool 
     if cluster.is_strays {
       i != @index
     } else if plain_distance(cluster.centre, vector) is some(distance) {
+      if i == @index {
+        distance == @distance
+      } else if i < @index {
+        distance > @distance
+      } else {
+        distance >= @distance
+      }
+    }
+  }
+}
+
+// Says the same of a grouping's groups.
+spec fn Nearest.is_nearest_of(self, groups: [Group], vector: [F64]) -> Bool {
+  @index < groups.size and @distance >= 0.0 and every i, group in groups {
+    if plain_distance(group.centre, vector) is some(distance) {
       if i == @index {
         distance == @distance
       } else if i < @index {

@@ -1,5 +1,6 @@
 // A division of clusters into parts, and the refinement that moves each to its nearest part.
 import ./summary { Summary }
+import ./tree { summaries_sized }
 
 // One distance has to be below this share of another to count as nearer beyond rounding.
 const beyond_rounding = 1.0 - 1e-13
@@ -13,11 +14,58 @@ pub type Partition {
   pub readonly owners: List<Size>,
   pub readonly parts: List<Part>,
 }
+  claim can_pool(@clusters)
+  claim @owners.size == @clusters.size and every owner in @owners { owner < @parts.size }
+  claim every part in @parts { part.fits(@clusters) }
+  claim @parts.sum(part => part.summary.count) == @clusters.sum(cluster => cluster.count)
+  claim every at, part in @parts {
+    part.summary.count == items_owned(@clusters, @owners, at, @clusters.size)
+  }
+
+// Says whether one summary could hold all the clusters.
+pub spec fn can_pool(clusters: [Summary]) -> Bool {
+  clusters.size > 0
+    and summaries_sized(clusters, clusters[0].dimensions())
+    and clusters.sum(cluster => cluster.count) <= Int.max_value()
+}
+
+pub spec fn Part.fits(self, clusters: [Summary]) -> Bool {
+  clusters.size > 0
+    and @summary.dimensions() == clusters[0].dimensions()
+    and every member in @members {
+      member < clusters.size and clusters[member].count <= @summary.count
+    }
+}
+
+// How many items are in those of the first `end` clusters that have this owner.
+pub spec fn items_owned(clusters: [Summary], owners: [Size], owner: Int, end: Int) -> Int {
+  if not (0 < end <= min(clusters.size, owners.size)) { return 0 }
+  items_owned(clusters, owners, owner, end - 1)
+    + if owners[end - 1] == owner { clusters[end - 1].count } else { 0 }
+}
+
+spec fn items_in(slot: Part?) -> Int { slot?.summary.count else 0 }
 
 // Makes `size` parts, each of which has to own a cluster.
 pub fn Partition.new(clusters: [Summary], take owners: List<Size>, size: Size) -> Partition {
+  proved require can_pool(clusters)
+  proved require owners.size == clusters.size and every owner in owners { owner < size }
+
+  claim identical(result.clusters, clusters) and result.owners == old owners
+  claim result.parts.size == size
+
   var slots = List<Part?>.filled(size, none)
   for at, cluster in clusters {
+    invariant slots.size == size
+    invariant slots.sum(slot => items_in(slot)) == clusters[..at].sum(each => each.count)
+    invariant every owner, slot in slots {
+      items_in(slot) == items_owned(clusters, owners, owner, at)
+    }
+
+    invariant every slot in slots {
+      if slot is some(part) { part.fits(clusters) }
+    }
+
     if edit slots[owners[at]] is some(part) {
       part.summary.absorb(cluster)
       part.members.push(at)
@@ -28,7 +76,15 @@ pub fn Partition.new(clusters: [Summary], take owners: List<Size>, size: Size) -
 
   var parts = List<Part>()
   parts.reserve(size)
-  for slot in take slots { parts.push(slot else panic("every part has a cluster")) }
+  spec filled = slots
+  for at, slot in take slots {
+    invariant parts.size == at
+      and every owner, part in parts { filled[owner] is some(same) and identical(same, part) }
+    invariant parts.sum(part => part.summary.count) == filled[..at].sum(each => items_in(each))
+
+    parts.push(slot else panic("every part has a cluster"))
+  }
+
   Partition { clusters, owners, parts }
 }
 
@@ -40,6 +96,8 @@ pub fn Partition.is_within(self, reach: F64) -> Bool {
 // Rounding can put a mean just beyond the reach. That's excused if a member is within the reach of
 // all the others, but never if it's more than twice as far from one of them.
 pub fn Part.is_within(self, clusters: [Summary], reach: F64) -> Bool {
+  proved require can_pool(clusters) and @fits(clusters)
+
   @members.all(member => {
     distance = clusters[member].distance(@summary)
     if distance <= reach { return true }
@@ -50,6 +108,13 @@ pub fn Part.is_within(self, clusters: [Summary], reach: F64) -> Bool {
 }
 
 pub fn Part.absorb(edit self, other: Part) {
+  proved require @summary.dimensions() == other.summary.dimensions()
+  proved require @summary.count + other.summary.count <= Int.max_value()
+
+  claim @summary.count == old @summary.count + other.summary.count
+  claim @summary.dimensions() == other.summary.dimensions()
+  claim @members == old @members + other.members
+
   @summary.absorb(other.summary)
   @members.extend(other.members)
 }
@@ -66,6 +131,8 @@ pub fn Partition.is_settled(self) -> Bool {
 // Moves clusters to their nearest parts, and returns false if it moves none. This is a round of
 // Lloyd's k-means, except that no part loses all its clusters or is taken beyond the reach.
 pub fn Partition.refine(edit self, reach: F64 = F64.infinity()) -> Bool {
+  claim identical(@clusters, old @clusters) and @parts.size == old @parts.size
+
   var owners = copy @owners, staying = @parts.map(part => part.members.size)
   for at, owner in @owners {
     if staying[owner] > 1 and @nearer_part(at) is some(nearer) {
@@ -94,14 +161,20 @@ pub fn Partition.refine(edit self, reach: F64 = F64.infinity()) -> Bool {
 
 // Puts the largest part first, and among equal counts the one with the lowest centre.
 pub fn Partition.rank(edit self) {
-  @parts.sort_by(part => (-part.summary.count, part.summary.centre()))
-  for owner, part in @parts {
-    for member in part.members { @owners[member] = owner }
-  }
+  claim identical(@clusters, old @clusters) and @parts.size == old @parts.size
+
+  keys = @parts.map(part => (-part.summary.count, part.summary.centre()))
+  var ranks = List<Size>.filled(@parts.size, 0)
+  for rank, owner in keys.sorted_indexes((a, b) => a < b) { ranks[owner] = rank }
+  self = Partition.new(@clusters, @owners.map(owner => ranks[owner]), @parts.size)
 }
 
 // Finds the part whose centre is nearest to this cluster, unless its own is as near.
 fn Partition.nearer_part(self, at: Size) -> Size? {
+  proved require at < @clusters.size
+
+  claim if result is some(nearer) { nearer < @parts.size }
+
   cluster = @clusters[at]
   own = cluster.remoteness(@parts[@owners[at]].summary)
   if own.0 == 0.0 { return none }

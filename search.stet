@@ -1,7 +1,7 @@
 // Chooses which clusters go together in a grouping.
 import random
 import ./joining { join_down }
-import ./partition { Partition }
+import ./partition { Partition, can_pool }
 import ./seeds { Seeds }
 import ./summary { Count, Summary }
 
@@ -11,6 +11,11 @@ const max_rounds = 300
 // Returns as few parts as it readily can that are within the reach, or if that takes more than
 // `max_parts`, that many tight ones. The clusters have to be sorted by their centres.
 pub fn choose_parts(clusters: [Summary], max_parts: Count, reach: F64) -> Partition {
+  proved require can_pool(clusters)
+
+  claim terminates
+  claim identical(result.clusters, clusters) and result.parts.size <= max_parts
+
   // The search below would give the same parts, but slowly if they're many.
   if reach == 0.0 {
     exact = by_centre(clusters)
@@ -21,7 +26,10 @@ pub fn choose_parts(clusters: [Summary], max_parts: Count, reach: F64) -> Partit
   // narrow sets that far apart, this puts one seed in each, and their pieces are the answer.
   var seeds = Seeds.new(clusters)
   while seeds.farthest_beyond(2.0 * reach) is some(at) {
-    if seeds.size == max_parts { return tightest(clusters, max_parts) }
+    invariant identical(seeds.clusters, clusters)
+    decreases clusters.size - min(seeds.size, clusters.size)
+
+    if seeds.size >= min(max_parts, clusters.size) { return tightest(clusters, max_parts) }
     seeds.add(at)
   }
 
@@ -37,6 +45,10 @@ pub fn choose_parts(clusters: [Summary], max_parts: Count, reach: F64) -> Partit
 
 // Gives each run of clusters with the same centre a part.
 fn by_centre(clusters: [Summary]) -> Partition {
+  proved require can_pool(clusters)
+
+  claim identical(result.clusters, clusters)
+
   var owners: List<Size> = [0], size = 1
   for at in 1..clusters.size {
     if clusters[at].distance(clusters[at - 1]) > 0.0 { size += 1 }
@@ -49,6 +61,9 @@ fn by_centre(clusters: [Summary]) -> Partition {
 // Adds seeds until every piece is within the reach, and then joins what it can. Unlike `tightest`,
 // this serves a small cluster as well as a large one. Returns none if it needs far too many parts.
 fn cover(take seeds: Seeds, max_parts: Count, reach: F64) -> Partition? {
+  claim terminates
+  claim if result is some(found) { identical(found.clusters, old seeds.clusters) }
+
   while seeds.farthest_unreached(reach) is some(at) {
     if seeds.size >= piece_limit(max_parts, seeds.clusters.size) { return none }
     seeds.add(at)
@@ -60,8 +75,14 @@ fn cover(take seeds: Seeds, max_parts: Count, reach: F64) -> Partition? {
 
 // Joins and refines parts that are within the reach, for as long as that leaves fewer.
 fn thinned(take partition: Partition, reach: F64) -> Partition {
+  claim terminates
+  claim identical(result.clusters, old partition.clusters)
+    and result.parts.size <= old partition.parts.size
+
   partition = join_down(partition, 1, reach)
   loop {
+    decreases partition.parts.size
+
     size = partition.parts.size
     settle(edit partition, reach)
     partition = join_down(partition, 1, reach)
@@ -70,6 +91,9 @@ fn thinned(take partition: Partition, reach: F64) -> Partition {
 }
 
 fn settle(edit partition: Partition, reach: F64 = F64.infinity()) {
+  claim identical(partition.clusters, old partition.clusters)
+    and partition.parts.size == old partition.parts.size
+
   for _ in 0..max_rounds {
     if not partition.refine(reach) { break }
   }
@@ -77,9 +101,15 @@ fn settle(edit partition: Partition, reach: F64 = F64.infinity()) {
 
 // Where clusters are evenly spread, fewer tight parts may be within the reach too. This tries one
 // fewer, and if that works, bisects down toward `least`.
-fn with_fewer(take best: Partition, least: Size, reach: F64) -> Partition {
+fn with_fewer(take best: Partition, least: Count, reach: F64) -> Partition {
+  claim terminates
+  claim identical(result.clusters, old best.clusters) and result.parts.size <= old best.parts.size
+
   var low = least, size = best.parts.size - 1
   while low < best.parts.size {
+    invariant low >= 1 and if low < best.parts.size { low <= size < best.parts.size }
+    decreases best.parts.size - low
+
     tight = tightest(best.clusters, size)
     if tight.is_within(reach) { best = thinned(tight, reach) } else { low = size + 1 }
     size = (low + best.parts.size) / 2
@@ -91,6 +121,11 @@ fn with_fewer(take best: Partition, least: Size, reach: F64) -> Partition {
 // Returns `size` parts with a low sum of squared distances, or fewer if there aren't that many
 // different centres.
 fn tightest(clusters: [Summary], size: Count) -> Partition {
+  proved require can_pool(clusters)
+
+  claim terminates
+  claim identical(result.clusters, clusters) and result.parts.size <= size
+
   var rng = random.new(1)  // With a fixed seed, the same clusters always give the same parts.
   var seeds = Seeds.new(clusters)
   while seeds.size < piece_limit(size, clusters.size) { seeds.add(seeds.draw(edit rng) else break) }

@@ -164,9 +164,15 @@ pub fn Summary.absorb(edit self, other: Summary) {
 // Works out the radius afresh from all the groups that were absorbed. A radius that has overflowed
 // stays infinite in `absorb`, even if later groups would bring it back in range.
 pub fn Summary.remeasure(edit self, absorbed: [Summary]) {
+  proved require every group in absorbed {
+    group.dimensions() == @dimensions() and group.count <= @count
+  }
+
+  claim @count == old @count and identical(@mean, old @mean)
+
   var radius = 0.0
   for group in absorbed {
-    scale = (F64(group.count) / F64(@count)).sqrt()
+    scale = root_share(group.count, @count)
     radius = hypot(radius, hypot(scale * group.radius, @scaled_distance(group, scale)))
   }
 
@@ -270,6 +276,16 @@ fn shares(first: Count, second: Count) -> (F64, F64) {
 
   total = F64(first) + F64(second)
   (F64(first) / total, F64(second) / total)
+}
+
+fn root_share(part: Count, whole: Count) -> F64 {
+  proved require part <= whole
+
+  claim 0.0 < result <= 1.0
+
+  share = F64(part) / F64(whole)
+  prove 1e-20 <= share <= 1.0  // The search for the claim is slow without this.
+  share.sqrt()
 }
 
 // Says whether a sum of squares neither overflowed nor lost digits to underflow.
