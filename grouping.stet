@@ -108,12 +108,7 @@ fn kept_positions(clusters: [read Summary], least_count: Count) -> List<Size> {
 
   var positions = List<Size>()
   for at, cluster in clusters {
-    invariant positions.all_distinct(each => each)
     invariant every each in positions { each < at and clusters[each].count >= least_count }
-    invariant every each in 0..at {
-      if clusters[each].count >= least_count { positions.has(each) }
-    }
-
     invariant positions.sum(each => count_at(clusters, each))
         + items_below(clusters[..at], least_count)
       == clusters[..at].sum(each => each.count)

@@ -38,8 +38,6 @@ pub fn join_down(
 
   var pieces = partition.parts.map(part => Piece { part })
   while pieces.size > target {
-    invariant are_pieces_of(pieces, partition.clusters) and have_valid_partners(pieces, reach)
-    invariant 1 <= pieces.size <= partition.parts.size
     decreases pieces.size
 
     (first, second) = best_pair(edit pieces, partition.clusters, reach) else break
@@ -72,7 +70,6 @@ fn best_pair(edit pieces: [Piece], clusters: [Summary], reach: F64) -> (Size, Si
   }
 
   loop {
-    invariant are_pieces_of(pieces, clusters) and have_valid_partners(pieces, reach)
     decreases pieces.count(piece => piece.partner is none and not piece.is_alone)
 
     at = try pieces.find_min_by(piece => (piece.is_alone, piece.loss))

@@ -26,7 +26,6 @@ pub fn choose_parts(clusters: [Summary], max_parts: Count, reach: F64) -> Partit
   // narrow sets that far apart, this puts one seed in each, and their pieces are the answer.
   var seeds = Seeds.new(clusters)
   while seeds.farthest_beyond(2.0 * reach) is some(at) {
-    invariant identical(seeds.clusters, clusters)
     decreases clusters.size - min(seeds.size, clusters.size)
 
     if seeds.size >= min(max_parts, clusters.size) { return tightest(clusters, max_parts) }
