@@ -33,4 +33,5 @@ None.
 - A grouping sets aside the strays and every cluster below the least count. The groups depend only on the other clusters, and not even on their order in `clusters()`.
 - If the kept centres fall into at most k sets, each no wider than the reach and more than twice the reach from the others, those sets are the groups. So at a reach of 0, clusters with the same centre share a group even if k has room for both.
 - Meeting the reach with few groups comes before being settled. So a cluster stays in a farther group if refining would break the reach, and the grouping says that it isn't settled.
+- If the strays' radius is infinite, so is that of what's set aside.
 - Groups are ordered by their reported counts and centres, so rounding in a centre can decide between equal counts.

@@ -1,5 +1,5 @@
 # birch
-Summarises a stream that's too large to keep as a bounded set of clusters, each with a count, a centre and a radius. You bring any item type, a function that turns an item into a vector, and a budget. Each item joins a nearby cluster on a BIRCH tree or starts its own. When that would exceed the budget, the merging threshold rises and the tree is rebuilt from its own summaries. If you allow a share of strays, the smallest clusters are pooled instead, so that wild values don't push the others together.
+Summarises a stream that's too large to keep as a bounded set of clusters, each with a count, a centre and a radius. You bring any item type, a function that turns an item into a vector, and a budget. Each item joins a nearby cluster on a BIRCH tree or starts its own. When that would exceed the budget, the merging threshold rises and the tree is rebuilt from its own summaries. If you allow a share of strays, the smallest clusters are pooled instead, so that wild values don't push the others together. At any time, you can ask for a few final groups of those clusters, such as 16 colours or a machine's states.
 
 Add it to your project with `stet add DIR local/birch`, where DIR is this folder.
 
@@ -29,9 +29,10 @@ fn main() {
 | `add(item)` | Adds the item to one cluster. If its vector has the wrong length, a NaN or an infinity, it fails with a `BadVector` and changes nothing. |
 | `clusters()` | Returns the clusters so far. If there's a cluster of strays, it comes last and has `is_strays` set. You can go on adding afterward. |
 | `nearest(item)` | Returns the `index` in `clusters()` of the nearest ordinary centre and its `distance`, or none before the first item. It looks at every cluster but the strays, and refuses what `add` would. |
+| `grouping(max_groups, least_count = 1, reach = 0.0)` | Gathers whole clusters into at most `max_groups` groups, and changes nothing. See "Groups". |
 | `count`, `cluster_count()`, `threshold` | The number of items accepted, the number of clusters with the strays as one, and the largest radius that an ordinary one may have for now. |
 
-demo/palette.stet reduces a picture to 16 colours, and demo/monitor.stet discovers a pump's operating states among wild readings, and reports its strays. To try one, build it with `stet build demo/palette.stet -o tmp/palette`, and run tmp/palette.
+demo/palette.stet reduces a picture to 16 colours, and demo/monitor.stet discovers a pump's operating states among wild readings. Both use groups. To try one, build it with `stet build demo/palette.stet -o tmp/palette`, and run tmp/palette.
 
 ## What to expect
 - A centre is the mean of its cluster's vectors. A radius is the root mean square of their distances from it, so some items lie farther out.
@@ -51,6 +52,34 @@ Give a share well above that of your wild values. With one wild reading in 1,000
 - The fringes of ordinary groups use up the share too, as do items whose cluster the search missed. So the number of strays isn't the number of wild readings, and is often close to all that the share allows.
 - Wild readings that outrun the share, as in a burst or at the very start, still merge ordinary clusters.
 
+## Groups
+A summary's clusters are pieces, and one natural group is often many of them. So give the summary a budget of ten or more times the groups that you want, and then ask for a grouping.
+
+```stet
+states = readings.grouping(12, least_count: 5, reach: 3.0)
+for state in states.groups { Console.print("{state.count} near {state.centre}") }
+is_typical = states.label(reading) is some(found) and found.distance <= 3.0
+```
+
+| In a `Grouping` | What it is |
+|-|-|
+| `groups` | Each is one or more whole clusters, with its items' `count`, `centre` and `radius`. The threshold doesn't limit it. The largest count comes first, and among equal counts the lower centre, axis by axis. |
+| `set_aside` | The count, centre and radius of the strays and of every cluster with fewer items than `least_count`, together, or none. They have no influence on the groups, and take none of the places. |
+| `group_of` | For each position in `clusters()` when you asked, a position in `groups`, or none if that cluster is set aside. |
+| `is_settled` | Whether no kept cluster's centre is nearer, beyond rounding, to another group's centre than to its own. |
+| `label(item)` | Returns the `index` in `groups` of the nearest centre and its `distance`, whatever the reach, or none if there are no groups. A tie goes to the first. It refuses what `add` would. |
+
+It uses as few groups as it readily can that bring every kept cluster's centre within `reach` of its group's. If it finds no way to do that with `max_groups`, you get exactly that many, with a low sum of squared distances, as from k-means. The same summary and request always give the same grouping, and later adds don't change one.
+
+To choose the three numbers:
+- **`max_groups`** is the number that you want, as for a palette. If you don't know how many states there are, give well above what you expect. Getting that many back is a sign that the reach wasn't met.
+- **`reach`** should stay at 0 if you want all of `max_groups`. To find states, give about the width of one state, fringes included, and under half the gap between the nearest two. If the kept centres fall into at most `max_groups` sets, each no wider than the reach and more than twice the reach from the others, those sets are the groups, however unequal their counts. The reach applies to clusters' centres, so some items lie beyond it.
+- **`least_count`** should be above the count of a wild reading's cluster, and below that of your rarest state's pieces. 5 is a fair start. At 1, each wild reading that isn't pooled yet may take a group.
+
+The least count is for each cluster, and not for a group, and the stray share doesn't limit what it sets aside. So **a real state that's in small pieces may be set aside,** however many items it has in all. That's likeliest if it's new, rare or widely spread, or if the budget is large for the stream so far. If `set_aside` has many more items than you expect, lower the least count or the budget.
+
+Refining stops after 300 rounds, and never takes a group beyond the reach once that's met. Either can leave a grouping unsettled. That's common when the reach cuts one natural group into several, and it means that `label` and `group_of` differ on some cluster's centre.
+
 ## Memory and speed
 Memory depends on the budget and the dimensions, and not on the length of the stream. A rebuild moves the summaries and doesn't copy them, so it only adds a list of them, room to sort it and a list of distances. With that included, a cluster measured about 240 bytes in 3 dimensions, and 2.5 KB in 128. The order of the items can raise that, so allow 350 bytes for each cluster and 22 more for each of its dimensions, for the budget and 10 clusters more. That covers pooling and `nearest` too. The list that `clusters()` returns is extra, so allow it 64 bytes for each cluster and 10 more for each of its dimensions.
 
@@ -65,8 +94,24 @@ bench/main.stet measured these times on one core, with no stray share:
 
 Those are averages. The `add` that overfills the tree waits for it to be rebuilt, usually one to three times. Values that keep growing exponentially took five. Pooling refills the tree once. It keeps the threshold lower, so the tree fills more often: with a share of 0.5, those streams took up to four times as long.
 
+A grouping's memory is extra. With the result included, it measured up to about 830 bytes for each cluster in 3 dimensions, and 11 KB in 128, when there were nearly as many groups as clusters. Allow 900 bytes for each cluster and 100 more for each of its dimensions, for the clusters that you have and 2 more. A larger `max_groups` adds nothing to that.
+
+Its time grows with the clusters times the groups times the dimensions, and a label's with just the groups times the dimensions. bench/groups.stet measured these on one core, with evenly spread clusters:
+
+| Dimensions | Clusters | `max_groups` | Reach | Groups | Time to group | Time for a label |
+|-:|-:|-:|-:|-:|-:|-:|
+| 3 | 256 | 16 | 0 | 16 | 5 ms | 0.3 µs |
+| 3 | 4,096 | 16 | 0 | 16 | 0.06 s | 0.3 µs |
+| 3 | 4,096 | 256 | 0 | 256 | 0.2 s | 2 µs |
+| 3 | 4,096 | 256 | Just too small | 256 | 0.9 s | 2 µs |
+| 3 | 4,096 | 1,000,000 | Small | 2,102 | 1.3 s | 12 µs |
+| 128 | 4,096 | 256 | 0 | 256 | 2.5 s | 27 µs |
+| 8 | 100,000 | 16 | 0 | 16 | 4 s | 1 µs |
+
+Values near 1e300 or 1e-300 took about four times as long to group. Thousands of groups from 100,000 clusters can take minutes, unless the reach is 0 and there's room for every cluster.
+
 ## What's proved
-`add`, `clusters` and `nearest` always end, if your `to_vector` does. Inside the package, no index can be out of range, no two lengths can differ and no cluster's count can overflow. What can still panic is under "What's checked at run time". The rest of these hold for every call that returns.
+`add`, `clusters`, `nearest`, `grouping` and `label` always end, if your `to_vector` does. Inside the package, no index can be out of range, no two lengths can differ and no cluster's count can overflow. What can still panic is under "What's checked at run time". The rest of these hold for every call that returns.
 - `new` keeps the arguments that you give it, and no call changes `to_vector`, `dimensions`, the budget or the share.
 - `add` accepts an item exactly when its vector has the right length and finite values. A refusal changes nothing.
 - The clusters' counts, strays included, add up to the number of items accepted, however often the tree pools or coarsens. No cluster is empty, and each centre has `dimensions` values.
@@ -77,12 +122,17 @@ Those are averages. The `add` that overfills the tree waits for it to be rebuilt
 - Pooling and coarsening both leave three quarters of the budget in use, rounded up. Coarsening takes at most 18 rebuilds. Each of the first 17 raises the threshold either by a step, or to just what some cluster needs to merge with its neighbour, and an 18th makes it infinite. The step is at most 1% at first, and that factor is squared each time. That the step is needed is only tested.
 - A cluster's neighbour is the nearest of the 16 before it in the rebuild's order, apart from the distances that the next point leaves out. The estimate of the new threshold never picks a costlier pair of neighbours when there are enough cheaper ones. That the order puts close clusters together, and what a merge needs, are only tested.
 - `nearest` refuses what `add` would, and otherwise finds a cluster once you've added an item, and never the strays. Its `index` is that of the first of the nearest ordinary centres in `clusters()`, and its `distance` is that centre's Euclidean distance. This leaves out a centre that's more than about 1e154 away, or less than 1e-140 and not at the item itself.
+- A grouping has at most `max_groups` groups, and none is empty. The strays and the clusters below the least count are set aside, and each other cluster is in exactly one group. Each group's count is that of the clusters that `group_of` puts in it, and with what's set aside, the counts add up to the number accepted. Which clusters go together is only tested.
+- `grouping` only reads the summary, and its result shares nothing with it. The compiler checks that.
+- `label` refuses what `add` would, and otherwise finds a group if there is one. That's the first of the nearest, with its distance, leaving out the same distances as for `nearest`.
 
 The proofs are checked for the item types in this folder's programs, and trust Stet's standard library.
 
 ## What's checked at run time
 Each of these panics if it fails, as does running out of memory or stack.
 - `new` needs `dimensions` and `max_clusters` of at least 1, a `threshold` that isn't negative or NaN, and a `stray_share` from 0 to 0.5.
+- `grouping` needs a `max_groups` and a `least_count` of at least 1, and a `reach` that isn't negative or NaN.
+- The search for groups checks at each step that none is left without a cluster. No input is known to fail that.
 - `add` can't accept more than 2^63 - 1 items, or hold more than 2^56 clusters.
 - Every merge checks that the new centre is finite, so you never get one that isn't. No input is known to fail that, and the tests try the largest floats.
 - The standard library's `hypot` has to return a length, and not NaN.
@@ -98,3 +148,7 @@ Each of these panics if it fails, as does running out of memory or stack.
 - `nearest` finds the nearest centre at the distances that its proof leaves out, even if they're too large for a float.
 - Memory stays within the bytes given above, with budgets from 1 to 20,000, on values that rise or fall steeply, and on streams of up to 1,000 times the budget. The tree stays balanced, so it needs little stack.
 - Well separated groups are found, even if they're rare or come late. They stay apart while they take at most two thirds of the budget, even among wild values, huge "no data" values or values of very different sizes, and on a stream of 1,000 times the budget.
+- A group's centre and radius are those of its clusters' items up to rounding, as are those of what's set aside, so the weighted centres give the data's mean. The groups are in order, `is_settled` is right, and there are fewer than `max_groups` only if the reach is met. The tests check all that with plain arithmetic, on streams of several shapes, and on grids of ties with huge and tiny values.
+- Narrow sets that are far apart become the groups, and what's set aside has no influence on them.
+- The groups are few and tight. On 100 evenly spaced clusters, a reach gives at most a fifth more groups than it must. On the tests' values in one dimension, the sum of squares is within 25% of the least, though a handful of clusters can do worse. A speckled picture's 16 colours have an error below 12.5, and five states and a rare sixth are found among wild readings.
+- A grouping's memory stays within the bytes given above, with 1 to 100,000 clusters.
