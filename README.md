@@ -72,7 +72,7 @@ is_typical = states.label(reading) is some(found) and found.distance <= 3.0
 It uses as few groups as it readily can that bring every kept cluster's centre within `reach` of its group's. If it finds no way to do that with `max_groups`, you get exactly that many, with a low sum of squared distances, as from k-means. The same summary and request always give the same grouping, and later adds don't change one.
 
 To choose the three numbers:
-- **`max_groups`** is the number that you want, as for a palette. If you don't know how many states there are, give well above what you expect. Getting that many back is a sign that the reach wasn't met.
+- **`max_groups`** is the number that you want, as for a palette. If you don't know how many states there are, give well above what you expect. If you get that many back, the reach may not have been met.
 - **`reach`** should stay at 0 if you want all of `max_groups`. To find states, give about the width of one state, fringes included, and under half the gap between the nearest two. If the kept centres fall into at most `max_groups` sets, each no wider than the reach and more than twice the reach from the others, those sets are the groups, however unequal their counts. The reach applies to clusters' centres, so some items lie beyond it.
 - **`least_count`** should be above the count of a wild reading's cluster, and below that of your rarest state's pieces. 5 is a fair start. At 1, each wild reading that isn't pooled yet may take a group.
 
@@ -107,8 +107,9 @@ Its time grows with the clusters times the groups times the dimensions, and a la
 | 3 | 4,096 | 1,000,000 | Small | 2,102 | 1.3 s | 12 µs |
 | 128 | 4,096 | 256 | 0 | 256 | 2.5 s | 27 µs |
 | 8 | 100,000 | 16 | 0 | 16 | 4 s | 1 µs |
+| 8 | 100,000 | 16 | Too small | 16 | 7 s | 1 µs |
 
-Values near 1e300 or 1e-300 took about four times as long to group. Thousands of groups from 100,000 clusters can take minutes, unless the reach is 0 and there's room for every cluster.
+Values near 1e300 or 1e-300 took about four times as long to group. Making 1,000 groups from those 100,000 clusters took about 100 s. But with a reach of 0 and room for every cluster, it only has to sort them.
 
 ## What's proved
 `add`, `clusters`, `nearest`, `grouping` and `label` always end, if your `to_vector` does. Inside the package, no index can be out of range, no two lengths can differ and no cluster's count can overflow. What can still panic is under "What's checked at run time". The rest of these hold for every call that returns.

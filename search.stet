@@ -68,8 +68,9 @@ fn cover(take seeds: Seeds, max_parts: Count, reach: F64) -> Partition? {
     seeds.add(at)
   }
 
-  partition = thinned(seeds.partition(), reach)
-  if partition.parts.size / 2 <= max_parts { partition } else { none }
+  // Refining is the slow part, and is unlikely to halve their number.
+  joined = join_down(seeds.partition(), 1, reach)
+  if joined.parts.size / 2 <= max_parts { thinned(joined, reach) } else { none }
 }
 
 // Joins and refines parts that are within the reach, for as long as that leaves fewer.

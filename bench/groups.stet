@@ -28,6 +28,7 @@ const workloads = [
   Workload { dimensions: 128, clusters: 1000, max_groups: 16 },
   Workload { dimensions: 128, clusters: 4096, max_groups: 256 },
   Workload { dimensions: 8, clusters: 100_000, max_groups: 16 },
+  Workload { dimensions: 8, clusters: 100_000, max_groups: 16, reach: 0.7 },
   Workload { dimensions: 8, clusters: 100_000, max_groups: 1_000_000 },
 ]
 
