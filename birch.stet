@@ -34,7 +34,7 @@ pub data Cluster { count: Int, centre: List<F64>, radius: F64, is_strays: Bool =
 pub data Group { count: Int, centre: List<F64>, radius: F64 }
 
 // From `nearest`, `index` is a position in the list that `clusters` returns, and is good until the
-// next `add`. From `label`, it's a position in the grouping's `groups`.
+// next `add` or `set_max_clusters`. From `label`, it's a position in the grouping's `groups`.
 pub data Nearest { index: Size, distance: F64 }
 
 // Why an item's vector was refused. `at` is the position of the first value that's NaN or infinite.
@@ -45,6 +45,20 @@ BadVector is Shown {
     match self {
       :wrong_length(expected, found) => "the vector's length is {found}, and should be {expected}"
       :not_finite(at) => "the vector's value at index {at} isn't finite"
+    }
+  }
+}
+
+// Why a new budget was refused. The strays never merge with other clusters, so once there are any,
+// a budget needs a place for them and another for the rest.
+pub type BadBudget = below_one(found: Int) | no_room_for_strays
+
+BadBudget is Shown {
+  fn text(self) -> Text {
+    match self {
+      :below_one(found) => "the budget is {found}, and should be at least 1"
+      :no_room_for_strays =>
+        "the budget is 1, and should be at least 2 since the strays take a place"
     }
   }
 }
@@ -75,9 +89,9 @@ pub type Clusterer<Item> {
   claim every method {
     identical(@to_vector, old @to_vector)
       and @dimensions == old @dimensions
-      and @max_clusters == old @max_clusters
       and @stray_share == old @stray_share
   }
+  claim every method except [set_max_clusters] { @max_clusters == old @max_clusters }
 
 // A few groups of a summary's clusters, as they were when it was asked for.
 pub type Grouping<Item> {
@@ -186,11 +200,27 @@ pub fn Clusterer.add(edit self, item: Item) fails BadVector {
   }
 }
 
+// Changes the budget, or refuses the new one and changes nothing. If the clusters don't fit it,
+// room is made at once, as when an item overfills it. A larger budget never splits a cluster.
+pub fn Clusterer.set_max_clusters(edit self, max_clusters: Int) fails BadBudget {
+  if max_clusters < 1 { fail :below_one(max_clusters) }
+  if max_clusters <= @strays.places() { fail :no_room_for_strays }
+
+  is_overfull = @cluster_count() > max_clusters
+  @max_clusters = max_clusters
+  if not is_overfull { return }
+
+  target = size_after_coarsening(@max_clusters)
+  if not @strays.try_pool(edit @tree, kept: target - 1, limit: @stray_share * F64(@count)) {
+    @threshold = coarsen(edit @tree, @threshold, target - @strays.places())
+  }
+}
+
 // Returns how many clusters there are, counting any strays as one, without copying them.
 pub fn Clusterer.cluster_count(self) -> Size { @tree.size + @strays.places() }
 
 // Returns the clusters so far, with any strays last. The order of the others means nothing, and any
-// `add` may change it.
+// `add` or `set_max_clusters` may change it.
 pub fn Clusterer.clusters(self) -> List<Cluster> {
   claim terminates
   claim result.sum(cluster => cluster.count) == @count

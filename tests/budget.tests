@@ -1,0 +1,132 @@
+// Checks what a caller sees of a change of budget, on examples.
+import birch { BadBudget, Budget, Cluster, Clusterer, StrayShare }
+import random
+import ./streams { Shape, new_clusterer, vector_at }
+
+// A cluster in one dimension: its count, centre and radius.
+type Row = (Int, F64, F64)
+
+fn clustered(values: [F64], budget: Budget = 8, share: StrayShare = 0.0) -> Clusterer<List<F64>> {
+  var clusterer = new_clusterer(1, budget, share)
+  for value in values { clusterer.add([value]) }
+  clusterer
+}
+
+fn row_of(cluster: Cluster, places: Int = 4) -> Row {
+  (cluster.count, cluster.centre[0].round_to(places), cluster.radius.round_to(places))
+}
+
+// Returns the ordinary clusters, from left to right.
+fn rows(clusterer: Clusterer<List<F64>>) -> List<Row> {
+  ordinary = clusterer.clusters().filter(cluster => not cluster.is_strays)
+  ordinary.map(cluster => row_of(cluster)).sorted_by(row => row.1)
+}
+
+fn strays_of(clusterer: Clusterer<List<F64>>) -> Row? {
+  row_of(try clusterer.clusters().first_where(cluster => cluster.is_strays), places: 2)
+}
+
+test "a larger budget makes room for later items, and one that fits changes nothing else" {
+  var clusterer = clustered([0.0, 10.0, 20.0, 30.0], budget: 4)
+  clusterer.set_max_clusters(8)
+  for value in [40.0, 50.0, 60.0, 70.0] { clusterer.add([value]) }
+  expect rows(clusterer) == List.filled_by(8, at => (1, 10.0 * F64(at), 0.0))
+  expect clusterer.threshold == 0.0
+
+  before = clusterer.clusters()
+  for budget in [each(1_000_000_000_000, Int.max_value()), 8] {
+    clusterer.set_max_clusters(budget)
+    expect clusterer.max_clusters == budget and clusterer.clusters() == before
+  }
+}
+
+test "a budget below 1 is refused, and changes nothing" {
+  var clusterer = clustered(List.filled_by(each(0, 8), at => 10.0 * F64(at)))
+  before = clusterer
+  budget = each(0, -3, Int.min_value())
+  expect clusterer.set_max_clusters(budget) fails :below_one(found) and found == budget
+  expect clusterer == before and clusterer.max_clusters == 8
+}
+
+expect "{BadBudget.below_one(-3)}" == "the budget is -3, and should be at least 1"
+
+expect "{BadBudget.no_room_for_strays}"
+  == "the budget is 1, and should be at least 2 since the strays take a place"
+
+const three_pairs = [0.0, 1.0, 100.0, 101.0, 200.0, 201.0]
+
+test "clusters merge once they don't fit, and a larger budget doesn't split them again" {
+  var clusterer = clustered(three_pairs)
+  (before, grouping) = (clusterer.clusters(), clusterer.grouping(6))
+  clusterer.set_max_clusters(6)
+  expect clusterer.clusters() == before and before.size == 6 and clusterer.threshold == 0.0
+
+  clusterer.set_max_clusters(4)
+  pairs: List<Row> = [(2, 0.5, 0.5), (2, 100.5, 0.5), (2, 200.5, 0.5)]
+  threshold = clusterer.threshold
+  expect rows(clusterer) == pairs and 0.5 <= threshold < 1.0
+  expect grouping.groups.map(group => group.centre[0]) == three_pairs[..]
+
+  clusterer.set_max_clusters(100)
+  for value in [300.0, 400.0] { clusterer.add([value]) }
+  expect rows(clusterer) == pairs + [(1, 300.0, 0.0), (1, 400.0, 0.0)]
+  expect clusterer.threshold == threshold
+}
+
+test "a budget of 1 leaves one cluster, whatever the share" {
+  var clusterer = clustered(three_pairs, share: each(0.0, 0.5))
+  clusterer.set_max_clusters(1)
+  expect rows(clusterer) == [(6, 100.5, 81.6512)] and strays_of(clusterer) is none
+}
+
+fn states_then_wild() -> List<F64> {
+  List.filled_by(3000, i => F64(i % 3 * 10)) + List.filled_by(5, i => F64(i + 1) * 1000.0)
+}
+
+test "a cut pools the smallest clusters if the share allows" {
+  var clusterer = clustered(states_then_wild(), share: 0.01)
+  clusterer.set_max_clusters(5)
+  expect rows(clusterer) == [(1000, 0.0, 0.0), (1000, 10.0, 0.0), (1000, 20.0, 0.0)]
+  expect strays_of(clusterer) == (5, 3000.0, 1414.21) and clusterer.threshold == 0.0
+}
+
+test "a cut pools nothing if the share can't take all of it" {
+  var clusterer = clustered(states_then_wild(), share: 0.001)
+  clusterer.set_max_clusters(5)
+  expect rows(clusterer).size == 4 and strays_of(clusterer) is none and clusterer.threshold > 0.0
+}
+
+test "once there are strays, a budget of 1 is refused, and one of 2 leaves them alone" {
+  var clusterer = clustered(states_then_wild(), share: 0.01)
+  clusterer.set_max_clusters(5)
+  before = clusterer
+  expect clusterer.set_max_clusters(1) fails :no_room_for_strays
+  expect clusterer == before
+
+  clusterer.set_max_clusters(2)
+  expect rows(clusterer) == [(3000, 10.0, 8.165)] and strays_of(clusterer) == strays_of(before)
+}
+
+test "a budget that's changed before any item is as good as one given at the start" {
+  shape = each(Shape.all)
+  share = each(0.0, 0.5)
+  var rng = random.new(1), changed = new_clusterer(1, 8, share), fresh = new_clusterer(1, 2, share)
+  changed.set_max_clusters(2)
+  for at in 0..200 {
+    expect changed == fresh
+    vector = vector_at(shape, at, 1, edit rng)
+    changed.add(vector)
+    fresh.add(vector)
+  }
+}
+
+test "a cut merges the nearest clusters even among the largest floats" {
+  var clusterer = clustered([-1.7e308, -1.6e308, 1.6e308, 1.7e308])
+  clusterer.set_max_clusters(2)
+  clusters = clusterer.clusters().sorted_by(cluster => cluster.centre[0])
+  expect clusters.map(cluster => cluster.count) == [2, 2]
+  for at, centre in [-1.65e308, 1.65e308] {
+    expect clusters[at].centre[0].is_near(centre, 1e294)
+    expect clusters[at].radius.is_near(5e306, 1e294)
+  }
+}
