@@ -11,7 +11,7 @@ must only panic explicitly
 
 part proofs/birch
 
-import ./coarsening { coarsen }
+import ./coarsening { coarsen, coarsen_in_stages }
 import ./grouping { group_clusters, items_below, items_in_group }
 import ./strays { Strays }
 import ./summary { Summary, plain_distance }
@@ -212,7 +212,7 @@ pub fn Clusterer.set_max_clusters(edit self, max_clusters: Int) fails BadBudget 
 
   target = size_after_coarsening(@max_clusters)
   if not @strays.try_pool(edit @tree, kept: target - 1, limit: @stray_share * F64(@count)) {
-    @threshold = coarsen(edit @tree, @threshold, target - @strays.places())
+    @threshold = coarsen_in_stages(edit @tree, @threshold, target - @strays.places())
   }
 }
 

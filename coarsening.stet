@@ -19,6 +19,23 @@ const finite_rounds = 17
 // Adding this lifts a threshold that's too close to zero to grow by multiplying.
 const smallest_step = 5e-324
 
+// Coarsens the tree however far it's above `target`, about a quarter of its clusters at a time.
+//
+// A threshold is estimated from one neighbour for each cluster, and a few of those are in other
+// groups. One estimate for nearly every merge would reach those pairs, and join far-apart groups.
+pub fn coarsen_in_stages(edit tree: Tree, threshold: F64, target: Count) -> F64 {
+  proved require threshold >= 0.0 and tree.is_within(threshold)
+
+  var raised = threshold
+  while tree.size > target {
+    decreases tree.size
+
+    raised = coarsen(edit tree, raised, max(target, tree.size - tree.size / 4 - 1))
+  }
+
+  raised
+}
+
 // Merges clusters until exactly `target` are left, and returns the new threshold.
 pub fn coarsen(edit tree: Tree, threshold: F64, target: Count) -> F64 {
   proved require threshold >= 0.0 and tree.is_within(threshold)

@@ -1,6 +1,7 @@
 // Checks what a caller sees of a change of budget, on examples.
 import birch { BadBudget, Budget, Cluster, Clusterer, StrayShare }
 import random
+import ../plain
 import ./streams { Shape, new_clusterer, vector_at }
 
 // A cluster in one dimension: its count, centre and radius.
@@ -129,4 +130,53 @@ test "a cut merges the nearest clusters even among the largest floats" {
     expect clusters[at].centre[0].is_near(centre, 1e294)
     expect clusters[at].radius.is_near(5e306, 1e294)
   }
+}
+
+fn five_states() -> List<List<F64>> {
+  List.filled_by(5, state => List.filled_by(4, axis => 30.0 * F64(Int(axis + 1 == state))))
+}
+
+test "five states stay apart when a budget of 4,096 is cut to 16 or 8" {
+  set_time_limit(120s)
+  var rng = random.new(each(0..10)), large = new_clusterer(4, 4096)
+  states = five_states()
+  for at in 0..100_000 {
+    large.add(states[at / 2000 % 5].map(value => value + rng.normal()))
+  }
+
+  for (budget, left) in [(16, 12), (8, 6)] {
+    var clusterer = copy large, counts = List.filled(5, 0)
+    clusterer.set_max_clusters(budget)
+    for cluster in clusterer.clusters() {
+      nearest = states.find_min_by(state => plain.distance(state, cluster.centre))
+        else panic("there are states")
+      counts[nearest] += cluster.count
+    }
+
+    expect clusterer.cluster_count() == left and clusterer.threshold < 4.0
+    expect counts == List.filled(5, 20_000)
+  }
+}
+
+// README.md advises this. One cut would pool nothing, since the states' pieces exceed the share.
+test "cutting a quarter at a time pools wild readings, and keeps five states apart" {
+  set_time_limit(120s)
+  var rng = random.new(1), clusterer = new_clusterer(4, 4096, 0.01)
+  states = five_states()
+  for at in 0..100_000 {
+    clusterer.add(states[at / 2000 % 5].map(value => {
+      if at % 1000 == 999 { 1000.0 * rng.float() - 500.0 } else { value + rng.normal() }
+    }))
+  }
+
+  while clusterer.max_clusters > 16 {
+    clusterer.set_max_clusters(max(16, clusterer.max_clusters * 3 / 4))
+  }
+
+  ordinary = clusterer.clusters().filter(cluster => not cluster.is_strays)
+  for state in states {
+    expect ordinary.any(cluster => plain.distance(cluster.centre, state) <= 3.0)
+  }
+
+  expect clusterer.threshold < 4.0
 }

@@ -1,5 +1,5 @@
 // Checks that groups which are far apart stay apart, wherever they lie, if the budget has room.
-import birch { Budget, Cluster }
+import birch { Budget, Cluster, Clusterer }
 import random { Rng }
 import ./streams { new_clusterer }
 
@@ -30,15 +30,27 @@ fn site_of(layout: Layout, group: Int, dimensions: Size, edit rng: Rng) -> List<
   )
 }
 
-// Visits the groups at random, and returns how many items end in a cluster that's wider than one.
-fn items_mixed(layout: Layout, dimensions: Size, side: F64, budget: Budget, items: Int) -> Int {
+// Visits the groups at random.
+fn clustered(
+  layout: Layout,
+  dimensions: Size,
+  side: F64,
+  budget: Budget,
+  items: Int,
+  groups: Size = group_count,
+) -> Clusterer<List<F64>> {
   var rng = random.new(6), clusterer = new_clusterer(dimensions, budget)
-  sites = List.filled_by(group_count, group => site_of(layout, group, dimensions, edit rng))
+  sites = List.filled_by(groups, group => site_of(layout, group, dimensions, edit rng))
   for _ in 0..items {
-    clusterer.add(sites[rng.below(group_count)].map(value => value + side * rng.float()))
+    clusterer.add(sites[rng.below(groups)].map(value => value + side * rng.float()))
   }
 
-  half_diagonal = side * F64(dimensions).sqrt() / 2.0
+  clusterer
+}
+
+// Returns how many items are in a cluster that's wider than one group.
+fn items_mixed(clusterer: Clusterer<List<F64>>, side: F64) -> Int {
+  half_diagonal = side * F64(clusterer.dimensions).sqrt() / 2.0
   clusterer.clusters().filter(cluster => cluster.radius > half_diagonal).sum(each => each.count)
 }
 
@@ -48,12 +60,22 @@ test "far-apart groups aren't mixed while they take at most two thirds of the bu
   dimensions = each(2, 24)
   side = each(0.0, 1.0)
   budget = each(300, 400)
-  expect items_mixed(layout, dimensions, side, budget, 4000) == 0
+  expect items_mixed(clustered(layout, dimensions, side, budget, 4000), side) == 0
 }
 
 test "a long stream from the same groups doesn't end up mixing them" {
   set_time_limit(120s)
-  expect items_mixed(:many_sizes, 16, 10_000.0, 300, 300_000) == 0
+  expect items_mixed(clustered(:many_sizes, 16, 10_000.0, 300, 300_000), 10_000.0) == 0
+}
+
+test "a deep cut doesn't mix groups that take at most two thirds of the new budget" {
+  set_time_limit(120s)
+  layout = each(Layout.all)
+  dimensions = each(2, 24)
+  budget = each(3, 15, 48, 300)
+  var clusterer = clustered(layout, dimensions, 1.0, 1500, 1500, groups: budget * 2 / 3)
+  clusterer.set_max_clusters(budget)
+  expect items_mixed(clusterer, 1.0) == 0
 }
 
 test "a dimension that never varies doesn't affect the clusters, whatever its value" (
