@@ -180,3 +180,60 @@ test "cutting a quarter at a time pools wild readings, and keeps five states apa
 
   expect clusterer.threshold < 4.0
 }
+
+type Step = add(F64, F64) | add_common(i8) | change(i8) | change_to_any(Int)
+
+fn expect_change(edit clusterer: Clusterer<List<F64>>, budget: Int) {
+  before = clusterer
+  if budget < (if strays_of(before) is none { 1 } else { 2 }) {
+    expect clusterer.set_max_clusters(budget) fails _
+    expect clusterer == before
+    return
+  }
+
+  clusterer.set_max_clusters(budget)
+  expect clusterer.max_clusters == budget
+  expect clusterer.count == before.count and clusterer.stray_share == before.stray_share
+  if before.cluster_count() <= budget {
+    expect clusterer.clusters() == before.clusters() and clusterer.threshold == before.threshold
+  } else {
+    expect clusterer.cluster_count() == (3 * budget + 3) / 4
+  }
+}
+
+test "any floats and budgets keep every item, within the budget that's in force" (
+  steps: List<Step>,
+  sixteenths: u8,
+) {
+  var clusterer = new_clusterer(2, 40, F64(sixteenths % 9) / 16.0)
+  for step in steps {
+    match step {
+      :add(x, y) => if x.is_finite() and y.is_finite() { clusterer.add([x, y]) }
+      :add_common(x) => for at in 0..8 { clusterer.add([F64(x), F64(at / 6)]) }
+      :change(budget) => expect_change(edit clusterer, budget % 12)
+      :change_to_any(budget) => expect_change(edit clusterer, budget)
+    }
+
+    clusters = clusterer.clusters()
+    expect clusters.size <= clusterer.max_clusters
+    expect clusters.sum(cluster => cluster.count) == clusterer.count
+    expect clusters.all(cluster => cluster.is_strays or cluster.radius <= clusterer.threshold)
+    expect (clusterer.nearest([0.0, 0.0]) is none) == (clusterer.count == 0)
+  }
+}
+
+test "a cut makes room just as an item that overfills the same budget does" {
+  budget = each(1, 2, 7, 40, 300)
+  share = each(0.0, 0.5)
+  shape = each(Shape.all)
+  var rng = random.new(2), cut = new_clusterer(2, budget + 1, share)
+  var overfilled = new_clusterer(2, budget, share)
+  for at in 0..=budget {
+    vector = vector_at(shape, at, 2, edit rng)
+    cut.add(vector)
+    overfilled.add(vector)
+  }
+
+  cut.set_max_clusters(budget)
+  expect cut == overfilled
+}

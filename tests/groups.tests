@@ -78,6 +78,22 @@ test "a deep cut doesn't mix groups that take at most two thirds of the new budg
   expect items_mixed(clusterer, 1.0) == 0
 }
 
+// These are near enough to overlap along most directions, so many clusters' neighbours are in
+// another group. A cut that's made in one stage mixes them.
+test "a deep cut doesn't mix unequal groups on a grid" {
+  set_time_limit(120s)
+  budget = each(24, 48, 96)
+  groups = budget * 2 / 3
+  var rng = random.new(each(0..3)), clusterer = new_clusterer(24, 3000)
+  for _ in 0..3000 {
+    group = rng.below(rng.below(groups) + 1)
+    clusterer.add(List.filled_by(24, axis => 10.0 * F64((group >> (2 * axis)) % 4) + rng.float()))
+  }
+
+  clusterer.set_max_clusters(budget)
+  expect items_mixed(clusterer, 1.0) == 0
+}
+
 test "a dimension that never varies doesn't affect the clusters, whatever its value" (
   constant: F64,
   seed: u16,

@@ -2,7 +2,7 @@
 //
 // Each item sets one bit of a tag, which is an extra dimension that's too small to affect the
 // clustering. A centre's tags times its count then have the bits of the items that went into it.
-import birch { Cluster }
+import birch { Cluster, Clusterer }
 import random
 import ../plain
 import ./streams { Shape, new_clusterer, vector_at }
@@ -33,6 +33,23 @@ fn items_of(cluster: Cluster) -> List<Int> {
   items
 }
 
+fn expect_each_item_once(clusterer: Clusterer<List<F64>>, points: [List<F64>]) {
+  var owners = List.filled(item_count, 0)
+  for cluster in clusterer.clusters() {
+    items = items_of(cluster)
+    for item in items { owners[item] += 1 }
+    expect cluster.count == items.size
+
+    members = items.map(item => points[item])
+    (mean, radius) = (plain.mean(members), plain.radius(members))
+    rounding = 2e-15 * (plain.distance(mean, [0.0, 0.0]) + radius)
+    expect plain.distance(cluster.centre[..2], mean) <= rounding
+    expect cluster.radius.is_near(radius, rounding)
+  }
+
+  expect owners.all(count => count == 1)
+}
+
 test "in a deep tree, each item is in exactly one cluster, which has its items' mean and radius" {
   shape = each(Shape.all)
   (budget, share) = each((350, 0.0), (1200, 0.0), (350, 0.2))
@@ -49,19 +66,23 @@ test "in a deep tree, each item is in exactly one cluster, which has its items' 
   // Two levels only have room for 256 clusters.
   expect clusterer.cluster_count() > 256 and rises >= 3
   expect clusterer.clusters().any(cluster => cluster.is_strays) == (share > 0.0)
+  expect_each_item_once(clusterer, points)
+}
 
-  var owners = List.filled(item_count, 0)
-  for cluster in clusterer.clusters() {
-    items = items_of(cluster)
-    for item in items { owners[item] += 1 }
-    expect cluster.count == items.size
+test "each item is still in exactly one cluster after the budget has gone down and up" {
+  shape = each(Shape.all)
+  share = each(0.0, 0.2)
+  var rng = random.new(5)
+  points = List.filled_by(item_count, at => vector_at(shape, at, 2, edit rng))
 
-    members = items.map(item => points[item])
-    (mean, radius) = (plain.mean(members), plain.radius(members))
-    rounding = 2e-15 * (plain.distance(mean, [0.0, 0.0]) + radius)
-    expect plain.distance(cluster.centre[..2], mean) <= rounding
-    expect cluster.radius.is_near(radius, rounding)
+  budgets = [300, 20, 600, 2, 400, 350, 1200, 40]
+  stretch = item_count / budgets.size
+  var clusterer = new_clusterer(2 + tag_count, 1000, share)
+  for item, point in points {
+    clusterer.add(point + tags_of(item))
+    if (item + 1) % stretch == 0 { clusterer.set_max_clusters(budgets[item / stretch]) }
   }
 
-  expect owners.all(count => count == 1)
+  expect clusterer.max_clusters == 40 and clusterer.cluster_count() <= 40
+  expect_each_item_once(clusterer, points)
 }

@@ -122,6 +122,15 @@ fn left_by_pooling(take ordinary: List<Cluster>, largest: Cluster, total: Int) -
   ordinary.sorted_by(cluster => cluster.centre[0])
 }
 
+// Any of the largest clusters may be the one that's measured from.
+fn expect_pooled(ordinary: [Cluster], after: [Cluster]) {
+  most = ordinary.map(each => each.count).max()
+  left = after[..after.size - 1].sorted_by(cluster => cluster.centre[0])
+  expect ordinary.any(largest => {
+    largest.count == most and left == left_by_pooling(ordinary, largest, after.size)
+  })
+}
+
 test "each item that overfills the budget pools what a slow model does, or else coarsens" {
   set_time_limit(120s)
   budget = each(2, 3, 4, 9, 40, 150)
@@ -151,12 +160,7 @@ test "each item that overfills the budget pools what a slow model does, or else 
         expect is_pooled == (F64(strays) <= share * F64(clusterer.count))
 
         if is_pooled {
-          // Any of the largest clusters may be the one that's measured from.
-          left = after[..total - 1].sorted_by(cluster => cluster.centre[0])
-          expect ordinary.any(largest => {
-            largest.count == counts.last() and left == left_by_pooling(ordinary, largest, total)
-          })
-
+          expect_pooled(ordinary, after)
           expect strays_in(after) == strays
           poolings += 1
         } else {
@@ -167,6 +171,42 @@ test "each item that overfills the budget pools what a slow model does, or else 
   }
 
   expect poolings >= 10 and refusals >= 10
+}
+
+test "a cut pools what a slow model does, or else coarsens and leaves the strays alone" {
+  shape = each(Shape.all)
+  var rng = random.new(3), poolings = 0, refusals = 0
+  for share in [0.0625, 0.25, 0.5] {
+    var full = new_clusterer(2, 150, share)
+    for at in 0..1000 { full.add(vector_at(shape, at, 2, edit rng)) }
+
+    // The stream may have used up the share, and a steady spell frees some.
+    for _ in 0..500 { full.add([0.0, 0.0]) }
+    before = full.clusters()
+    ordinary = before.filter(each => not each.is_strays)
+    counts = ordinary.map(each => each.count).sorted()
+
+    for budget in 2..before.size by 3 {
+      var clusterer = copy full
+      clusterer.set_max_clusters(budget)
+      after = clusterer.clusters()
+      total = (3 * budget + 3) / 4
+      expect after.size == total
+
+      strays = full.count - counts.last_items(total - 1).sum()
+      if F64(strays) <= share * F64(full.count) {
+        expect_pooled(ordinary, after)
+        expect strays_in(after) == strays and clusterer.threshold == full.threshold
+        poolings += 1
+      } else {
+        expect after.filter(each => each.is_strays) == before.filter(each => each.is_strays)
+        expect clusterer.threshold > full.threshold
+        refusals += 1
+      }
+    }
+  }
+
+  expect poolings >= 3 and refusals >= 3
 }
 
 test "any floats keep the strays within their share, and leave a nearest cluster" (
