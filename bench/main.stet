@@ -48,6 +48,10 @@ fn run(workload: Workload) {
   Console.print(
     "  {nanoseconds.round()} ns an item, {clusters.size} clusters, error {error.to_fixed(4)}"
   )
+
+  before_cut = Clock.monotonic()
+  clusterer.set_max_clusters(8)
+  Console.print("  {(Clock.monotonic() - before_cut).micros()} µs to cut the budget to 8")
 }
 
 fn main() {

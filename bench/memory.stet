@@ -1,4 +1,5 @@
-// Runs long streams through a build of the package, under the memory limit that README.md gives.
+// Runs long streams through a build of the package, and then cuts their budgets, under the memory
+// limit that README.md gives.
 import birch { Clusterer }
 import cores
 import random { Rng }
@@ -25,6 +26,7 @@ fn Stream.fits_in(self, memory: Int) -> Bool {
     var rng = random.new(1)
     var clusterer = Clusterer<[F64]>.new(as_is, @dimensions, @budget, stray_share: @share)
     for at in 0..@items { clusterer.add(@vector_at(at, edit rng)) }
+    clusterer.set_max_clusters(16)
   }) catch tasks.StopReport { reason: :memory, .. } {
     return false
   }

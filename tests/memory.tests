@@ -26,6 +26,28 @@ test "memory stays within its bound however fast the values rise or fall" {
   expect accepted == items
 }
 
+// The limit only has room for one summary at the old budget, so each cut has to give memory back.
+test "after a cut, a summary's memory is within the bound for its new budget" {
+  set_time_limit(120s)
+  (large, small, dimensions) = each((600, 2, 1), (600, 40, 3), (200, 16, 129))
+  share = each(0.0, 0.5)
+  summaries = 40
+
+  clusters = (large + 10) + summaries * (small + 10)
+  kept = tasks.isolated(tasks.Limits { memory: clusters * (350 + 22 * dimensions) }, () => {
+    var rng = random.new(1)
+    List.filled_by(summaries, _ => {
+      var clusterer = new_clusterer(dimensions, large, share)
+      for _ in 0..large { clusterer.add(List.filled(dimensions, 0.0)) }
+      for _ in 1..large { clusterer.add(List.filled_by(dimensions, _ => rng.float())) }
+      clusterer.set_max_clusters(small)
+      clusterer
+    }).size
+  })
+
+  expect kept == summaries
+}
+
 type Question = clusters | nearest | nearest_to_remote
 
 test "reading a full tree only adds the memory of the answer" {
