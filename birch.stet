@@ -13,7 +13,7 @@ part proofs/birch
 
 import ./coarsening { coarsen, coarsen_in_stages }
 import ./grouping { group_clusters, items_below, items_in_group }
-import ./strays { Strays }
+import ./strays { Strays, descending_counts }
 import ./summary { Summary, plain_distance }
 import ./tree { Tree }
 
@@ -203,6 +203,31 @@ pub fn Clusterer.add(edit self, item: Item) fails BadVector {
 // Changes the budget, or refuses the new one and changes nothing. If the clusters don't fit it,
 // room is made at once, as when an item overfills it. A larger budget never splits a cluster.
 pub fn Clusterer.set_max_clusters(edit self, max_clusters: Int) fails BadBudget {
+  claim terminates
+  claim succeeds == (max_clusters >= 2 or max_clusters == 1 and (old @strays).places() == 0)
+  claim if succeeds { @max_clusters == max_clusters } else { identical(self, old self) }
+  claim @count == old @count and @threshold >= old @threshold
+
+  // Clusters that fit are left just as they were. Otherwise three quarters of the budget is left.
+  spec fits = (old self).cluster_count() <= max_clusters
+  spec left = (3 * max_clusters + 3) / 4
+  claim if fits {
+    identical(@tree, old @tree) and identical(@strays, old @strays) and @threshold == old @threshold
+  } else if succeeds {
+    @cluster_count() == left
+  }
+
+  // It pools if the share allows the whole cut, which spares the threshold. Nothing else changes
+  // the strays.
+  claim if succeeds and not fits and descending_counts(old @tree) returns counts {
+    pooled = (old @strays).items() + counts[left - 1..].sum()
+    if F64(pooled) <= @stray_share * F64(@count) {
+      @strays.items() == pooled and @threshold == old @threshold
+    } else {
+      identical(@strays, old @strays)
+    }
+  }
+
   if max_clusters < 1 { fail :below_one(max_clusters) }
   if max_clusters <= @strays.places() { fail :no_room_for_strays }
 
@@ -210,6 +235,7 @@ pub fn Clusterer.set_max_clusters(edit self, max_clusters: Int) fails BadBudget 
   @max_clusters = max_clusters
   if not is_overfull { return }
 
+  proof limit_grows(@stray_share, @count - 1)
   target = size_after_coarsening(@max_clusters)
   if not @strays.try_pool(edit @tree, kept: target - 1, limit: @stray_share * F64(@count)) {
     @threshold = coarsen_in_stages(edit @tree, @threshold, target - @strays.places())

@@ -26,8 +26,15 @@ const smallest_step = 5e-324
 pub fn coarsen_in_stages(edit tree: Tree, threshold: F64, target: Count) -> F64 {
   proved require threshold >= 0.0 and tree.is_within(threshold)
 
+  claim terminates
+  claim result >= threshold and tree.is_within(result)
+  claim tree.size == min(old tree.size, target) and tree.items() == (old tree).items()
+
   var raised = threshold
   while tree.size > target {
+    invariant raised >= threshold and tree.is_within(raised)
+    invariant min(old tree.size, target) <= tree.size <= old tree.size
+    invariant tree.items() == (old tree).items()
     decreases tree.size
 
     raised = coarsen(edit tree, raised, max(target, tree.size - tree.size / 4 - 1))
