@@ -2,6 +2,7 @@
 
 ## Open questions
 - Should a budget of 1 be usable once there are strays? Its one cluster would have to merge them, which rule 9 forbids. So that change is refused with a reason, and 2 is the least.
+- Should a deep cut be allowed to pool some clusters and merge the rest? The ticket has it do one or the other, and its case 4 pools nothing when the share can't take the whole cut. But then wild readings that aren't pooled yet can push real states together. It follows the ticket, and README.md advises cutting a quarter at a time.
 
 ## Rules that must always hold
 1. Every item that I add is in exactly one cluster, strays included, however often the tree pools or coarsens or I change the budget, so the counts add up to the number accepted.

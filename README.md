@@ -1,5 +1,5 @@
 # birch
-Summarises a stream that's too large to keep as a bounded set of clusters, each with a count, a centre and a radius. You bring any item type, a function that turns an item into a vector, and a budget. Each item joins a nearby cluster on a BIRCH tree or starts its own. When that would exceed the budget, the merging threshold rises and the tree is rebuilt from its own summaries. If you allow a share of strays, the smallest clusters are pooled instead, so that wild values don't push the others together. At any time, you can ask for a few final groups of those clusters, such as 16 colours or a machine's states.
+Summarises a stream that's too large to keep as a bounded set of clusters, each with a count, a centre and a radius. You bring any item type, a function that turns an item into a vector, and a budget. Each item joins a nearby cluster on a BIRCH tree or starts its own. When that would exceed the budget, the merging threshold rises and the tree is rebuilt from its own summaries. If you allow a share of strays, the smallest clusters are pooled instead, so that wild values don't push the others together. At any time, you can ask for a few final groups of those clusters, such as 16 colours or a machine's states, or change the budget.
 
 Add it to your project with `stet add DIR local/birch`, where DIR is this folder.
 
@@ -27,10 +27,11 @@ fn main() {
 |-|-|
 | `Clusterer<Item>.new(to_vector, dimensions, max_clusters, threshold = 0.0, stray_share = 0.0)` | Starts with no clusters. Give a `threshold` if you know of a radius that's too small to matter, such as a sensor's noise. Give a `stray_share` of up to 0.5 if some values may be wild. |
 | `add(item)` | Adds the item to one cluster. If its vector has the wrong length, a NaN or an infinity, it fails with a `BadVector` and changes nothing. |
+| `set_max_clusters(max_clusters)` | Changes the budget, and makes room at once if the clusters don't fit. If the budget can't be used, it fails with a `BadBudget` and changes nothing. See "Changing the budget". |
 | `clusters()` | Returns the clusters so far. If there's a cluster of strays, it comes last and has `is_strays` set. You can go on adding afterward. |
 | `nearest(item)` | Returns the `index` in `clusters()` of the nearest ordinary centre and its `distance`, or none before the first item. It looks at every cluster but the strays, and refuses what `add` would. |
 | `grouping(max_groups, least_count = 1, reach = 0.0)` | Gathers whole clusters into at most `max_groups` groups, and changes nothing. See "Groups". |
-| `count`, `cluster_count()`, `threshold` | The number of items accepted, the number of clusters with the strays as one, and the largest radius that an ordinary one may have for now. |
+| `count`, `cluster_count()`, `max_clusters`, `threshold` | The number of items accepted, the number of clusters with the strays as one, the budget that's in force, and the largest radius that an ordinary one may have for now. |
 
 demo/palette.stet reduces a picture to 16 colours, and demo/monitor.stet discovers a pump's operating states among wild readings. Both use groups. To try one, build it with `stet build demo/palette.stet -o tmp/palette`, and run tmp/palette.
 
@@ -38,7 +39,7 @@ demo/palette.stet reduces a picture to 16 colours, and demo/monitor.stet discove
 - A centre is the mean of its cluster's vectors. A radius is the root mean square of their distances from it, so some items lie farther out.
 - Distances are Euclidean, so scale your vector's values to be comparable.
 - The clusters depend on the order of the items, and an item's nearest centre may not be the one that absorbed it.
-- The budget is a limit and not a goal. Once it has been reached, you have between three quarters of it and all of it. One natural group may be spread over several clusters.
+- The budget is a limit and not a goal. Once it has been reached, you have between three quarters of it and all of it, until you raise it. One natural group may be spread over several clusters.
 - Give a budget of at least twice the number of groups that you expect. Coarsening always frees a quarter of it, so it has to merge far-apart groups if they take more than three quarters, and it may if they take more than about two thirds.
 - A far outlier gets a cluster of its own, and clusters never split again. So give a `stray_share` or filter out wild readings, or in time they will push your ordinary clusters together.
 
@@ -51,6 +52,26 @@ Give a share well above that of your wild values. With one wild reading in 1,000
 - A real group that's rarer than the share may be pooled for good.
 - The fringes of ordinary groups use up the share too, as do items whose cluster the search missed. So the number of strays isn't the number of wild readings, and is often close to all that the share allows.
 - Wild readings that outrun the share, as in a burst or at the very start, still merge ordinary clusters.
+
+## Changing the budget
+You can give a summary a new budget at any time. It keeps its items and its share, and any grouping that you already have stays as it is.
+
+```stet
+readings.set_max_clusters(settings.budget) catch e { Log.line("kept the old budget: {e}") }
+```
+
+- If the clusters fit, even exactly, only the budget changes.
+- If they don't, room is made at once, as when an item overfills the budget. The smallest clusters are pooled if the share allows, and otherwise the threshold rises and clusters merge. Either way, three quarters of the new budget is left in use, rounded up. However deep the cut, well separated groups stay apart while they take at most two thirds of the new budget.
+- **Raising the budget doesn't bring back lost detail.** No cluster splits, no stray comes back and the threshold doesn't fall. The new room only goes to later items that join no cluster at that threshold.
+- A budget below 1 is refused with `:below_one`. Once there are strays, a budget of 1 is refused with `:no_room_for_strays`, since they keep a place of their own.
+
+**If you have wild readings, make a deep cut a quarter at a time.** A cut only pools if the share can take all of it, and in a deep cut the pieces of your real states are usually too much for that. Then each wild reading that isn't pooled yet counts as a group, and they can push your states together for good. With one wild reading in 1,000 and a share of 0.01, going straight from 4,096 to 16 merged five states that this kept apart:
+
+```stet
+while readings.max_clusters > 16 {
+  readings.set_max_clusters(max(16, readings.max_clusters * 3 / 4))
+}
+```
 
 ## Groups
 A summary's clusters are pieces, and one natural group is often many of them. So give the summary a budget of ten or more times the groups that you want, and then ask for a grouping.
@@ -69,7 +90,7 @@ is_typical = states.label(reading) is some(found) and found.distance <= 3.0
 | `is_settled` | Whether no kept cluster's centre is nearer, beyond rounding, to another group's centre than to its own. |
 | `label(item)` | Returns the `index` in `groups` of the nearest centre and its `distance`, whatever the reach, or none if there are no groups. A tie goes to the first. It refuses what `add` would. |
 
-It uses as few groups as it readily can that bring every kept cluster's centre within `reach` of its group's. If it finds no way to do that with `max_groups`, you get exactly that many, with a low sum of squared distances, as from k-means. The same summary and request always give the same grouping, and later adds don't change one.
+It uses as few groups as it readily can that bring every kept cluster's centre within `reach` of its group's. If it finds no way to do that with `max_groups`, you get exactly that many, with a low sum of squared distances, as from k-means. The same summary and request always give the same grouping, and later adds and budgets don't change one.
 
 To choose the three numbers:
 - **`max_groups`** is the number that you want, as for a palette. If you don't know how many states there are, give well above what you expect. If you get that many back, the reach may not have been met.
@@ -81,7 +102,7 @@ The least count is for each cluster, and not for a group, and the stray share do
 Refining stops after 300 rounds, and never takes a group beyond the reach once that's met. Either can leave a grouping unsettled. That's common when the reach cuts one natural group into several, and it means that `label` and `group_of` differ on some cluster's centre.
 
 ## Memory and speed
-Memory depends on the budget and the dimensions, and not on the length of the stream. A rebuild moves the summaries and doesn't copy them, so it only adds a list of them, room to sort it and a list of distances. With that included, a cluster measured about 240 bytes in 3 dimensions, and 2.5 KB in 128. The order of the items can raise that, so allow 350 bytes for each cluster and 22 more for each of its dimensions, for the budget and 10 clusters more. That covers pooling and `nearest` too. The list that `clusters()` returns is extra, so allow it 64 bytes for each cluster and 10 more for each of its dimensions.
+Memory depends on the budget and the dimensions, and not on the length of the stream. A rebuild moves the summaries and doesn't copy them, so it only adds a list of them, room to sort it and a list of distances. With that included, a cluster measured about 240 bytes in 3 dimensions, and 2.5 KB in 128. The order of the items can raise that, so allow 350 bytes for each cluster and 22 more for each of its dimensions, for the budget and 10 clusters more. That covers pooling and `nearest` too. A cut works within the old budget's allowance, and the new budget's applies once it returns. A larger budget reserves nothing. The list that `clusters()` returns is extra, so allow it 64 bytes for each cluster and 10 more for each of its dimensions.
 
 bench/main.stet measured these times on one core, with no stray share:
 
@@ -93,6 +114,8 @@ bench/main.stet measured these times on one core, with no stray share:
 | 128 | 1,000 | 6 µs |
 
 Those are averages. The `add` that overfills the tree waits for it to be rebuilt, usually one to three times. Values that keep growing exponentially took five. Pooling refills the tree once. It keeps the threshold lower, so the tree fills more often: with a share of 0.5, those streams took up to four times as long.
+
+A deep cut coarsens in stages, each of which merges about a quarter of the clusters. Cutting to a budget of 8 took 2 ms from 200 clusters in 3 dimensions, and 1.6 s from 82,000 in 8.
 
 A grouping's memory is extra. With the result included, it measured up to about 830 bytes for each cluster in 3 dimensions, and 11 KB in 128, when there were nearly as many groups as clusters. Allow 900 bytes for each cluster and 100 more for each of its dimensions, for the clusters that you have and 2 more. A larger `max_groups` adds nothing to that.
 
@@ -112,15 +135,16 @@ Its time grows with the clusters times the groups times the dimensions, and a la
 Values near 1e300 or 1e-300 took about four times as long to group. Making 1,000 groups from those 100,000 clusters took about 100 s. But with a reach of 0 and room for every cluster, it only has to sort them.
 
 ## What's proved
-`add`, `clusters`, `nearest`, `grouping` and `label` always end, if your `to_vector` does. Inside the package, no index can be out of range, no two lengths can differ and no cluster's count can overflow. What can still panic is under "What's checked at run time". The rest of these hold for every call that returns.
-- `new` keeps the arguments that you give it, and no call changes `to_vector`, `dimensions`, the budget or the share.
+`add`, `set_max_clusters`, `clusters`, `nearest`, `grouping` and `label` always end, if your `to_vector` does. Inside the package, no index can be out of range, no two lengths can differ and no cluster's count can overflow. What can still panic is under "What's checked at run time". The rest of these hold for every call that returns.
+- `new` keeps the arguments that you give it, and no call changes `to_vector`, `dimensions` or the share. Only `set_max_clusters` changes the budget.
 - `add` accepts an item exactly when its vector has the right length and finite values. A refusal changes nothing.
-- The clusters' counts, strays included, add up to the number of items accepted, however often the tree pools or coarsens. No cluster is empty, and each centre has `dimensions` values.
-- There are never more clusters than the budget between calls, counting the strays as one, nor more than 4/3 as many nodes in the tree.
+- `set_max_clusters` accepts a budget exactly when it's at least 1, or at least 2 if there are strays, and that's then the budget. A refusal changes nothing. The count stays as it is, and if the clusters fit, so do they and the threshold.
+- The clusters' counts, strays included, add up to the number of items accepted, however often the tree pools or coarsens or the budget changes. No cluster is empty, and each centre has `dimensions` values.
+- There are never more clusters than the budget that's in force between calls, counting the strays as one, nor more than 4/3 as many nodes in the tree.
 - Merging two groups gives the mean of their centres, weighted by count. On each axis, that's to 14 digits of the largest value that any centre has had there, if that's between 1e-30 and 1e30. This covers one merge, and not how errors add up over many.
-- No ordinary cluster's reported radius is above the threshold. The threshold never falls, and only rises when the budget is full, the search finds no cluster for the item to join, and pooling the smallest clusters would exceed the share.
-- There's at most one cluster of strays, and it's last. Its count is at most the share times the items accepted, as floats work that out. It changes only by pooling, when an item overfills the budget.
-- Pooling and coarsening both leave three quarters of the budget in use, rounded up. Coarsening takes at most 18 rebuilds. Each of the first 17 raises the threshold either by a step, or to just what some cluster needs to merge with its neighbour, and an 18th makes it infinite. The step is at most 1% at first, and that factor is squared each time. That the step is needed is only tested.
+- No ordinary cluster's reported radius is above the threshold. The threshold never falls, and only rises when room has to be made and pooling the smallest clusters would exceed the share. Room is only made when the budget is full and the search finds no cluster for the item to join, or when the clusters don't fit a new budget.
+- There's at most one cluster of strays, and it's last. Its count is at most the share times the items accepted, as floats work that out. It changes only by pooling, when room has to be made.
+- Pooling and coarsening both leave three quarters of the budget in use, rounded up, after an item or a cut. Coarsening takes at most 18 rebuilds for an item, or for one stage of a cut. Each of the first 17 raises the threshold either by a step, or to just what some cluster needs to merge with its neighbour, and an 18th makes it infinite. The step is at most 1% at first, and that factor is squared each time. That the step is needed is only tested.
 - A cluster's neighbour is the nearest of the 16 before it in the rebuild's order, apart from the distances that the next point leaves out. The estimate of the new threshold never picks a costlier pair of neighbours when there are enough cheaper ones. That the order puts close clusters together, and what a merge needs, are only tested.
 - `nearest` refuses what `add` would, and otherwise finds a cluster once you've added an item, and never the strays. Its `index` is that of the first of the nearest ordinary centres in `clusters()`, and its `distance` is that centre's Euclidean distance. This leaves out a centre that's more than about 1e154 away, or less than 1e-140 and not at the item itself.
 - A grouping has at most `max_groups` groups, and none is empty. The strays and the clusters below the least count are set aside, and each other cluster is in exactly one group. Each group's count is that of the clusters that `group_of` puts in it, and with what's set aside, the counts add up to the number accepted. Which clusters go together is only tested.
@@ -139,15 +163,17 @@ Each of these panics if it fails, as does running out of memory or stack.
 - The standard library's `hypot` has to return a length, and not NaN.
 
 ## What's only tested
-- Each item goes into exactly one cluster, strays included, whose centre and radius are those of its items up to rounding. So the weighted centres average to the data's mean. The tests follow each of 4,096 items through trees of three levels or more, and include data far from the origin, and the largest and smallest floats.
+- Each item goes into exactly one cluster, strays included, whose centre and radius are those of its items up to rounding. So the weighted centres average to the data's mean. The tests follow each of 4,096 items through trees of three levels or more, and include data far from the origin, and the largest and smallest floats. They also follow the items through budgets that go down and up.
 - With a budget below 16, an item joins its nearest ordinary cluster whenever the threshold allows. In a larger tree the search may miss it.
-- Pooling takes the farthest of equally small clusters first, and leaves the other clusters as they were. The tests compare it with a slow model.
+- Pooling takes the farthest of equally small clusters first, and leaves the other clusters as they were. The tests compare it with a slow model, for items and for cuts.
+- A cut by one makes room just as an item that overfills that budget does. A budget that's changed before the first item gives the same answers as one that was given at the start.
+- After a deep cut, well separated groups stay apart while they take at most two thirds of the new budget. Five states do so from 4,096 to 16 or 8, with a threshold below 4, and among wild readings if the cut to 16 is made a quarter at a time.
 - With a share of 0.01, five states stay apart through 400,000 readings of which one in 1,000 is wild, at budgets of 16, 64 and 256.
 - A dimension that never varies doesn't affect the clusters, however large its value.
 - The threshold doesn't creep up when only duplicates have to merge.
 - The clusters stay tight. On the tests' streams, the threshold never rises to more than 1.6 times the old one or what a search of every pair would need, whichever is larger. On average, the clusters of a square have a typical radius within 25% of a grid's with the same budget.
 - `nearest` finds the nearest centre at the distances that its proof leaves out, even if they're too large for a float.
-- Memory stays within the bytes given above, with budgets from 1 to 20,000, on values that rise or fall steeply, and on streams of up to 1,000 times the budget. The tree stays balanced, so it needs little stack.
+- Memory stays within the bytes given above, with budgets from 1 to 20,000, on values that rise or fall steeply, and on streams of up to 1,000 times the budget. After a cut, it's within those for the new budget. The tree stays balanced, so it needs little stack.
 - Well separated groups are found, even if they're rare or come late. They stay apart while they take at most two thirds of the budget, even among wild values, huge "no data" values or values of very different sizes, and on a stream of 1,000 times the budget.
 - A group's centre and radius are those of its clusters' items up to rounding, as are those of what's set aside, so the weighted centres give the data's mean. The groups are in order, `is_settled` is right, and there are fewer than `max_groups` only if the reach is met. The tests check all that with plain arithmetic, on streams of several shapes, and on grids of ties with huge and tiny values.
 - Narrow sets that are far apart become the groups, and what's set aside has no influence on them.
