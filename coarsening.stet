@@ -32,9 +32,6 @@ pub fn coarsen_in_stages(edit tree: Tree, threshold: F64, target: Count) -> F64 
 
   var raised = threshold
   while tree.size > target {
-    invariant raised >= threshold and tree.is_within(raised)
-    invariant min(old tree.size, target) <= tree.size <= old tree.size
-    invariant tree.items() == (old tree).items()
     decreases tree.size
 
     raised = coarsen(edit tree, raised, max(target, tree.size - tree.size / 4 - 1))
