@@ -34,6 +34,7 @@ pub fn coarsen_in_stages(edit tree: Tree, threshold: F64, target: Count) -> F64 
   while tree.size > target {
     decreases tree.size
 
+    // An item that overfills a budget also merges one more than a quarter.
     raised = coarsen(edit tree, raised, max(target, tree.size - tree.size / 4 - 1))
   }
 
