@@ -136,22 +136,34 @@ Values near 1e300 or 1e-300 took about four times as long to group. Making 1,000
 
 ## What's proved
 `add`, `set_max_clusters`, `clusters`, `nearest`, `grouping` and `label` always end, if your `to_vector` does. Inside the package, no index can be out of range, no two lengths can differ and no cluster's count can overflow. What can still panic is under "What's checked at run time". The rest of these hold for every call that returns.
+
+**The proofs don't say that the clusters are good ones.** These are only tested: that an item finds a cluster it could join, that far-apart groups stay apart, that the threshold rises little more than it has to, and that each centre and radius is that of its items.
+
+Your items and settings:
 - `new` keeps the arguments that you give it, and no call changes `to_vector`, `dimensions` or the share. Only `set_max_clusters` changes the budget.
 - `add` accepts an item exactly when its vector has the right length and finite values. A refusal changes nothing.
-- `set_max_clusters` accepts a budget exactly when it's at least 1, or at least 2 if there are strays, and that's then the budget. A refusal changes nothing. The count stays as it is, and if the clusters fit, so do they and the threshold.
-- The clusters' counts, strays included, add up to the number of items accepted, however often the tree pools or coarsens or the budget changes. No cluster is empty, and each centre has `dimensions` values.
-- There are never more clusters than the budget that's in force between calls, counting the strays as one, nor more than 4/3 as many nodes in the tree.
-- Merging two groups gives the mean of their centres, weighted by count. On each axis, that's to 14 digits of the largest value that any centre has had there, if that's between 1e-30 and 1e30. This covers one merge, and not how errors add up over many.
-- No ordinary cluster's reported radius is above the threshold. The threshold never falls, and only rises when room has to be made and pooling the smallest clusters would exceed the share. Room is only made when the budget is full and the search finds no cluster for the item to join, or when the clusters don't fit a new budget.
-- There's at most one cluster of strays, and it's last. Its count is at most the share times the items accepted, as floats work that out. It changes only by pooling, when room has to be made.
-- Pooling and coarsening both leave three quarters of the budget in use, rounded up, after an item or a cut. Coarsening takes at most 18 rebuilds for an item, or for one stage of a cut. Each of the first 17 raises the threshold either by a step, or to just what some cluster needs to merge with its neighbour, and an 18th makes it infinite. The step is at most 1% at first, and that factor is squared each time. That the step is needed is only tested.
-- A cluster's neighbour is the nearest of the 16 before it in the rebuild's order, apart from the distances that the next point leaves out. The estimate of the new threshold never picks a costlier pair of neighbours when there are enough cheaper ones. That the order puts close clusters together, and what a merge needs, are only tested.
-- `nearest` refuses what `add` would, and otherwise finds a cluster once you've added an item, and never the strays. Its `index` is that of the first of the nearest ordinary centres in `clusters()`, and its `distance` is that centre's Euclidean distance. This leaves out a centre that's more than about 1e154 away, or less than 1e-140 and not at the item itself.
-- A grouping has at most `max_groups` groups, and none is empty. The strays and the clusters below the least count are set aside, and each other cluster is in exactly one group. Each group's count is that of the clusters that `group_of` puts in it, and with what's set aside, the counts add up to the number accepted. Which clusters go together is only tested.
-- `grouping` only reads the summary, and its result shares nothing with it. The compiler checks that.
-- `label` refuses what `add` would, and otherwise finds a group if there is one. That's the first of the nearest, with its distance, leaving out the same distances as for `nearest`.
+- `set_max_clusters` accepts a budget exactly when it's at least 1, or at least 2 if there are strays, and that's then the budget. A refusal changes nothing. The count never changes, and if the clusters fit, neither they nor the threshold do.
 
-The proofs are checked for the item types in this folder's programs, and trust Stet's standard library.
+The clusters:
+- Their counts, strays included, add up to the number of items accepted, however often the tree pools or coarsens or the budget changes. No cluster is empty, and each centre has `dimensions` finite values.
+- Between calls, there are never more clusters than the budget that's in force, counting the strays as one. The tree has at most 4/3 as many nodes as that budget. The bytes that they take are only tested.
+- No ordinary cluster's reported radius is above the threshold.
+- There's at most one cluster of strays, and it's last. Its count is at most the share times the items accepted, up to rounding. It changes only by pooling.
+- One merge gives the mean of the two centres, weighted by count. On each axis, that's to 14 digits of the largest value that any centre has had there, if that's between 1e-30 and 1e30. How errors add up over many merges is only tested.
+
+Making room:
+- Room is only made when the budget is full and the search finds no cluster for the item to join, or when the clusters don't fit a new budget. It leaves three quarters of the budget in use, rounded up.
+- The threshold never falls. It only rises when room has to be made and pooling the smallest clusters would exceed the share.
+- Coarsening for an item takes at most 18 rebuilds. So does each stage of a cut, but the number of stages isn't proved.
+- Each of the first 17 rebuilds raises the threshold by a step, or to what some cluster needs to merge with its neighbour, and an 18th makes it infinite. The step is at most 1% at first, and that factor is squared each time. A neighbour is the nearest of the 16 clusters before it in the rebuild's order. That needn't be a close one, so this still allows a rise that merges far-apart groups.
+
+Asking:
+- `nearest` refuses what `add` would, and otherwise finds a cluster once you've added an item, and never the strays. It gives the first of the nearest ordinary centres in `clusters()`, and its Euclidean distance.
+- `label` refuses what `add` would, and otherwise finds a group if there is one. It gives the first of the nearest groups, and its distance.
+- A grouping has at most `max_groups` groups, and none is empty. The strays and the clusters below the least count are set aside, and each other cluster is in exactly one group. Each group's count is that of the clusters that `group_of` puts in it, and with what's set aside, the counts add up to the number accepted. Which clusters go together, and that the reach is met, are only tested.
+- `grouping` only reads the summary, and its result shares nothing with it. The compiler checks that.
+
+Wherever these say "nearest", the proof leaves out a centre that's more than about 1e154 away, or less than 1e-140 away without being at the very same point. The proofs are checked for the item types in this folder's programs, and trust Stet's standard library.
 
 ## What's checked at run time
 Each of these panics if it fails, as does running out of memory or stack.
