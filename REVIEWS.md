@@ -38,3 +38,53 @@ The first three use the ticket's five states (case 7), a share of 0.01, and wild
 - Streams and deep cuts with 16 to 200 groups, on grids, on axes and at random, in 2 to 63 dimensions. Raising and cutting the budget again and again, with no wild readings.
 - The times of cuts and groupings of up to 4,096 clusters, on lines, grids, circles, one-hot vectors and timestamps, as `max_groups` and the reach varied. The slowest took 24 s, for 1,850 groups in 64 dimensions.
 - Adding the package to another project with `stet add`.
+
+## 2027-01-07, at 160f6c1
+This looked where the review above didn't. The code hasn't changed since, so its bugs are still open.
+
+### Bugs
+**1. A program that imports the package can't be released.** With a clone of this repository in birch/:
+
+```sh
+stet new user tool && cd user
+rm src/main.tests src/rules.stet test/run.sh
+stet add ../birch local/birch
+# Put README.md's first example in src/main.stet.
+stet check --fix && stet release
+```
+
+It should write out/main, since SPEC.md asks for a package that other programs import. But nothing is built, and the errors are in the package's files:
+
+| The user's src/main.stet | What `stet release` says |
+|-|-|
+| README.md's first example | `birch.stet:199:50: error: unproved: This value may not satisfy its where clause … Its author needs to fix it. Also at 246:48.` |
+| demo/monitor.stet or demo/palette.stet, importing `local/birch` | `4 claims aren't proved`, at grouping.stet:41, 45, 50 and 58. The monitor's `stet prove` fails on those too. |
+
+All six programs that I tried failed: the four that call `grouping` in the second way, and the other two in the first. Copying the package's proofs/found/ into the user's project didn't help. `stet build` works and the programs run, and `stet release` passes in the package's own folder, so nothing here shows the failure.
+
+**2. Grouping about 1,000 clusters takes minutes if they're one-hot codes and most items have none.**
+
+```stet
+fn one_hot(code: Int) -> List<F64> { List.filled_by(1000, at => F64(Int(at == code))) }
+
+var summary = Clusterer<Int>.new(one_hot, 1000, 4096)
+for at in 0..100_000 { summary.add(if at < 1000 { at } else { -1 }) }
+groups = summary.grouping(200)
+```
+
+README.md says that the time grows with the clusters times the groups times the dimensions, and by its row for 128 dimensions this should take about 4 s. It took 245 s, and 268 s on another run. With `summary.add(at % 1000)`, which gives the same centres but for the one at the origin, it takes 2 s. Half the size, with 500 codes and 100 groups, takes 15 s.
+
+A less tidy stream is slow too. With 2,000 codes, of which one item in ten has a random one, `grouping(400)` of 2,123 clusters took 586 s, where that row suggests about 30 s. If every item has a random code, it took 198 s.
+
+### For the owner to decide
+The first two are limits that README.md names. They use the ticket's five states (case 7), and seeds 0 to 9.
+- **A short burst of wild readings at the start ruins the summary for good.** With a budget of 64 and a share of 0.01, add 68 readings spread evenly from -500 to 500 on each axis, and then 1,000,000 good ones. On every seed the threshold ended above 110, and `grouping(12, 5, 10.0)` found one state. Budgets of 16 and 256, with 20 and 260 wild readings, gave one or two.
+- **A long run lets the strays take all of a new state.** With a budget of 64 and a share of 0.05, add 2,000,000 readings, then 5,000 of a sixth state at 30 on every axis, and then 200,000 more of the five. On 9 seeds no ordinary cluster was left at the sixth state. A share of 0.01 kept over 4,900 of its readings on every seed. README.md advises a share "well above" that of the wild values.
+- **A wider reach can make a grouping much slower, though it gives fewer groups.** With a cluster at each of 0 to 99,999, `grouping(1000)` took 22 s. A reach of 100 took 23 s for 513 groups, one of 300 took 160 s for 178, and one of 60 took 227 s for 991.
+
+### Also tried, with nothing found
+- 12,000 streams of 2 to 1,000 groups in 1 to 32 dimensions, taking two thirds of the budget, with gaps of 10, 30 and 1,000 times their radius. They had ten layouts, four orders of arrival, even and very uneven counts, shares up to 0.01, and a cut to a tenth in half of them. The threshold never reached half the gap.
+- 300 streams of exact repeats that take up to three quarters of the budget. None was blurred.
+- 300 groupings at a reach of 0, with duplicate clusters and both signs of zero. The number and order of the groups were right.
+- The times of groupings of up to 30,000 clusters, on normal, heavy-tailed and sparse data and on timestamps. The slowest took 33 s.
+- Items that are unique, borrowed, optional or tuples, a `to_vector` with a bound argument, a copy of a summary, and labelling from several cores.
