@@ -4,6 +4,9 @@
 // many clusters, the threshold for "nearby" rises and the closest ones merge. A caller may allow a
 // share of the items to be pooled as strays instead, so that wild values don't raise the threshold.
 // At any time, the clusters can be gathered into a few final groups.
+//
+// An importer's release can't use claims to prove a guard in a generic method. So arithmetic that
+// needs one is in the other modules, as test/guards.sh checks.
 
 pub module
 
@@ -196,7 +199,7 @@ pub fn Clusterer.add(edit self, item: Item) fails BadVector {
 
   target = size_after_coarsening(@max_clusters)
   if not @strays.try_pool(edit @tree, kept: target - 1, limit: @stray_share * F64(@count)) {
-    @threshold = coarsen(edit @tree, @threshold, target - @strays.places())
+    @threshold = coarsen(edit @tree, @threshold, @strays.places_left(target))
   }
 }
 
@@ -238,12 +241,12 @@ pub fn Clusterer.set_max_clusters(edit self, max_clusters: Int) fails BadBudget 
   proof limit_grows(@stray_share, @count - 1)
   target = size_after_coarsening(@max_clusters)
   if not @strays.try_pool(edit @tree, kept: target - 1, limit: @stray_share * F64(@count)) {
-    @threshold = coarsen_in_stages(edit @tree, @threshold, target - @strays.places())
+    @threshold = coarsen_in_stages(edit @tree, @threshold, @strays.places_left(target))
   }
 }
 
 // Returns how many clusters there are, counting any strays as one, without copying them.
-pub fn Clusterer.cluster_count(self) -> Size { @tree.size + @strays.places() }
+pub fn Clusterer.cluster_count(self) -> Size { @strays.places_with(@tree) }
 
 // Returns the clusters so far, with any strays last. The order of the others means nothing, and any
 // `add` or `set_max_clusters` may change it.

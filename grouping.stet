@@ -91,6 +91,10 @@ pub fn group_clusters(
   }
 
   groups = partition.parts.map(part => summary_of(part, kept))
+
+  // An importer's release has no proofs/found/, and its search gets stuck without this step.
+  prove every group in groups { group.dimensions() == clusters[0].dimensions() }
+
   Grouped { groups, set_aside, group_of, is_settled: partition.is_settled() }
 }
 

@@ -3,7 +3,7 @@
 // The pool is kept outside the tree, so no search finds it and no rebuild merges it.
 part proofs/strays
 
-import ./summary { Summary }
+import ./summary { Count, Summary }
 import ./tree { Tree, radii_within, summaries_sized }
 
 // `cluster` is none until something has been pooled.
@@ -14,6 +14,20 @@ pub fn Strays.new() -> Strays { Strays { cluster: none } }
 // Returns how many places the strays take in the budget.
 pub fn Strays.places(self) -> Size {
   if @cluster is none { 0 } else { 1 }
+}
+
+// Returns how many places the strays and the tree's clusters take together.
+pub fn Strays.places_with(self, tree: Tree) -> Size {
+  proved require tree.size + @places() <= Size.largest()
+
+  tree.size + @places()
+}
+
+// Returns how many of the places are left for the tree's clusters.
+pub fn Strays.places_left(self, places: Count) -> Count {
+  proved require @places() < places
+
+  places - @places()
 }
 
 pub fn Strays.items(self) -> Int { @cluster?.count else 0 }
