@@ -1,6 +1,6 @@
 // Checks what a caller sees of a change of budget, on examples.
 import birch { BadBudget, Budget, Cluster, Clusterer, StrayShare }
-import random
+import random { Rng }
 import ../plain
 import ./streams { Shape, new_clusterer, vector_at }
 
@@ -91,10 +91,32 @@ test "a cut pools the smallest clusters if the share allows" {
   expect strays_of(clusterer) == (5, 3000.0, 1414.21) and clusterer.threshold == 0.0
 }
 
-test "a cut pools nothing if the share can't take all of it" {
+test "if the share can't take the whole cut, it pools what it can and the rest merge" {
   var clusterer = clustered(states_then_wild(), share: 0.001)
   clusterer.set_max_clusters(5)
-  expect rows(clusterer).size == 4 and strays_of(clusterer) is none and clusterer.threshold > 0.0
+  expect rows(clusterer) == [(3000, 10.0, 8.165), (1, 1000.0, 0.0), (1, 2000.0, 0.0)]
+  expect strays_of(clusterer) == (3, 4000.0, 816.5) and clusterer.threshold > 0.0
+}
+
+fn pairs_then_wild() -> Clusterer<List<F64>> {
+  pairs = List.filled_by(3000, at => three_pairs[at % 6])
+  clustered(pairs + [10_000.0, 20_000.0, 30_000.0], budget: 16, share: 0.01)
+}
+
+test "a cut pools three wild readings, and then merges just the pairs" {
+  var clusterer = pairs_then_wild()
+  clusterer.set_max_clusters(5)
+  expect rows(clusterer) == [(1000, 0.5, 0.5), (1000, 100.5, 0.5), (1000, 200.5, 0.5)]
+  expect strays_of(clusterer) == (3, 20_000.0, 8164.97) and 0.5 <= clusterer.threshold < 1.0
+}
+
+test "a cut to 2 still pools the wild readings, and a cut to 1 pools nothing" {
+  var two = pairs_then_wild(), one = pairs_then_wild()
+  two.set_max_clusters(2)
+  expect rows(two) == [(3000, 100.5, 81.6512)] and strays_of(two) == (3, 20_000.0, 8164.97)
+
+  one.set_max_clusters(1)
+  expect rows(one).map(row => row.0) == [3003] and strays_of(one) is none
 }
 
 test "once there are strays, a budget of 1 is refused, and one of 2 leaves them alone" {
@@ -158,27 +180,61 @@ test "five states stay apart when a budget of 4,096 is cut to 16 or 8" {
   }
 }
 
-// README.md advises this. One cut would pool nothing, since the states' pieces exceed the share.
+// Adds the next readings of the five states, which take turns, with a wild one at each `period`.
+fn add_readings(edit clusterer: Clusterer<List<F64>>, readings: Int, period: Int, edit rng: Rng) {
+  states = five_states()
+  first = clusterer.count
+  for at in first..first + readings {
+    clusterer.add(states[at / 2000 % 5].map(value => {
+      if (at + 1) % period == 0 { 1000.0 * rng.float() - 500.0 } else { value + rng.normal() }
+    }))
+  }
+}
+
+fn items_near(clusterer: Clusterer<List<F64>>, state: [F64], distance: F64) -> Int {
+  ordinary = clusterer.clusters().filter(cluster => not cluster.is_strays)
+  ordinary.filter(each => plain.distance(each.centre, state) <= distance).sum(each => each.count)
+}
+
+test "one deep cut pools wild readings, and keeps five states apart" {
+  set_time_limit(120s)
+  period = each(1000, 10_000)
+  var rng = random.new(each(0..10)), large = new_clusterer(4, 4096, 0.01)
+  add_readings(edit large, 100_000, period, edit rng)
+
+  for (budget, left) in [(16, 12), (64, 48)] {
+    var clusterer = copy large
+    clusterer.set_max_clusters(budget)
+    expect clusterer.cluster_count() == left and clusterer.threshold < 4.0
+    for state in five_states() { expect items_near(clusterer, state, 6.0) >= 19_000 }
+  }
+}
+
+test "five states stay apart among wild readings while the budget goes down and up" {
+  set_time_limit(120s)
+  var rng = random.new(each(0..20)), clusterer = new_clusterer(4, 4096, 0.01)
+  add_readings(edit clusterer, 100_000, 1000, edit rng)
+  for _ in 0..20 {
+    for budget in [16, 4096] {
+      clusterer.set_max_clusters(budget)
+      add_readings(edit clusterer, 5000, 1000, edit rng)
+    }
+  }
+
+  expect clusterer.threshold < 4.0
+  for state in five_states() { expect items_near(clusterer, state, 4.0) > 0 }
+}
+
 test "cutting a quarter at a time pools wild readings, and keeps five states apart" {
   set_time_limit(120s)
   var rng = random.new(1), clusterer = new_clusterer(4, 4096, 0.01)
-  states = five_states()
-  for at in 0..100_000 {
-    clusterer.add(states[at / 2000 % 5].map(value => {
-      if at % 1000 == 999 { 1000.0 * rng.float() - 500.0 } else { value + rng.normal() }
-    }))
-  }
-
+  add_readings(edit clusterer, 100_000, 1000, edit rng)
   while clusterer.max_clusters > 16 {
     clusterer.set_max_clusters(max(16, clusterer.max_clusters * 3 / 4))
   }
 
-  ordinary = clusterer.clusters().filter(cluster => not cluster.is_strays)
-  for state in states {
-    expect ordinary.any(cluster => plain.distance(cluster.centre, state) <= 3.0)
-  }
-
   expect clusterer.threshold < 4.0
+  for state in five_states() { expect items_near(clusterer, state, 3.0) > 0 }
 }
 
 type Step = add(F64, F64) | add_common(i8) | change(i8) | change_to_any(Int)
