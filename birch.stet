@@ -220,14 +220,19 @@ pub fn Clusterer.set_max_clusters(edit self, max_clusters: Int) fails BadBudget 
     @cluster_count() == left
   }
 
-  // It pools if the share allows the whole cut, which spares the threshold. Nothing else changes
-  // the strays.
-  claim if succeeds and not fits and descending_counts(old @tree) returns counts {
-    pooled = (old @strays).items() + counts[left - 1..].sum()
-    if F64(pooled) <= @stray_share * F64(@count) {
-      @strays.items() == pooled and @threshold == old @threshold
+  // It pools the whole cut if the share allows, which spares the threshold. Otherwise it pools as
+  // many of the smallest clusters as it can. A budget of 1 has no place for strays.
+  claim if max_clusters == 1 { identical(@strays, old @strays) }
+  claim if max_clusters > 1 and not fits and descending_counts(old @tree) returns counts {
+    limit = @stray_share * F64(@count)
+    earlier = (old @strays).items()
+    if F64(earlier + counts[left - 1..].sum()) <= limit {
+      @strays.items() == earlier + counts[left - 1..].sum() and @threshold == old @threshold
     } else {
-      identical(@strays, old @strays)
+      any kept in left..=counts.size {
+        @strays.items() == earlier + counts[kept..].sum()
+          and F64(@strays.items() + counts[kept - 1]) > limit
+      }
     }
   }
 

@@ -255,6 +255,12 @@ fn expect_change(edit clusterer: Clusterer<List<F64>>, budget: Int) {
   } else {
     expect clusterer.cluster_count() == (3 * budget + 3) / 4
   }
+
+  // Merging is for good, so it never happens while the share has room for another cluster.
+  if budget > 1 and clusterer.threshold > before.threshold {
+    strays = strays_of(clusterer)?.0 else 0
+    expect rows(clusterer).all(row => F64(strays + row.0) > before.stray_share * F64(before.count))
+  }
 }
 
 test "any floats and budgets keep every item, within the budget that's in force" (
@@ -278,7 +284,7 @@ test "any floats and budgets keep every item, within the budget that's in force"
   }
 }
 
-test "a cut makes room just as an item that overfills the same budget does" {
+test "a cut by one makes room just as an item does, unless the share can take just part of it" {
   budget = each(1, 2, 7, 40, 300)
   share = each(0.0, 0.5)
   shape = each(Shape.all)
@@ -291,5 +297,9 @@ test "a cut makes room just as an item that overfills the same budget does" {
   }
 
   cut.set_max_clusters(budget)
-  expect cut == overfilled
+  if budget == 2 and share == 0.5 {
+    expect strays_of(cut)?.0 == 1 and strays_of(overfilled) is none
+  } else {
+    expect cut == overfilled
+  }
 }

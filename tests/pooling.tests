@@ -111,11 +111,14 @@ fn strays_in(clusters: [Cluster]) -> Int {
   clusters.filter(cluster => cluster.is_strays).sum(cluster => cluster.count)
 }
 
+fn pooling_order(cluster: Cluster, largest: Cluster) -> (Int, F64) {
+  (cluster.count, -plain.distance(cluster.centre, largest.centre))
+}
+
 // A slow model of pooling, which takes one cluster at a time, and returns those that are left.
 fn left_by_pooling(take ordinary: List<Cluster>, largest: Cluster, total: Int) -> List<Cluster> {
   while ordinary.size + 1 > total {
-    at = ordinary.find_min_by(each => (each.count, -plain.distance(each.centre, largest.centre)))
-      else panic("there are clusters")
+    at = ordinary.find_min_by(each => pooling_order(each, largest)) else panic("there are clusters")
     _ = ordinary.remove(at)
   }
 
@@ -173,9 +176,33 @@ test "each item that overfills the budget pools what a slow model does, or else 
   expect poolings >= 10 and refusals >= 10
 }
 
-test "a cut pools what a slow model does, or else coarsens and leaves the strays alone" {
+// Pools one cluster at a time until the share can't take the next, and returns the strays' count
+// and mean. That's for a cut that's too deep to pool wholly, so some cluster always stops it.
+fn pooled_in_part(before: [Cluster], largest: Cluster, limit: F64) -> (Int, List<F64>) {
+  var pooled = before.filter(each => each.is_strays)
+  ordinary = before.filter(each => not each.is_strays)
+  for next in ordinary.sorted_by(each => pooling_order(each, largest)) {
+    if F64(pooled.sum(each => each.count) + next.count) > limit { break }
+    pooled.push(next)
+  }
+
+  centres = pooled.flat_map(each => List.filled(each.count, each.centre))
+  (centres.size, if centres.is_empty() { [] } else { plain.mean(centres) })
+}
+
+fn expect_pooled_in_part(before: [Cluster], after: [Cluster], limit: F64) {
+  ordinary = before.filter(each => not each.is_strays)
+  most = ordinary.map(each => each.count).max()
+  centre = after.first_where(each => each.is_strays)?.centre else []
+  expect ordinary.filter(each => each.count == most).any(largest => {
+    (count, mean) = pooled_in_part(before, largest, limit)
+    count == strays_in(after) and plain.distance(mean, centre) <= 1e-9
+  })
+}
+
+test "a cut pools what a slow model does, and only coarsens if that isn't enough" {
   shape = each(Shape.all)
-  var rng = random.new(3), poolings = 0, refusals = 0
+  var rng = random.new(3), wholly = 0, partly = 0
   for share in [0.0625, 0.25, 0.5] {
     var full = new_clusterer(2, 150, share)
     for at in 0..1000 { full.add(vector_at(shape, at, 2, edit rng)) }
@@ -185,6 +212,7 @@ test "a cut pools what a slow model does, or else coarsens and leaves the strays
     before = full.clusters()
     ordinary = before.filter(each => not each.is_strays)
     counts = ordinary.map(each => each.count).sorted()
+    limit = share * F64(full.count)
 
     for budget in 2..before.size by 3 {
       var clusterer = copy full
@@ -194,19 +222,19 @@ test "a cut pools what a slow model does, or else coarsens and leaves the strays
       expect after.size == total
 
       strays = full.count - counts.last_items(total - 1).sum()
-      if F64(strays) <= share * F64(full.count) {
+      if F64(strays) <= limit {
         expect_pooled(ordinary, after)
         expect strays_in(after) == strays and clusterer.threshold == full.threshold
-        poolings += 1
+        wholly += 1
       } else {
-        expect after.filter(each => each.is_strays) == before.filter(each => each.is_strays)
+        expect_pooled_in_part(before, after, limit)
         expect clusterer.threshold > full.threshold
-        refusals += 1
+        partly += 1
       }
     }
   }
 
-  expect poolings >= 3 and refusals >= 3
+  expect wholly >= 3 and partly >= 3
 }
 
 test "any floats keep the strays within their share, and leave a nearest cluster" (
