@@ -2,14 +2,13 @@
 
 ## Open questions
 - Should a budget of 1 be usable once there are strays? Its one cluster would have to merge them, which rule 9 forbids. So that change is refused with a reason, and 2 is the least.
-- Should a deep cut be allowed to pool some clusters and merge the rest? The ticket has it do one or the other, and its case 4 pools nothing when the share can't take the whole cut. But then wild readings that aren't pooled yet can push real states together. It follows the ticket, and README.md advises cutting a quarter at a time.
 
 ## Rules that must always hold
 1. Every item that I add is in exactly one cluster, strays included, however often the tree pools or coarsens or I change the budget, so the counts add up to the number accepted.
 2. A cluster's centre and radius are those of its items, up to rounding. So the centres, weighted by count, average to the mean of my data.
 3. I never get more clusters than the budget that's in force, counting the strays as one. Memory goes by that budget, and doesn't grow with the length of the stream.
 4. A vector with the wrong length or a value that isn't finite is refused, and changes nothing. Every other vector is accepted.
-5. No ordinary cluster's radius is above the threshold, and the threshold never falls. It only rises when room has to be made and pooling would exceed my share. Room is only made when my item joins no cluster in a full budget, or the clusters don't fit my new budget.
+5. No ordinary cluster's radius is above the threshold, and the threshold never falls. It only rises when room has to be made and pooling alone can't make it within my share. Room is only made when my item joins no cluster in a full budget, or the clusters don't fit my new budget.
 6. Once I've added an item, `nearest` gives me the position in `clusters()` of the nearest ordinary centre, and its distance.
 7. Every call ends, and no vector or change of budget makes one panic.
 8. The strays never hold more than my share of the items, up to rounding in that product. With no share, there are none.
@@ -24,8 +23,8 @@
 - SPEC.md's "builder" is the package's author, so callers can't set the branching or the threshold's growth.
 - A radius is the root mean square of the items' Euclidean distances from the centre. So some items lie outside it.
 - Coarsening always frees a quarter of the budget, even if that merges far-apart groups. So 13 noisy groups don't stay apart in a budget of 16.
-- Pooling is tried first, and frees just as much, counting the strays as one cluster. If that would exceed the share of the items accepted, the new one included, nothing is pooled. So a budget of 1 never has strays.
-- A budget that the clusters don't fit makes room at once, as an item does, and leaves three quarters of the new budget in use, rounded up. Pooling is tried once, for the whole cut: if the share can't take all of it, nothing is pooled.
+- For an item, pooling is tried first, and frees just as much, counting the strays as one cluster. If that would exceed the share of the items accepted, the new one included, nothing is pooled. So a budget of 1 never has strays.
+- A budget that the clusters don't fit makes room at once, and leaves three quarters of the new budget in use, rounded up. It pools clusters in order until that's met or the share can't take the next one, and merges for the rest. So it may pool a single cluster, which frees no place if there were no strays. A cut to 1 pools nothing.
 - After a cut, however deep, well separated groups stay apart while they take at most two thirds of the new budget. A wild reading that isn't pooled counts as a group.
 - The smallest clusters are pooled first, and among equal counts the farthest from the largest ordinary cluster's centre. Other ties go by the tree's order once any new item is in it, so they're repeatable: the first of the largest is measured from, and the last of the equally far is pooled first.
 - Two groups merge only if their joint radius is within the threshold and their centres are at most twice the threshold apart. So a large cluster can't swallow a far item.

@@ -61,17 +61,11 @@ readings.set_max_clusters(settings.budget) catch e { Log.line("kept the old budg
 ```
 
 - If the clusters fit, even exactly, only the budget changes.
-- If they don't, room is made at once, as when an item overfills the budget. The smallest clusters are pooled if the share allows, and otherwise the threshold rises and clusters merge. Either way, three quarters of the new budget is left in use, rounded up. However deep the cut, well separated groups stay apart while they take at most two thirds of the new budget.
+- If they don't, room is made at once, and three quarters of the new budget is left in use, rounded up. Clusters are pooled in the order given under "Strays", until that's met or the share can't take the next one. Then, if need be, the threshold rises and clusters merge. An item pools all or nothing, so it may differ from a cut by one. A cut to 1 pools nothing. However deep the cut, well separated groups stay apart while they take at most two thirds of the new budget.
 - **Raising the budget doesn't bring back lost detail.** No cluster splits, no stray comes back and the threshold doesn't fall. The new room only goes to later items that join no cluster at that threshold.
 - A budget below 1 is refused with `:below_one`. Once there are strays, a budget of 1 is refused with `:no_room_for_strays`, since they keep a place of their own.
 
-**If you have wild readings, make a deep cut a quarter at a time.** A cut only pools if the share can take all of it, and in a deep cut the pieces of your real states are usually too much for that. Then each wild reading that isn't pooled yet counts as a group, and they can push your states together for good. With one wild reading in 1,000 and a share of 0.01, going straight from 4,096 to 16 merged five states that this kept apart:
-
-```stet
-while readings.max_clusters > 16 {
-  readings.set_max_clusters(max(16, readings.max_clusters * 3 / 4))
-}
-```
+**A cut may pool a state that's rarer than the share, for good.** A deep cut usually takes all that the share allows, smallest clusters first. That's how it gets rid of wild readings, but it also takes the fringes of your states, and any rare state that's in small pieces.
 
 ## Groups
 A summary's clusters are pieces, and one natural group is often many of them. So give the summary a budget of ten or more times the groups that you want, and then ask for a grouping.
@@ -153,7 +147,8 @@ The clusters:
 
 Making room:
 - Room is only made when the budget is full and the search finds no cluster for the item to join, or when the clusters don't fit a new budget. It leaves three quarters of the budget in use, rounded up.
-- The threshold never falls. It only rises when room has to be made and pooling the smallest clusters would exceed the share.
+- The threshold never falls. It only rises when room has to be made and pooling enough of the smallest clusters would exceed the share.
+- A cut that the share can't wholly take pools the smallest clusters, up to the first that it can't. A cut to 1 pools nothing.
 - Coarsening for an item takes at most 18 rebuilds. So does each stage of a cut, but the number of stages isn't proved.
 - Each of the first 17 rebuilds raises the threshold by a step, or to what some cluster needs to merge with its neighbour, and an 18th makes it infinite. The step is at most 1% at first, and that factor is squared each time. A neighbour is the nearest of the 16 clusters before it in the rebuild's order. That needn't be a close one, so this still allows a rise that merges far-apart groups.
 
@@ -178,8 +173,8 @@ Each of these panics if it fails, as does running out of memory or stack.
 - Each item goes into exactly one cluster, strays included, whose centre and radius are those of its items up to rounding. So the weighted centres average to the data's mean. The tests follow each of 4,096 items through trees of three levels or more, and include data far from the origin, and the largest and smallest floats. They also follow the items through budgets that go down and up.
 - With a budget below 16, an item joins its nearest ordinary cluster whenever the threshold allows. In a larger tree the search may miss it.
 - Pooling takes the farthest of equally small clusters first, and leaves the other clusters as they were. The tests compare it with a slow model, for items and for cuts.
-- A cut by one makes room just as an item that overfills that budget does. A budget that's changed before the first item gives the same answers as one that was given at the start.
-- After a deep cut, well separated groups stay apart while they take at most two thirds of the new budget. Five states do so from 4,096 to 16 or 8, with a threshold below 4, and among wild readings if the cut to 16 is made a quarter at a time.
+- A cut by one makes room just as an item that overfills that budget does, unless the share can take just part of it. A budget that's changed before the first item gives the same answers as one that was given at the start.
+- After a deep cut, well separated groups stay apart while they take at most two thirds of the new budget. Five states do so from 4,096 to 16 or 8, with a threshold below 4. With a share of 0.01 and up to one wild reading in 1,000, they do so in one cut to 16 or 64, and in 20 cuts to 16 and back.
 - With a share of 0.01, five states stay apart through 400,000 readings of which one in 1,000 is wild, at budgets of 16, 64 and 256.
 - A dimension that never varies doesn't affect the clusters, however large its value.
 - The threshold doesn't creep up when only duplicates have to merge.

@@ -204,7 +204,8 @@ pub fn Clusterer.add(edit self, item: Item) fails BadVector {
 }
 
 // Changes the budget, or refuses the new one and changes nothing. If the clusters don't fit it,
-// room is made at once, as when an item overfills it. A larger budget never splits a cluster.
+// the smallest are pooled as far as the share allows, and others merge for the rest. A larger
+// budget never splits a cluster.
 pub fn Clusterer.set_max_clusters(edit self, max_clusters: Int) fails BadBudget {
   claim terminates
   claim succeeds == (max_clusters >= 2 or max_clusters == 1 and (old @strays).places() == 0)
@@ -243,11 +244,12 @@ pub fn Clusterer.set_max_clusters(edit self, max_clusters: Int) fails BadBudget 
   @max_clusters = max_clusters
   if not is_overfull { return }
 
-  proof limit_grows(@stray_share, @count - 1)
   target = size_after_coarsening(@max_clusters)
-  if not @strays.try_pool(edit @tree, kept: target - 1, limit: @stray_share * F64(@count)) {
-    @threshold = coarsen_in_stages(edit @tree, @threshold, @strays.places_left(target))
+  if target > 1 {
+    @strays.pool_toward(edit @tree, target - 1, limit: @stray_share * F64(@count))
   }
+
+  @threshold = coarsen_in_stages(edit @tree, @threshold, @strays.places_left(target))
 }
 
 // Returns how many clusters there are, counting any strays as one, without copying them.

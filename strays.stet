@@ -74,6 +74,40 @@ pub fn Strays.try_pool(edit self, edit tree: Tree, kept: Size, limit: F64) -> Bo
   true
 }
 
+// Pools as many of the tree's smallest clusters as `limit` allows, but leaves at least `fewest`.
+pub fn Strays.pool_toward(edit self, edit tree: Tree, fewest: Size, limit: F64) {
+  proved require fewest < tree.size and F64(@items()) <= limit
+  proved require @is_sized(tree.dimensions) and @items() + tree.items() <= Int.max_value()
+
+  claim fewest <= tree.size <= old tree.size and F64(@items()) <= limit
+  claim if descending_counts(old tree) returns sizes {
+    @items() == (old self).items() + sizes[tree.size..].sum()
+      and if F64((old self).items() + sizes[fewest..].sum()) <= limit {
+        tree.size == fewest and @places() == 1
+      } else {
+        tree.size > fewest and F64(@items() + sizes[tree.size - 1]) > limit
+      }
+  }
+
+  claim @items() + tree.items() == (old self).items() + (old tree).items()
+  claim @is_sized(tree.dimensions)
+  claim every threshold: F64 {
+    if (old tree).is_within(threshold) { tree.is_within(threshold) }
+  }
+
+  counts = descending_counts(tree)
+  var kept = counts.size, items = @items()
+  while kept > fewest and F64(items + counts[kept - 1]) <= limit {
+    invariant fewest <= kept <= counts.size and F64(items) <= limit
+    invariant items == @items() + counts[kept..].sum()
+
+    kept -= 1
+    items += counts[kept]
+  }
+
+  if kept < tree.size { _ = @try_pool(edit tree, kept, limit) }
+}
+
 fn Strays.items_with(self, counts: [Int]) -> Int {
   proved require every count in counts { count >= 1 }
   proved require @items() + counts.sum() <= Int.max_value()

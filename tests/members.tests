@@ -44,7 +44,10 @@ fn expect_each_item_once(clusterer: Clusterer<List<F64>>, points: [List<F64>]) {
     (mean, radius) = (plain.mean(members), plain.radius(members))
     rounding = 2e-15 * (plain.distance(mean, [0.0, 0.0]) + radius)
     expect plain.distance(cluster.centre[..2], mean) <= rounding
-    expect cluster.radius.is_near(radius, rounding)
+
+    // Each merge rounds the radius, and those errors add up as a random walk does.
+    drift = F64(cluster.count).sqrt() * radius * F64.epsilon() / 2.0
+    expect cluster.radius.is_near(radius, max(rounding, drift))
   }
 
   expect owners.all(count => count == 1)
