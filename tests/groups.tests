@@ -111,3 +111,16 @@ test "a dimension that never varies doesn't affect the clusters, whatever its va
     Cluster { ..cluster, centre: cluster.centre[..2] + [constant] }
   })
 }
+
+// Along any one direction, these sites overlap. So do the branches of the tree.
+test "1,000 sites in 64 dimensions stay apart in a budget of 1,500" {
+  set_time_limit(120s)
+  var rng = random.new(each(1..=10)), clusterer = new_clusterer(64, 1500)
+  sites = List.filled_by(1000, _ => List.filled_by(64, _ => rng.float()))
+  for _ in 0..10_000 {
+    clusterer.add(sites[rng.below(sites.size)].map(value => value + 0.06 * rng.normal()))
+  }
+
+  // A site's radius is 0.48. They're over 2 apart, and nothing merges from beyond twice this.
+  expect clusterer.threshold < 0.8
+}
