@@ -124,3 +124,58 @@ test "1,000 sites in 64 dimensions stay apart in a budget of 1,500" {
   // A site's radius is 0.48. They're over 2 apart, and nothing merges from beyond twice this.
   expect clusterer.threshold < 0.8
 }
+
+type Arrival = at_random | in_turn | uneven | before_a_cut
+
+// These leave little room between groups, beside their width, once they're in many dimensions.
+type Crowding = cube | corners | sparse | clumps
+
+fn crowded_site(crowding: Crowding, group: Int, dimensions: Size, edit rng: Rng) -> List<F64> {
+  List.filled_by(dimensions, axis => match crowding {
+    :cube => rng.float()
+    :corners => F64(rng.below(2))
+    :sparse => if rng.chance(0.25) { 1.0 + rng.float() } else { 0.0 }
+    :clumps => 100.0 * F64(Int(axis == group % 2)) + rng.float()
+  })
+}
+
+fn least_gap(sites: [List<F64>]) -> F64 {
+  var least = F64.infinity()
+  for at, site in sites {
+    for other in sites[..at] {
+      var squares = 0.0
+      for axis, value in site { squares += (value - other[axis]) * (value - other[axis]) }
+      least = min(least, squares)
+    }
+  }
+
+  least.sqrt()
+}
+
+test "in many dimensions, groups that are four radii apart keep the threshold near their radius" {
+  set_time_limit(120s)
+  crowding = each(Crowding.all)
+  arrival = each(Arrival.all)
+  (dimensions, groups) = each((48, 40), (48, 1200), (160, 600))
+  var rng = random.new(groups)
+  sites = List.filled_by(groups, group => crowded_site(crowding, group, dimensions, edit rng))
+  radius = least_gap(sites) / 4.0
+  noise = radius / F64(dimensions).sqrt()
+
+  budget = groups * 3 / 2
+  var clusterer =
+    new_clusterer(dimensions, if arrival == :before_a_cut { 3 * budget } else { budget })
+  for at in 0..groups * 8 {
+    group = match arrival {
+      :at_random | :before_a_cut => rng.below(groups)
+      :in_turn => at % groups
+      :uneven => rng.below(rng.below(groups) + 1)
+    }
+
+    clusterer.add(sites[group].map(value => value + noise * rng.normal()))
+  }
+
+  // Two groups would need about twice their radius to merge.
+  clusterer.set_max_clusters(budget)
+  expect clusterer.threshold <= 1.25 * radius
+}
