@@ -41,6 +41,7 @@ demo/palette.stet reduces a picture to 16 colours, and demo/monitor.stet discove
 - The clusters depend on the order of the items, and an item's nearest centre may not be the one that absorbed it.
 - The budget is a limit and not a goal. Once it has been reached, you have between three quarters of it and all of it, until you raise it. One natural group may be spread over several clusters.
 - Give a budget of at least twice the number of groups that you expect. Coarsening always frees a quarter of it, so it has to merge far-apart groups if they take more than three quarters, and it may if they take more than about two thirds.
+- Within two thirds of the budget, well separated groups stay apart, in few dimensions or many. That means that any two centres are at least four times the widest group's radius apart, and that the groups' items don't mingle, which takes a wider gap in few dimensions. It holds for up to 100,000 groups. The search for close pairs is by sampling, and its effort is limited, so with many more than that, groups may merge with no warning.
 - A far outlier gets a cluster of its own, and clusters never split again. So give a `stray_share` or filter out wild readings, or in time they will push your ordinary clusters together.
 
 ## Strays
@@ -109,6 +110,16 @@ bench/main.stet measured these times on one core, with no stray share:
 
 Those are averages. The `add` that overfills the tree waits for it to be rebuilt, usually one to three times. Values that keep growing exponentially took five. Pooling refills the tree once. It keeps the threshold lower, so the tree fills more often: with a share of 0.5, those streams took up to four times as long.
 
+Many groups in many dimensions take longer. The quick search overlooks many of the pieces that belong together there, so before the threshold rises by more than a quarter, 128 clusters are compared with the rest. If that shows close pairs that were overlooked, the clusters are swept for them, up to 32 times but usually a few. Each sweep takes about as long as a rebuild, so such a stream can take two or three times as long as it would without them. bench/sites.stet measured these, with 7 to 15 items for each group:
+
+| Dimensions | Groups | Budget | Time for an item |
+|-:|-:|-:|-:|
+| 64 | 1,000 | 1,500 | 20 µs |
+| 128 | 4,000 | 6,000 | 80 µs |
+| 128 | 10,000 | 20,000 | 220 µs |
+| 64 | 20,000 | 40,000 | 110 µs |
+| 64 | 100,000 | 150,000 | 270 µs |
+
 A deep cut coarsens in stages, each of which merges about a quarter of the clusters. Cutting to a budget of 8 took 2 ms from 200 clusters in 3 dimensions, and 1.6 s from 82,000 in 8.
 
 A grouping's memory is extra. With the result included, it measured up to about 830 bytes for each cluster in 3 dimensions, and 11 KB in 128, when there were nearly as many groups as clusters. Allow 900 bytes for each cluster and 100 more for each of its dimensions, for the clusters that you have and 2 more. A larger `max_groups` adds nothing to that.
@@ -150,7 +161,7 @@ Making room:
 - The threshold never falls. It only rises when room has to be made and pooling enough of the smallest clusters would exceed the share.
 - A cut that the share can't wholly take pools the smallest clusters, up to the first that it can't. A cut to 1 pools nothing.
 - Coarsening for an item takes at most 18 rebuilds. So does each stage of a cut, but the number of stages isn't proved.
-- Each of the first 17 rebuilds raises the threshold by a step, or to what some cluster needs to merge with its neighbour, and an 18th makes it infinite. The step is at most 1% at first, and that factor is squared each time. A neighbour is the nearest of the 16 clusters before it in the rebuild's order. That needn't be a close one, so this still allows a rise that merges far-apart groups.
+- Each of the first 17 rebuilds, with the sweeps before it, raises the threshold by at most a step, or to at most what some cluster needs to merge with its neighbour, and an 18th makes it infinite. The step is at most 1% at first, and that factor is squared each time. A neighbour is the nearest of the 16 clusters before it in the rebuild's order. That needn't be a close one, so this still allows a rise that merges far-apart groups.
 
 Asking:
 - `nearest` refuses what `add` would, and otherwise finds a cluster once you've added an item, and never the strays. It gives the first of the nearest ordinary centres in `clusters()`, and its Euclidean distance.
@@ -182,6 +193,7 @@ Each of these panics if it fails, as does running out of memory or stack.
 - `nearest` finds the nearest centre at the distances that its proof leaves out, even if they're too large for a float.
 - Memory stays within the bytes given above, with budgets from 1 to 20,000, on values that rise or fall steeply, and on streams of up to 1,000 times the budget. After a cut, it's within those for the new budget. The tree stays balanced, so it needs little stack.
 - Well separated groups are found, even if they're rare or come late. They stay apart while they take at most two thirds of the budget, even among wild values, huge "no data" values or values of very different sizes, and on a stream of 1,000 times the budget.
+- In 48 to 160 dimensions, up to 1,200 groups that are four radii apart keep the threshold within 1.25 times their radius, in four layouts and four orders of arrival. The streams in the table of many groups stay apart too, within the memory given above. slow/sites.sh runs the last three, and the gate doesn't.
 - A group's centre and radius are those of its clusters' items up to rounding, as are those of what's set aside, so the weighted centres give the data's mean. The groups are in order, `is_settled` is right, and there are fewer than `max_groups` only if the reach is met. The tests check all that with plain arithmetic, on streams of several shapes, and on grids of ties with huge and tiny values.
 - Narrow sets that are far apart become the groups, and what's set aside has no influence on them.
 - The groups are few and tight. On 100 evenly spaced clusters, a reach gives at most a fifth more groups than it must. On the tests' values in one dimension, the sum of squares is within 25% of the least, though a handful of clusters can do worse. A speckled picture's 16 colours have an error below 12.5, and five states and a rare sixth are found among wild readings.

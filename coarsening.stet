@@ -1,7 +1,8 @@
 // Makes room in a full tree, by raising the threshold and rebuilding it from its own clusters.
-import random
+import random { Rng }
 import ./neighbours { arrange, has_neighbours_costing, threshold_for }
 import ./summary { Count, Summary }
+import ./sweeping { swept, threshold_to_sweep }
 import ./tree { Tree, radii_within, summaries_sized }
 
 // The least that the first rebuild multiplies the threshold by, unless that's ample already. Each
@@ -18,6 +19,9 @@ const finite_rounds = 17
 
 // Adding this lifts a threshold that's too close to zero to grow by multiplying.
 const smallest_step = 5e-324
+
+// The most sweeps before one rebuild. Even 100,000 crowded groups only need a few.
+const max_sweeps = 32
 
 // Coarsens the tree however far it's above `target`, about a quarter of its clusters at a time.
 //
@@ -52,14 +56,19 @@ pub fn coarsen(edit tree: Tree, threshold: F64, target: Count) -> F64 {
   // There's only a rebuild while the tree is too large, and each one's rise is limited. These are
   // README.md's numbers and not the constants above, so that a slip in one of those is caught.
   claim rebuild.calls.size <= 18
+  claim before temper(full, previous, proposed, _, _, _, _) {
+    may_follow(proposed, previous, growth_after(rebuild.calls.size), full)
+      and if last rebuild(_, _, raised, _) returned _ {
+        previous == raised
+      } else {
+        previous == threshold
+      }
+  }
+
   claim before rebuild(_, full, raised, _) {
     full.size > target
       and if rebuild.calls.size < 17 {
-        if last rebuild(_, _, previous, _) returned _ {
-          may_follow(raised, previous, growth_after(rebuild.calls.size), full)
-        } else {
-          may_follow(raised, threshold, growth_after(0), full)
-        }
+        last temper(_, _, proposed, _, _, _, _) returned _ and raised <= proposed
       } else {
         raised == F64.infinity()
       }
@@ -84,7 +93,8 @@ pub fn coarsen(edit tree: Tree, threshold: F64, target: Count) -> F64 {
     if tree.size <= target { break }
     var clusters = tree.remove_all()
     arrange(edit clusters, tree.dimensions, edit rng)
-    raised = next_threshold(clusters, raised, growth, clusters.size - target)
+    proposed = next_threshold(clusters, raised, growth, clusters.size - target)
+    raised = temper(edit clusters, raised, proposed, growth, target, tree.dimensions, edit rng)
     rebuild(edit tree, clusters, raised, target)
     growth *= growth
   }
@@ -123,6 +133,42 @@ fn next_threshold(clusters: [Summary], threshold: F64, growth: F64, merges: Coun
   is_ample = needed * growth < threshold
   least = threshold * (if is_ample { least_growth } else { growth }) + smallest_step
   threshold.max_ignoring_nan(least).max_ignoring_nan(needed)
+}
+
+// Returns the `proposed` threshold, unless that's too high because the arrangement hid close pairs.
+// Then it merges those and arranges the rest afresh, until a lower one will do. It always leaves a
+// merge for the rebuild.
+fn temper(
+  edit clusters: List<Summary>,
+  threshold: F64,
+  proposed: F64,
+  growth: F64,
+  target: Count,
+  dimensions: Size,
+  edit rng: Rng,
+) -> F64 {
+  proved require target < clusters.size and summaries_sized(clusters, dimensions)
+  proved require clusters.sum(cluster => cluster.count) <= Int.max_value()
+  proved require 0.0 <= threshold <= proposed and radii_within(clusters, threshold)
+
+  claim threshold <= result <= proposed and radii_within(clusters, result)
+  claim target < clusters.size <= old clusters.size
+  claim clusters.sum(cluster => cluster.count) == (old clusters).sum(cluster => cluster.count)
+  claim summaries_sized(clusters, dimensions)
+
+  var reached = threshold, needed = proposed
+  for _ in 0..max_sweeps {
+    invariant threshold <= reached <= needed <= proposed and radii_within(clusters, reached)
+    invariant target < clusters.size <= old clusters.size and summaries_sized(clusters, dimensions)
+    invariant clusters.sum(each => each.count) == (old clusters).sum(each => each.count)
+
+    reached = threshold_to_sweep(clusters, reached, needed, clusters.size - target) else break
+    clusters = swept(clusters, reached, fewest: target + 1)
+    arrange(edit clusters, dimensions, edit rng)
+    needed = min(proposed, next_threshold(clusters, reached, growth, clusters.size - target))
+  }
+
+  needed
 }
 
 // Fills the emptied tree again, but stops merging once only `target` would be left. Where many

@@ -7,7 +7,7 @@ import ./summary { Count, Summary, plain_distance }
 import ./tree { merge_cost, radii_within, summaries_sized }
 
 // How many of the clusters before it in the list each one is compared with.
-const window = 16
+pub const window = 16
 
 // Reorders the clusters so that close ones are usually within a `window` of each other. It sorts
 // them along a random direction, cuts the list at a wide gap, and does the same with each part.

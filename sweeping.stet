@@ -1,0 +1,116 @@
+// Finds and merges the close pairs that an arrangement's windows overlook.
+//
+// In many dimensions, every cut in `arrange` parts some pieces of one group. With thousands of
+// groups, too few pieces are left together, and the estimated threshold reaches across groups.
+import ./neighbours { window }
+import ./summary { Count, Summary }
+import ./tree { merge_cost, radii_within, summaries_sized }
+
+// The threshold may rise by this factor unchecked, so a steady stream doesn't pay for a sample.
+const modest_rise = 1.25
+
+// How many clusters are compared with all those before them. If groups take two thirds of the
+// budget, a twelfth of the clusters can merge beyond those that must, and this many will show it.
+const sample_size = 128
+
+// An estimate is only doubted if it's this far above what the sample shows. Those for evenly spread
+// clusters are a little high too, but sweeping them gains almost nothing.
+const overshoot = 1.5
+
+// How many of the clusters before it each one is compared with in a sweep. That takes about as long
+// as arranging and sampling them does.
+const sweep_window = 128
+
+// Checks a `proposed` rise in the threshold against a sample of the arranged clusters. If it's far
+// too high because close pairs were overlooked, this returns a lower one to merge those at.
+pub fn threshold_to_sweep(
+  clusters: [Summary],
+  threshold: F64,
+  proposed: F64,
+  merges: Count,
+) -> F64? {
+  proved require merges < clusters.size and summaries_sized(clusters, clusters[0].dimensions())
+
+  claim if result is some(lower) { threshold <= lower <= proposed }
+
+  if proposed <= modest_rise * threshold { return none }
+
+  last = clusters.size - 1
+  size = min(sample_size, last)
+  var costs = List<F64>(), is_any_overlooked = false
+  for at in List.filled_by(size, index => (index + 1) * last / size) {
+    cost = cost_among(clusters[..at], clusters[at])
+    seen = cost_among(clusters[max(at - window, 0)..at], clusters[at])
+    if overshoot * cost < min(seen, proposed) { is_any_overlooked = true }
+    costs.push(cost)
+  }
+
+  // Aiming for half of the merges leaves room for the sample's error.
+  costs.sort_by(cost => cost)
+  enough = costs[merges * size / clusters.size / 2]
+  lower = max(threshold, enough)
+  if is_any_overlooked and overshoot * enough < proposed and threshold <= lower <= proposed {
+    lower
+  } else {
+    none
+  }
+}
+
+// Merges each cluster into the nearest of those just before it, if the threshold allows, but leaves
+// at least `fewest`.
+pub fn swept(take clusters: List<Summary>, threshold: F64, fewest: Count) -> List<Summary> {
+  proved require fewest <= clusters.size and summaries_sized(clusters, clusters[0].dimensions())
+  proved require clusters.sum(cluster => cluster.count) <= Int.max_value()
+  proved require radii_within(clusters, threshold)
+
+  claim fewest <= result.size <= old clusters.size
+  claim result.sum(cluster => cluster.count) == (old clusters).sum(cluster => cluster.count)
+  claim summaries_sized(result, (old clusters)[0].dimensions()) and radii_within(result, threshold)
+
+  total = clusters.size
+  var kept = List<Summary>()
+  kept.reserve(total)
+  for at, cluster in take clusters {
+    invariant fewest <= kept.size + (total - at) <= total
+    invariant kept.sum(each => each.count) == (old clusters)[..at].sum(each => each.count)
+    invariant summaries_sized(kept, (old clusters)[0].dimensions())
+      and radii_within(kept, threshold)
+
+    waiting = total - at
+    if kept.size + waiting > fewest and partner_in(kept, cluster, threshold) is some(partner) {
+      kept[partner].absorb(cluster)
+    } else {
+      kept.push(cluster)
+    }
+  }
+
+  kept
+}
+
+fn partner_in(kept: [Summary], cluster: Summary, threshold: F64) -> Size? {
+  proved require summaries_sized(kept, cluster.dimensions())
+
+  claim if result is some(at) {
+    at < kept.size and kept[at].merged_radius(cluster) <= threshold
+  }
+
+  first = max(kept.size - sweep_window, 0)
+  nearest = first + try nearest_among(kept[first..], cluster)
+  if merge_cost(kept[nearest], cluster) <= threshold { nearest } else { none }
+}
+
+// Returns what it would cost the cluster to join the nearest of the others.
+fn cost_among(others: [Summary], cluster: Summary) -> F64 {
+  proved require summaries_sized(others, cluster.dimensions())
+
+  nearest = nearest_among(others, cluster) else return F64.infinity()
+  merge_cost(others[nearest], cluster)
+}
+
+fn nearest_among(others: [Summary], cluster: Summary) -> Size? {
+  proved require summaries_sized(others, cluster.dimensions())
+
+  claim if result is some(at) { at < others.size }
+
+  others.find_min_by(other => other.remoteness(cluster))
+}
