@@ -1,6 +1,7 @@
 // Times groupings of large summaries, under the memory limit that README.md gives, and then times
-// labelling with them.
-import birch { Clusterer }
+// labelling with them. It also checks that one-hot codes take little longer with a crowd among
+// them.
+import birch { Clusterer, Group }
 import random
 import tasks
 
@@ -62,6 +63,38 @@ fn run(workload: Workload) {
   )
 }
 
+const codes = 500
+
+// An item that has no code is all zeros.
+fn one_hot(code: Int?) -> List<F64> { List.filled_by(codes, at => F64(Int(at == code))) }
+
+// Returns 100 groups of the items, and the least time that finding them took in three tries.
+fn timed_groups(items: [Int?]) -> (List<Group>, Duration) {
+  var clusterer = Clusterer<[F64]>.new(as_is, codes, 4096)
+  for item in items { clusterer.add(one_hot(item)) }
+
+  var groups = List<Group>(), least = 24h
+  for _ in 0..3 {
+    start = Clock.monotonic()
+    groups = clusterer.grouping(100).groups
+    least = min(least, Clock.monotonic() - start)
+  }
+
+  (groups, least)
+}
+
+fn run_one_hot() {
+  once = List<Int?>.filled_by(codes, code => code)
+  (_, usual) = timed_groups(once)
+  (groups, crowded) = timed_groups(once + List<Int?>.filled(5000, none))
+  Console.print("One-hot codes: {usual.ms()} ms, or {crowded.ms()} ms with 5,000 all-zero items")
+
+  squares = groups.sum(group => F64(group.count) * group.radius * group.radius)
+  if groups.size != 100 or squares > 401.001 { panic("the groups are tight") }
+  if crowded > usual * 5 { panic("a crowd makes grouping at most five times as slow") }
+}
+
 fn main() {
+  run_one_hot()
   for workload in workloads { run(workload) }
 }
