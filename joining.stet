@@ -36,6 +36,9 @@ pub fn join_down(
   claim result.parts.size <= old partition.parts.size
   claim if reach == F64.infinity() { result.parts.size <= target }
 
+  // A search looks at every piece, so the time grows with the square of their number.
+  claim best_partner.calls.size <= 4 * old partition.parts.size
+
   var pieces = partition.parts.map(part => Piece { part })
   while pieces.size > target {
     decreases pieces.size

@@ -69,14 +69,14 @@ const codes = 500
 fn one_hot(code: Int?) -> List<F64> { List.filled_by(codes, at => F64(Int(at == code))) }
 
 // Returns 100 groups of the items, and the least time that finding them took in three tries.
-fn timed_groups(items: [Int?]) -> (List<Group>, Duration) {
+fn timed_groups(items: [Int?], reach: F64 = 0.0) -> (List<Group>, Duration) {
   var clusterer = Clusterer<[F64]>.new(as_is, codes, 4096)
   for item in items { clusterer.add(one_hot(item)) }
 
   var groups = List<Group>(), least = 24h
   for _ in 0..3 {
     start = Clock.monotonic()
-    groups = clusterer.grouping(100).groups
+    groups = clusterer.grouping(100, reach: reach).groups
     least = min(least, Clock.monotonic() - start)
   }
 
@@ -94,7 +94,33 @@ fn run_one_hot() {
   if crowded > usual * 5 { panic("a crowd makes grouping at most five times as slow") }
 }
 
+// With uneven counts, the rarest code is every other's best partner, as a crowd is.
+fn run_uneven_codes() {
+  once = List<Int?>.filled_by(codes, code => code)
+  for reach in [0.0, 0.9] {
+    (_, usual) = timed_groups(once, reach)
+    for seed in 0..3 {
+      var rng = random.new(seed)
+      drawn = List<Int?>.filled_by(20_000, at => match seed {
+        _ if at < codes => at
+        0 => rng.below(codes)
+        1 => rng.below(rng.below(codes) + 1)
+        else => if rng.chance(0.1) { rng.below(codes) } else { none }
+      })
+
+      (_, uneven) = timed_groups(drawn, reach)
+      Console.print(
+        "One-hot codes, a reach of {reach}: {usual.ms()} ms, or {uneven.ms()} ms if uneven"
+      )
+      if uneven > usual * 5 {
+        panic("uneven counts make grouping at most five times as slow")
+      }
+    }
+  }
+}
+
 fn main() {
   run_one_hot()
+  run_uneven_codes()
   for workload in workloads { run(workload) }
 }
