@@ -139,6 +139,10 @@ Its time grows with the clusters times the groups times the dimensions, and a la
 
 Values near 1e300 or 1e-300 took about four times as long to group. Making 1,000 groups from those 100,000 clusters took about 100 s. But with a reach of 0 and room for every cluster, it only has to sort them.
 
+Uneven counts add little: 500 one-hot codes took 0.3 s to make 100 groups, with or without 5,000 all-zero items. But **some requests take far longer than the table suggests.**
+- With a reach, the search may be repeated for a dozen or more numbers of groups, even if it ends with few. On 100,000 clusters in a line, with a `max_groups` of 1,000, that took up to ten times as long as with no reach, and so several minutes. On one-hot codes it took up to seven times as long.
+- Each search first cuts the clusters into 256 pieces and four more for each group, so asking for very few groups saves less than you'd expect. Then it refines for up to 300 rounds, each of which compares every cluster with every group.
+
 ## What's proved
 `add`, `set_max_clusters`, `clusters`, `nearest`, `grouping` and `label` always end, if your `to_vector` does. Inside the package, no index can be out of range, no two lengths can differ and no cluster's count can overflow. What can still panic is under "What's checked at run time". The rest of these hold for every call that returns.
 
@@ -167,6 +171,7 @@ Asking:
 - `nearest` refuses what `add` would, and otherwise finds a cluster once you've added an item, and never the strays. It gives the first of the nearest ordinary centres in `clusters()`, and its Euclidean distance.
 - `label` refuses what `add` would, and otherwise finds a group if there is one. It gives the first of the nearest groups, and its distance.
 - A grouping has at most `max_groups` groups, and none is empty. The strays and the clusters below the least count are set aside, and each other cluster is in exactly one group. Each group's count is that of the clusters that `group_of` puts in it, and with what's set aside, the counts add up to the number accepted. Which clusters go together, and that the reach is met, are only tested.
+- Joining pieces into groups makes at most four searches of them for each piece, whatever their counts. The rest of a grouping's time is only measured.
 - `grouping` only reads the summary, and its result shares nothing with it. The compiler checks that.
 
 Wherever these say "nearest", the proof leaves out a centre that's more than about 1e154 away, or less than 1e-140 away without being at the very same point. The proofs are checked for the item types in this folder's programs, and trust Stet's standard library.

@@ -2,27 +2,17 @@
 import ./partition { Part, Partition, can_pool }
 import ./summary { Count, Summary }
 
-// `loss` is that of joining `partner`, which was the best choice when it was last looked for. Other
-// joins only make the choices worse, so it stays a lower bound after `partner` has gone stale.
-// A piece that `is_alone` found no partner within the reach, but a later piece may still choose it.
-type Piece {
-  part: Part,
-  loss: (F64, F64) = (0.0, 0.0),
-  partner: Size? = none,
-  is_alone: Bool = false,
-}
+// One or more of the parts, joined. It's known by the position of one of them, its `leader`, and
+// `loss` is the greatest of the joins that made it.
+type Piece { part: Part, leader: Size, loss: (F64, F64) = (0.0, 0.0) }
+
+// The piece that `follower` led became part of `leader`'s.
+type Join { leader: Size, follower: Size, loss: (F64, F64) }
 
 spec fn are_pieces_of(pieces: [Piece], clusters: [Summary]) -> Bool {
   can_pool(clusters)
     and pieces.sum(piece => piece.part.summary.count) <= Int.max_value()
     and every piece in pieces { piece.part.fits(clusters) }
-}
-
-spec fn have_valid_partners(pieces: [Piece], reach: F64) -> Bool {
-  every at, piece in pieces {
-    (if piece.partner is some(partner) { partner < pieces.size and partner != at })
-      and if piece.is_alone { reach != F64.infinity() }
-  }
 }
 
 // Joins parts until only `target` are left, or no two would be within the reach together.
@@ -36,56 +26,101 @@ pub fn join_down(
   claim result.parts.size <= old partition.parts.size
   claim if reach == F64.infinity() { result.parts.size <= target }
 
-  // A search looks at every piece, so the time grows with the square of their number.
-  claim best_partner.calls.size <= 4 * old partition.parts.size
+  if partition.parts.size <= target { return partition }
 
-  var pieces = partition.parts.map(part => Piece { part })
-  while pieces.size > target {
-    decreases pieces.size
+  // Every join is found first, and then the dearest are undone until there are enough groups.
+  var (leaders, joins) = all_joins(partition, reach)
+  var groups = List<Size>.filled(partition.parts.size, 0), size = leaders.size
+  for group, leader in leaders { groups[leader] = group }
 
-    (first, second) = best_pair(edit pieces, partition.clusters, reach) else break
-    var part = pieces.swap_remove(max(first, second)).part
-    part.absorb(pieces.swap_remove(min(first, second)).part)
-    pieces.push(Piece { part })
-    for edit piece in pieces { piece.partner = none }
-  }
+  joins.sort_by(join => join.loss)
+  for at, join in reverse joins {
+    invariant 1 <= size <= max(leaders.size, target) and size <= leaders.size + joins.size - at
+    invariant groups.size == partition.parts.size and every group in groups { group < size }
 
-  var owners = List<Size>.filled(partition.clusters.size, 0)
-  for owner, piece in pieces {
-    for member in piece.part.members { owners[member] = owner }
-  }
-
-  Partition.new(partition.clusters, owners, pieces.size)
-}
-
-// Only the piece with the lowest bound looks for a partner, which saves most of the search.
-fn best_pair(edit pieces: [Piece], clusters: [Summary], reach: F64) -> (Size, Size)? {
-  proved require pieces.size >= 2
-    and are_pieces_of(pieces, clusters)
-    and have_valid_partners(pieces, reach)
-
-  claim terminates
-  claim are_pieces_of(pieces, clusters) and have_valid_partners(pieces, reach)
-  claim if result is some((first, second)) {
-    first < pieces.size and second < pieces.size and first != second
-  } else {
-    reach != F64.infinity()
-  }
-
-  loop {
-    decreases pieces.count(piece => piece.partner is none and not piece.is_alone)
-
-    at = try pieces.find_min_by(piece => (piece.is_alone, piece.loss))
-    if pieces[at].is_alone { return none }
-    if pieces[at].partner is some(partner) { return (at, partner) }
-
-    if best_partner(pieces, at, clusters, reach) is some((partner, loss)) {
-      pieces[at].partner = partner
-      pieces[at].loss = loss
+    if size < target {
+      groups[join.follower] = size
+      size += 1
     } else {
-      pieces[at].is_alone = true
+      groups[join.follower] = groups[join.leader]
     }
   }
+
+  Partition.new(partition.clusters, partition.owners.map(owner => groups[owner]), size)
+}
+
+// Joins parts until no two would be within the reach, and returns the last leaders and the joins.
+//
+// This follows a chain of best partners until two pieces choose each other. Ward's rule would join
+// those two sooner or later, since no other join can offer either a better partner. Looking for the
+// best pair of all each time is far slower where many pieces have the same partner.
+fn all_joins(partition: Partition, reach: F64) -> (List<Size>, List<Join>) {
+  proved require partition.parts.size >= 1
+
+  spec total = partition.parts.size
+  claim terminates
+  claim result.0.size >= 1 and result.0.size + result.1.size == total
+  claim every leader in result.0 { leader < total }
+  claim every join in result.1 { join.leader < total and join.follower < total }
+  claim if reach == F64.infinity() { result.0.size == 1 }
+
+  // A search looks at every piece, so the time grows with the square of their number.
+  claim best_partner.calls.size <= 4 * total
+
+  var pieces =
+    List.filled_by(partition.parts.size, at => Piece { part: partition.parts[at], leader: at })
+  var joins = List<Join>()
+
+  // The first `alone` pieces found no partner within the reach, but a later piece may still choose
+  // one. The chain runs from there to `tip`.
+  var alone = 0, tip = 0
+  while tip < pieces.size and pieces.size >= 2 {
+    invariant 0 <= alone <= tip <= pieces.size and pieces.size >= 1
+    invariant pieces.size + joins.size == total and are_pieces_of(pieces, partition.clusters)
+    invariant every piece in pieces { piece.leader < total }
+    invariant every join in joins { join.leader < total and join.follower < total }
+    invariant if reach == F64.infinity() { alone == 0 and tip < pieces.size }
+    invariant best_partner.calls.size <= 4 * joins.size + alone + tip
+    decreases 4 * pieces.size - alone - tip
+
+    match best_partner(pieces, tip, partition.clusters, reach) {
+      none => {
+        pieces.swap(alone, tip)
+        alone += 1
+        tip = max(tip, alone)
+      }
+      some((partner, _)) if partner > tip => {
+        tip += 1
+        pieces.swap(tip, partner)
+      }
+      some((partner, loss)) => {
+        // The partner is just before the tip, unless rounding or the reach has upset the chain.
+        if partner < alone {
+          alone -= 1
+          pieces.swap(partner, alone)
+        }
+
+        pieces.swap(max(partner, alone), tip - 1)
+        joins.push(join_neighbours(edit pieces, tip - 1, loss))
+        tip = max(tip - 2, alone)
+      }
+    }
+  }
+
+  (pieces.map(piece => piece.leader), joins)
+}
+
+// Joins the piece at `at` and the next one, and puts the result last. Earlier pieces stay in place.
+fn join_neighbours(edit pieces: List<Piece>, at: Size, loss: (F64, F64)) -> Join {
+  follower = pieces.swap_remove(at + 1)
+  var piece = pieces.swap_remove(at)
+  piece.part.absorb(follower.part)
+
+  // A join mustn't sort before those that made its pieces, though rounding may make it cheaper.
+  piece.loss = max(loss, max(piece.loss, follower.loss))
+  join = Join { leader: piece.leader, follower: follower.leader, loss: piece.loss }
+  pieces.push(piece)
+  join
 }
 
 fn best_partner(pieces: [Piece], at: Size, clusters: [Summary], reach: F64) -> (Size, (F64, F64))? {

@@ -55,6 +55,18 @@ test "the joins are those that a search of every pair makes" {
   expect members_of(join_down(apart(clusters), target)) == plain_join(clusters, target)
 }
 
+test "the joins are a full search's even if one cluster is every other's best partner" {
+  crowds = each(0, 1, 3)
+  target = each(1, 5, 25)
+  var rng = random.new(target)
+  clusters = List.filled_by(30, at => {
+    code = List.filled_by(30, axis => F64(Int(axis == at and at >= crowds)) + 1e-3 * rng.float())
+    copies(code, if at < crowds { 500 } else { 1 + rng.below(9) })
+  })
+
+  expect members_of(join_down(apart(clusters), target)) == plain_join(clusters, target)
+}
+
 test "a cheap join is passed over if it would leave a cluster beyond the reach" {
   clusters = [copies([0.0], 100), copies([10.0], 100), copies([21.0], 1)]
   expect members_of(join_down(apart(clusters), 1, reach: 6.0)) == [[0, 1], [2]]
