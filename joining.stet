@@ -9,10 +9,10 @@ type Piece { part: Part, leader: Size, loss: (F64, F64) = (0.0, 0.0) }
 // The piece that `follower` led became part of `leader`'s.
 type Join { leader: Size, follower: Size, loss: (F64, F64) }
 
-spec fn are_pieces_of(pieces: [Piece], clusters: [Summary]) -> Bool {
-  can_pool(clusters)
-    and pieces.sum(piece => piece.part.summary.count) <= Int.max_value()
-    and every piece in pieces { piece.part.fits(clusters) }
+spec fn are_pieces_of(pieces: [Piece], partition: Partition) -> Bool {
+  pieces.sum(piece => piece.part.summary.count) <= Int.max_value() and every piece in pieces {
+    piece.part.fits(partition.clusters) and piece.leader < partition.parts.size
+  }
 }
 
 // Joins parts until only `target` are left, or no two would be within the reach together.
@@ -76,14 +76,13 @@ fn all_joins(partition: Partition, reach: F64) -> (List<Size>, List<Join>) {
   var alone = 0, tip = 0
   while tip < pieces.size and pieces.size >= 2 {
     invariant 0 <= alone <= tip <= pieces.size and pieces.size >= 1
-    invariant pieces.size + joins.size == total and are_pieces_of(pieces, partition.clusters)
-    invariant every piece in pieces { piece.leader < total }
+    invariant pieces.size + joins.size == total and are_pieces_of(pieces, partition)
     invariant every join in joins { join.leader < total and join.follower < total }
     invariant if reach == F64.infinity() { alone == 0 and tip < pieces.size }
     invariant best_partner.calls.size <= 4 * joins.size + alone + tip
     decreases 4 * pieces.size - alone - tip
 
-    match best_partner(pieces, tip, partition.clusters, reach) {
+    match best_partner(pieces, tip, partition, reach) {
       none => {
         pieces.swap(alone, tip)
         alone += 1
@@ -101,7 +100,7 @@ fn all_joins(partition: Partition, reach: F64) -> (List<Size>, List<Join>) {
         }
 
         pieces.swap(max(partner, alone), tip - 1)
-        joins.push(join_neighbours(edit pieces, tip - 1, loss))
+        joins.push(join_neighbours(edit pieces, tip - 1, loss, of: partition))
         tip = max(tip - 2, alone)
       }
     }
@@ -111,7 +110,12 @@ fn all_joins(partition: Partition, reach: F64) -> (List<Size>, List<Join>) {
 }
 
 // Joins the piece at `at` and the next one, and puts the result last. Earlier pieces stay in place.
-fn join_neighbours(edit pieces: List<Piece>, at: Size, loss: (F64, F64)) -> Join {
+fn join_neighbours(edit pieces: List<Piece>, at: Size, loss: (F64, F64), of: Partition) -> Join {
+  proved require at + 1 < pieces.size and are_pieces_of(pieces, of)
+
+  claim pieces.size == old pieces.size - 1 and are_pieces_of(pieces, of)
+  claim result.leader < of.parts.size and result.follower < of.parts.size
+
   follower = pieces.swap_remove(at + 1)
   var piece = pieces.swap_remove(at)
   piece.part.absorb(follower.part)
@@ -123,8 +127,8 @@ fn join_neighbours(edit pieces: List<Piece>, at: Size, loss: (F64, F64)) -> Join
   join
 }
 
-fn best_partner(pieces: [Piece], at: Size, clusters: [Summary], reach: F64) -> (Size, (F64, F64))? {
-  proved require at < pieces.size and pieces.size >= 2 and are_pieces_of(pieces, clusters)
+fn best_partner(pieces: [Piece], at: Size, of: Partition, reach: F64) -> (Size, (F64, F64))? {
+  proved require at < pieces.size and pieces.size >= 2 and are_pieces_of(pieces, of)
 
   claim if result is some((partner, _)) {
     partner < pieces.size and partner != at
@@ -139,7 +143,9 @@ fn best_partner(pieces: [Piece], at: Size, clusters: [Summary], reach: F64) -> (
     if other == at { continue }
     loss = pieces[at].part.summary.merging_loss(piece.part.summary)
     is_better = best is not some((_, least)) or loss < least
-    if is_better and may_join(pieces[at].part, piece.part, clusters, reach) { best = (other, loss) }
+    if is_better and may_join(pieces[at].part, piece.part, of.clusters, reach) {
+      best = (other, loss)
+    }
   }
 
   best

@@ -95,17 +95,37 @@ pub fn Strays.pool_toward(edit self, edit tree: Tree, fewest: Size, limit: F64) 
     if (old tree).is_within(threshold) { tree.is_within(threshold) }
   }
 
-  counts = descending_counts(tree)
-  var kept = counts.size, items = @items()
-  while kept > fewest and F64(items + counts[kept - 1]) <= limit {
-    invariant fewest <= kept <= counts.size and F64(items) <= limit
-    invariant items == @items() + counts[kept..].sum()
+  kept = @fewest_kept(descending_counts(tree), fewest, limit)
+  if kept < tree.size { _ = @try_pool(edit tree, kept, limit) }
+}
 
-    kept -= 1
-    items += counts[kept]
+// Takes counts from the end, down to `fewest`, until `limit` can't take the next. Returns how many
+// are left.
+fn Strays.fewest_kept(self, counts: [Int], fewest: Size, limit: F64) -> Size {
+  proved require fewest <= counts.size and every count in counts { count >= 1 }
+  proved require F64(@items()) <= limit and @items() + counts.sum() <= Int.max_value()
+
+  claim fewest <= result <= counts.size and F64(@items() + counts[result..].sum()) <= limit
+  claim if F64(@items() + counts[fewest..].sum()) <= limit {
+    result == fewest
+  } else {
+    result > fewest and F64(@items() + counts[result..].sum() + counts[result - 1]) > limit
   }
 
-  if kept < tree.size { _ = @try_pool(edit tree, kept, limit) }
+  var items = @items()
+  for at in reverse fewest..counts.size {
+    invariant items == @items() + counts[at..].sum() and F64(items) <= limit
+
+    proof tail_is_part(counts, at)
+    prove items + counts[at] == @items() + counts[at..].sum()
+    items += counts[at]
+    if F64(items) > limit {
+      proof longer_tail(counts, fewest, at)
+      return at + 1
+    }
+  }
+
+  fewest
 }
 
 fn Strays.items_with(self, counts: [Int]) -> Int {
