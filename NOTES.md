@@ -17,6 +17,8 @@
 11. I never get more than k groups, an empty one, or one that holds strays. I only get fewer than k if every kept cluster's centre is within the reach of its group's, up to rounding.
 12. Asking for groups never changes my summary or its later answers, and later adds and budgets never change a grouping.
 13. A change of budget that's refused changes nothing. If the clusters fit the new budget, even exactly, only the budget changes.
+14. Well separated groups stay apart, within the limits that README.md gives.
+15. A program that uses the package as README.md shows can be released, with nothing edited in its copy.
 
 ## Other rules
 - The budget is counted in clusters, which also limits the tree's nodes, and so its bytes.
@@ -24,8 +26,7 @@
 - A radius is the root mean square of the items' Euclidean distances from the centre. So some items lie outside it.
 - Coarsening always frees a quarter of the budget, even if that merges far-apart groups. So 13 noisy groups don't stay apart in a budget of 16.
 - For an item, pooling is tried first, and frees just as much, counting the strays as one cluster. If that would exceed the share of the items accepted, the new one included, nothing is pooled. So a budget of 1 never has strays.
-- A budget that the clusters don't fit makes room at once, and leaves three quarters of the new budget in use, rounded up. It pools clusters in order until that's met or the share can't take the next one, and merges for the rest. So it may pool a single cluster, which frees no place if there were no strays. A cut to 1 pools nothing.
-- After a cut, however deep, well separated groups stay apart while they take at most two thirds of the new budget. A wild reading that isn't pooled counts as a group.
+- A budget that the clusters don't fit makes room at once, and leaves three quarters of the new budget in use, rounded up. It pools all that the share can take, even a single cluster, which frees no place if there were no strays.
 - The smallest clusters are pooled first, and among equal counts the farthest from the largest ordinary cluster's centre. Other ties go by the tree's order once any new item is in it, so they're repeatable: the first of the largest is measured from, and the last of the equally far is pooled first.
 - Two groups merge only if their joint radius is within the threshold and their centres are at most twice the threshold apart. So a large cluster can't swallow a far item.
 - The search for a cluster to join isn't exhaustive. So two clusters may have the same centre, and a stream with fewer distinct vectors than the budget may still be coarsened. That blurs some of them if they number more than three quarters of it.

@@ -40,14 +40,16 @@ demo/palette.stet reduces a picture to 16 colours, and demo/monitor.stet discove
 - Distances are Euclidean, so scale your vector's values to be comparable.
 - The clusters depend on the order of the items, and an item's nearest centre may not be the one that absorbed it.
 - The budget is a limit and not a goal. Once it has been reached, you have between three quarters of it and all of it, until you raise it. One natural group may be spread over several clusters.
-- Give a budget of at least twice the number of groups that you expect. Coarsening always frees a quarter of it, so it has to merge far-apart groups if they take more than three quarters, and it may if they take more than about two thirds.
-- Within two thirds of the budget, well separated groups stay apart, in few dimensions or many. That means that any two centres are at least four times the widest group's radius apart, and that the groups' items don't mingle, which takes a wider gap in few dimensions. It holds for up to 100,000 groups. The search for close pairs is by sampling, and its effort is limited, so with many more than that, groups may merge with no warning.
+- Give a budget of at least twice the number of groups that you expect. Coarsening always frees a quarter of it, so it has to merge far-apart groups if they take more than three quarters, and it may if they take more than about two thirds. With wild readings, the limit is just under half: see "Strays".
+- Within two thirds of the budget, and with no wild readings, well separated groups stay apart, in few dimensions or many. That means that any two centres are at least four times the widest group's radius apart, and that the groups' items don't mingle, which takes a wider gap in few dimensions. It holds for up to 100,000 groups. The search for close pairs is by sampling, and its effort is limited, so with many more than that, groups may merge with no warning.
 - A far outlier gets a cluster of its own, and clusters never split again. So give a `stray_share` or filter out wild readings, or in time they will push your ordinary clusters together.
 
 ## Strays
 With a `stray_share`, an item that overfills the budget first tries pooling the smallest ordinary clusters into one cluster of strays, until three quarters of the budget is in use. Among equal counts, the farthest from the largest cluster's centre goes first. The threshold stays as it is. But if the strays would then be more than that share of the items so far, nothing is pooled, and the ordinary clusters coarsen as usual.
 
 The strays take one place in the budget, and have their items' count, centre and radius, which may be far above the threshold. No item joins them directly, no rebuild merges them, and `nearest` never returns them.
+
+**With wild readings, give a budget of at least twice your states and two more,** so 12 for five states. Three times the states leaves a margin, which you should have if there are hundreds of them. Two thirds of the budget is too much, because an item pools all or nothing. Up to a quarter of the budget can hold wild readings that are still too few to pool, and each counts as a group. The strays take one place, and coarsening frees another quarter. With one wild reading in 1,000 and a share of 0.01, five states merged in more than half of the draws at a budget of 8 or 9, and in none at 10 or more. Eight states mostly merged at 16, and never at 17 or more.
 
 Give a share well above that of your wild values. With one wild reading in 1,000, a share of 0.01 keeps five states apart in a budget of 16. Nothing can tell a wild reading from a rare state, so there are limits:
 - A real group that's rarer than the share may be pooled for good.
@@ -62,7 +64,7 @@ readings.set_max_clusters(settings.budget) catch e { Log.line("kept the old budg
 ```
 
 - If the clusters fit, even exactly, only the budget changes.
-- If they don't, room is made at once, and three quarters of the new budget is left in use, rounded up. Clusters are pooled in the order given under "Strays", until that's met or the share can't take the next one. Then, if need be, the threshold rises and clusters merge. An item pools all or nothing, so it may differ from a cut by one. A cut to 1 pools nothing. However deep the cut, well separated groups stay apart while they take at most two thirds of the new budget.
+- If they don't, room is made at once, and three quarters of the new budget is left in use, rounded up. Clusters are pooled in the order given under "Strays", until that's met or the share can't take the next one. Then, if need be, the threshold rises and clusters merge. An item pools all or nothing, so it may differ from a cut by one. A cut to 1 pools nothing. However deep the cut, well separated groups stay apart while they take at most two thirds of the new budget, with each wild reading that isn't pooled counted as a group.
 - **Raising the budget doesn't bring back lost detail.** No cluster splits, no stray comes back and the threshold doesn't fall. The new room only goes to later items that join no cluster at that threshold.
 - A budget below 1 is refused with `:below_one`. Once there are strays, a budget of 1 is refused with `:no_room_for_strays`, since they keep a place of their own.
 
@@ -191,13 +193,13 @@ Each of these panics if it fails, as does running out of memory or stack.
 - Pooling takes the farthest of equally small clusters first, and leaves the other clusters as they were. The tests compare it with a slow model, for items and for cuts.
 - A cut by one makes room just as an item that overfills that budget does, unless the share can take just part of it. A budget that's changed before the first item gives the same answers as one that was given at the start.
 - After a deep cut, well separated groups stay apart while they take at most two thirds of the new budget. Five states do so from 4,096 to 16 or 8, with a threshold below 4. With a share of 0.01 and up to one wild reading in 1,000, they do so in one cut to 16 or 64, and in 20 cuts to 16 and back.
-- With a share of 0.01, five states stay apart through 400,000 readings of which one in 1,000 is wild, at budgets of 16, 64 and 256.
+- With a share of 0.01, five states stay apart through 400,000 readings of which one in 1,000 is wild, at budgets of 10, 16, 64 and 256. So do 2 to 20 states through 300,000, at a budget of twice their number and two more.
 - A dimension that never varies doesn't affect the clusters, however large its value.
 - The threshold doesn't creep up when only duplicates have to merge.
 - The clusters stay tight. On the tests' streams, the threshold never rises to more than 1.6 times the old one or what a search of every pair would need, whichever is larger. On average, the clusters of a square have a typical radius within 25% of a grid's with the same budget.
 - `nearest` finds the nearest centre at the distances that its proof leaves out, even if they're too large for a float.
 - Memory stays within the bytes given above, with budgets from 1 to 20,000, on values that rise or fall steeply, and on streams of up to 1,000 times the budget. After a cut, it's within those for the new budget. The tree stays balanced, so it needs little stack.
-- Well separated groups are found, even if they're rare or come late. They stay apart while they take at most two thirds of the budget, even among wild values, huge "no data" values or values of very different sizes, and on a stream of 1,000 times the budget.
+- Well separated groups are found, even if they're rare or come late. They stay apart while they take at most two thirds of the budget, even if some groups are far outliers, or have huge "no data" values or values of very different sizes, and on a stream of 1,000 times the budget. Each wild reading that isn't pooled counts as one of those groups.
 - In 48 to 160 dimensions, up to 1,200 groups that are four radii apart keep the threshold within 1.25 times their radius, in four layouts and four orders of arrival. The streams in the table of many groups stay apart too, within the memory given above. slow/sites.sh runs the last three, and the gate doesn't.
 - A group's centre and radius are those of its clusters' items up to rounding, as are those of what's set aside, so the weighted centres give the data's mean. The groups are in order, `is_settled` is right, and there are fewer than `max_groups` only if the reach is met. The tests check all that with plain arithmetic, on streams of several shapes, and on grids of ties with huge and tiny values.
 - Narrow sets that are far apart become the groups, and what's set aside has no influence on them.

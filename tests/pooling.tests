@@ -91,7 +91,7 @@ test "a budget of 1 has no room for strays" {
 
 test "five states stay apart though one reading in 1,000 is wild" {
   set_time_limit(120s)
-  var rng = random.new(1), clusterer = new_clusterer(4, each(16, 64, 256), 0.01)
+  var rng = random.new(1), clusterer = new_clusterer(4, each(10, 16, 64, 256), 0.01)
   states = List.filled_by(5, state => List.filled_by(4, axis => 30.0 * F64(Int(axis + 1 == state))))
   for at in 0..400_000 {
     clusterer.add(states[at / 2000 % 5].map(value => {
@@ -105,6 +105,29 @@ test "five states stay apart though one reading in 1,000 is wild" {
   }
 
   expect clusterer.threshold < 5.0 and strays_in(clusterer.clusters()) <= 4000
+}
+
+// README.md gives this limit. Up to a quarter of the budget can be wild readings that are too few
+// to pool, and coarsening frees another quarter.
+test "among wild readings, states stay apart in a budget of twice their number and two more" {
+  set_time_limit(120s)
+  count = each(2, 5, 8, 20)
+  var rng = random.new(each(0..5)), clusterer = new_clusterer(4, 2 * count + 2, 0.01)
+  states =
+    List.filled_by(count, at => List.filled_by(4, axis => 30.0 * F64((at >> (2 * axis)) % 4)))
+  for at in 0..300_000 {
+    is_wild = rng.chance(0.001)
+    clusterer.add(states[at / 2000 % count].map(value => {
+      if is_wild { 1000.0 * rng.float() - 500.0 } else { value + rng.normal() }
+    }))
+  }
+
+  ordinary = clusterer.clusters().filter(cluster => not cluster.is_strays)
+  for state in states {
+    expect ordinary.any(cluster => plain.distance(cluster.centre, state) <= 3.0)
+  }
+
+  expect clusterer.threshold < 5.0
 }
 
 fn strays_in(clusters: [Cluster]) -> Int {
