@@ -1,7 +1,7 @@
 # birch
 Summarises a stream that's too large to keep as a bounded set of clusters, each with a count, a centre and a radius. You bring any item type, a function that turns an item into a vector, and a budget. Each item joins a nearby cluster on a BIRCH tree or starts its own. When that would exceed the budget, the merging threshold rises and the tree is rebuilt from its own summaries. If you allow a share of strays, the smallest clusters are pooled instead, so that wild values don't push the others together. At any time, you can ask for a few final groups of those clusters, such as 16 colours or a machine's states, or change the budget.
 
-Add it to your project with `stet add DIR local/birch`, where DIR is this folder.
+Add it to your project with `stet add DIR local/birch`, where DIR is this folder. Stet checks the package's proofs then, and again in your first release, which can take a few minutes.
 
 ```stet
 import local/birch { Clusterer }
@@ -188,6 +188,7 @@ Each of these panics if it fails, as does running out of memory or stack.
 - The standard library's `hypot` has to return a length, and not NaN.
 
 ## What's only tested
+- A program that adds the package can be released. slow/release.sh tries the first example above, both demos and a program that makes every call. It takes minutes, so the gate only checks for one known cause of failure, in test/guards.sh.
 - Each item goes into exactly one cluster, strays included, whose centre and radius are those of its items up to rounding. So the weighted centres average to the data's mean. The tests follow each of 4,096 items through trees of three levels or more, and include data far from the origin, and the largest and smallest floats. They also follow the items through budgets that go down and up.
 - With a budget below 16, an item joins its nearest ordinary cluster whenever the threshold allows. In a larger tree the search may miss it.
 - Pooling takes the farthest of equally small clusters first, and leaves the other clusters as they were. The tests compare it with a slow model, for items and for cuts.

@@ -1,7 +1,29 @@
 #!/bin/sh
-# Releases several programs that import the package. What an importer has to prove depends on which
-# calls it makes. Run this from the package's folder, after any change to its code or its proofs.
+# Adds the package to a new project as README.md says, and releases several programs there. The
+# package's own proofs don't show that this works: an importer has to find them again, and which it
+# needs depends on the calls that it makes.
+#
+# Run this from the package's folder, after any change to its code or its proofs.
 set -e
-for program in demo/palette.stet demo/monitor.stet slow/every_call.stet; do
-  test/release.sh "$program"
-done
+package=$PWD
+outside=$(mktemp -d)
+trap 'rm -rf "$outside"' EXIT
+
+# Releases and runs the program on standard input, in a project with this name.
+release() (
+  sed 's|^import birch|import local/birch|' > "$outside/$1.stet"
+  stet new "$outside/$1" tool empty
+  cd "$outside/$1"
+  stet add "$package" local/birch
+  mv "../$1.stet" src/main.stet
+  stet check --fix
+  stet release
+  out/main > printed
+)
+
+awk '/^```stet/ { inside = 1; next } /^```/ { exit } inside' README.md | release example
+printf '2 near [245, 0, 0], radius 5\n1 near [0, 0, 200], radius 0\n' | diff - "$outside/example/printed"
+
+release palette < demo/palette.stet
+release monitor < demo/monitor.stet
+release every_call < slow/every_call.stet
