@@ -33,6 +33,7 @@ pub fn coarsen_in_stages(edit tree: Tree, threshold: F64, target: Count) -> F64 
   claim terminates
   claim result >= threshold and tree.is_within(result)
   claim tree.size == min(old tree.size, target) and tree.items() == (old tree).items()
+  claim if old tree.size <= target { result == threshold }
 
   var raised = threshold
   while tree.size > target {
