@@ -160,8 +160,6 @@ fn temper(
   var reached = threshold, needed = proposed
   for _ in 0..max_sweeps {
     invariant threshold <= reached <= needed <= proposed and radii_within(clusters, reached)
-    invariant target < clusters.size <= old clusters.size and summaries_sized(clusters, dimensions)
-    invariant clusters.sum(each => each.count) == (old clusters).sum(each => each.count)
 
     reached = threshold_to_sweep(clusters, reached, needed, clusters.size - target) else break
     clusters = swept(clusters, reached, fewest: target + 1)

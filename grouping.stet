@@ -71,6 +71,7 @@ pub fn group_clusters(
   var partition = choose_parts(kept, max_groups, reach)
   partition.rank()
   for index, at in positions {
+    // This spares an importer's release a search for it.
     invariant group_of.size == clusters.size + Int(strays is not none)
     invariant every other, group in group_of {
       if positions[..index].has(other) {

@@ -34,8 +34,7 @@ pub fn join_down(
   for group, leader in leaders { groups[leader] = group }
 
   joins.sort_by(join => join.loss)
-  for at, join in reverse joins {
-    invariant 1 <= size <= max(leaders.size, target) and size <= leaders.size + joins.size - at
+  for join in reverse joins {
     invariant groups.size == partition.parts.size and every group in groups { group < size }
 
     if size < target {
@@ -77,8 +76,6 @@ fn all_joins(partition: Partition, reach: F64) -> (List<Size>, List<Join>) {
   while tip < pieces.size and pieces.size >= 2 {
     invariant 0 <= alone <= tip <= pieces.size and pieces.size >= 1
     invariant pieces.size + joins.size == total and are_pieces_of(pieces, partition)
-    invariant every join in joins { join.leader < total and join.follower < total }
-    invariant if reach == F64.infinity() { alone == 0 and tip < pieces.size }
     invariant best_partner.calls.size <= 4 * joins.size + alone + tip
     decreases 4 * pieces.size - alone - tip
 

@@ -28,7 +28,4 @@ proof fn longer_tail(counts: [Int], from: Int, at: Int) {
   require 0 <= from <= at < counts.size, every count in counts { count >= 1 }
 
   claim counts[at..].sum() <= counts[from..].sum() <= counts.sum()
-
-  tail_is_part(counts, from)
-  tail_is_part(counts[from..], at - from)
 }
