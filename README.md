@@ -64,7 +64,7 @@ readings.set_max_clusters(settings.budget) catch e { Log.line("kept the old budg
 ```
 
 - If the clusters fit, even exactly, only the budget changes.
-- If they don't, room is made at once, and three quarters of the new budget is left in use, rounded up. Clusters are pooled in the order given under "Strays", until that's met or the share can't take the next one. Then, if need be, the threshold rises and clusters merge. An item pools all or nothing, so it may differ from a cut by one. A cut to 1 pools nothing. However deep the cut, well separated groups stay apart while they take at most two thirds of the new budget, with each wild reading that isn't pooled counted as a group.
+- If they don't, room is made at once, and three quarters of the new budget is left in use, rounded up. Clusters are pooled in the order given under "Strays", until that's met or the share can't take the next one. Then, if need be, the threshold rises and clusters merge. An item pools all or nothing, so it may differ from a cut by one. A cut to 1 pools nothing. However deep the cut, well separated groups stay apart while they take at most two thirds of the new budget, with the strays and each wild reading that isn't pooled counted as groups.
 - **Raising the budget doesn't bring back lost detail.** No cluster splits, no stray comes back and the threshold doesn't fall. The new room only goes to later items that join no cluster at that threshold.
 - A budget below 1 is refused with `:below_one`. Once there are strays, a budget of 1 is refused with `:no_room_for_strays`, since they keep a place of their own.
 
@@ -165,7 +165,7 @@ The clusters:
 Making room:
 - Room is only made when the budget is full and the search finds no cluster for the item to join, or when the clusters don't fit a new budget. It leaves three quarters of the budget in use, rounded up.
 - The threshold never falls. It only rises when room has to be made and pooling enough of the smallest clusters would exceed the share.
-- A cut that the share can't wholly take pools the smallest clusters, up to the first that it can't. A cut to 1 pools nothing.
+- A cut that the share can't wholly take adds the counts of the smallest clusters to the strays, up to the first that it can't. A cut to 1 pools nothing.
 - Coarsening for an item takes at most 18 rebuilds. So does each stage of a cut, but the number of stages isn't proved.
 - Each of the first 17 rebuilds, with the sweeps before it, raises the threshold by at most a step, or to at most what some cluster needs to merge with its neighbour, and an 18th makes it infinite. The step is at most 1% at first, and that factor is squared each time. A neighbour is the nearest of the 16 clusters before it in the rebuild's order. That needn't be a close one, so this still allows a rise that merges far-apart groups.
 

@@ -223,7 +223,10 @@ pub fn Clusterer.set_max_clusters(edit self, max_clusters: Int) fails BadBudget 
 
   // It pools the whole cut if the share allows, which spares the threshold. Otherwise it pools as
   // many of the smallest clusters as it can. A budget of 1 has no place for strays.
-  claim if max_clusters == 1 { identical(@strays, old @strays) }
+  claim if max_clusters == 1 or @strays.items() == (old @strays).items() {
+    identical(@strays, old @strays)
+  }
+
   claim if max_clusters > 1 and not fits and descending_counts(old @tree) returns counts {
     limit = @stray_share * F64(@count)
     earlier = (old @strays).items()

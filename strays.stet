@@ -80,6 +80,7 @@ pub fn Strays.pool_toward(edit self, edit tree: Tree, fewest: Size, limit: F64) 
   proved require @is_sized(tree.dimensions) and @items() + tree.items() <= Int.max_value()
 
   claim fewest <= tree.size <= old tree.size and F64(@items()) <= limit
+  claim if @items() == (old self).items() { identical(self, old self) }
   claim if descending_counts(old tree) returns sizes {
     @items() == (old self).items() + sizes[tree.size..].sum()
       and if F64((old self).items() + sizes[fewest..].sum()) <= limit {
