@@ -3,6 +3,7 @@ import random
 import sim
 import tasks
 import ./plain
+import ./samples { copies, tree_of }
 
 fn as_is(vector: List<F64>) -> List<F64> { vector }
 fn byte_count(word: Str) -> List<F64> { [F64(word.size)] }
@@ -96,16 +97,9 @@ test "a bad vector is refused, and changes nothing" {
 }
 
 test "items are counted up to the largest Int, and one more panics" {
-  var crowd = Summary.of([1.0])
-  for _ in 0..61 {
-    crowd.absorb(crowd)
-    crowd.absorb(Summary.of([1.0]))
-  }
-
-  crowd.absorb(crowd)
-  var tree = Tree.new(1)
-  tree.push(crowd)
-  var clusterer = Clusterer { ..Clusterer<List<F64>>.new(as_is, 1, 1), count: crowd.count, tree }
+  count = Int.max_value() - 1
+  tree = tree_of([copies([1.0], count)])
+  var clusterer = Clusterer { ..Clusterer<List<F64>>.new(as_is, 1, 1), count, tree }
 
   clusterer.add([2.0])
   expect clusterer.clusters().map(cluster => cluster.count) == [Int.max_value()]

@@ -1,5 +1,5 @@
 import random
-import ./summary { Summary }
+import ./samples { copies, squares }
 
 fn apart(clusters: [Summary]) -> Partition {
   Partition.new(clusters, List.filled_by(clusters.size, at => at), clusters.size)
@@ -7,12 +7,6 @@ fn apart(clusters: [Summary]) -> Partition {
 
 fn members_of(partition: Partition) -> List<List<Size>> {
   partition.parts.map(part => part.members).sorted()
-}
-
-fn copies(vector: [F64], count: Int) -> Summary {
-  var summary = Summary.of(vector)
-  for _ in 1..count { summary.absorb(Summary.of(vector)) }
-  summary
 }
 
 test "a small far cluster is joined before two large near ones, at any scale" {
@@ -41,8 +35,6 @@ fn plain_join(clusters: [Summary], target: Size) -> List<List<Size>> {
 
   parts.map(part => part.members.sorted()).sorted()
 }
-
-fn squares(summary: Summary) -> F64 { F64(summary.count) * summary.radius * summary.radius }
 
 test "the joins are those that a search of every pair makes" {
   dimensions = each(1, 2, 20)

@@ -1,4 +1,4 @@
-fn singles(values: [F64]) -> List<Summary> { values.map(value => Summary.of([value])) }
+import ./samples { singles }
 
 fn Partition.centres(self) -> List<F64> { @parts.map(part => part.summary.centre()[0]) }
 

@@ -1,8 +1,4 @@
-import random { Rng }
-
-fn squares(partition: Partition) -> F64 {
-  partition.parts.sum(part => F64(part.summary.count) * part.summary.radius * part.summary.radius)
-}
+import ./samples { copies, singles, squares }
 
 // Returns the least sum of squares for values in one dimension, where parts are always intervals.
 fn least_squares(clusters: [Summary], size: Count) -> F64 {
@@ -13,7 +9,7 @@ fn least_squares(clusters: [Summary], size: Count) -> F64 {
     for start in reverse 0..sorted.size {
       var run = copy sorted[start]
       for end in start + 1..=sorted.size {
-        least[end] = min(least[end], least[start] + F64(run.count) * run.radius * run.radius)
+        least[end] = min(least[end], least[start] + squares(run))
         if end < sorted.size { run.absorb(sorted[end]) }
       }
     }
@@ -22,20 +18,14 @@ fn least_squares(clusters: [Summary], size: Count) -> F64 {
   least[sorted.size]
 }
 
-fn crowd(vector: [F64], doublings: Int) -> Summary {
-  var summary = Summary.of(vector)
-  for _ in 0..doublings { summary.absorb(summary) }
-  summary
-}
-
 test "in one dimension, the sum of squares is near the least that there is" {
   (count, size) = each((12, 3), (60, 2), (60, 16), (400, 5), (400, 12))
   var rng = random.new(each(0..4))
-  clusters = List.filled_by(count, _ => crowd([rng.normal()], rng.below(6)))
+  clusters = List.filled_by(count, _ => copies([rng.normal()], 1 << rng.below(6)))
 
   partition = tightest(clusters, size)
   expect partition.parts.size == size and partition.is_settled()
-  expect squares(partition) <= 1.25 * least_squares(clusters, size)
+  expect partition.parts.sum(part => squares(part.summary)) <= 1.25 * least_squares(clusters, size)
 }
 
 test "forty blobs of very different counts each get a part, at any scale" {
@@ -43,7 +33,8 @@ test "forty blobs of very different counts each get a part, at any scale" {
   var rng = random.new(1)
   clusters = List.filled_by(800, at => {
     (column, row) = (F64(at % 8), F64(at % 40 / 8))
-    crowd([column, row].map(place => scale * (40.0 * place - 140.0 + rng.float())), at % 40 % 7)
+    centre = [column, row].map(place => scale * (40.0 * place - 140.0 + rng.float()))
+    copies(centre, 1 << (at % 40 % 7))
   })
 
   partition = tightest(clusters, 40)
@@ -52,6 +43,6 @@ test "forty blobs of very different counts each get a part, at any scale" {
 }
 
 test "clusters with the same centre share a part, even if there's room for more" {
-  clusters = [1.0, 2.0, 1.0, 2.0].map(value => Summary.of([value]))
+  clusters = singles([1.0, 2.0, 1.0, 2.0])
   expect tightest(clusters, each(2, 3, Int.max_value())).owners == [0, 1, 0, 1]
 }

@@ -1,17 +1,9 @@
+import ./samples { copies, tree_of }
+
 // Each pair is a cluster's count and its centre.
-fn tree_of(clusters: [(Int, F64)]) -> Tree {
-  var tree = Tree.new(1)
-  for (count, centre) in clusters {
-    var cluster = Summary.of([centre])
-    for _ in 1..count { cluster.absorb(Summary.of([centre])) }
-    tree.push(cluster)
-  }
-
-  tree
-}
-
 fn centres_kept(clusters: [(Int, F64)], kept: Size) -> List<F64> {
-  var tree = tree_of(clusters), strays = Strays.new()
+  var tree = tree_of(clusters.map(((count, centre)) => copies([centre], count)))
+  var strays = Strays.new()
   expect strays.try_pool(edit tree, kept, limit: 100.0)
   tree.clusters().map(cluster => cluster.centre()[0]).sorted_by(centre => centre)
 }
@@ -34,7 +26,8 @@ test "the first of the largest is measured from, and the last of the equally far
 }
 
 test "the limit covers the earlier strays too, and a refusal changes nothing" {
-  var tree = tree_of([(2, 10.0), (9, 0.0), (2, 30.0)]), strays = Strays.new()
+  var tree = tree_of([copies([10.0], 2), copies([0.0], 9), copies([30.0], 2)])
+  var strays = Strays.new()
   expect strays.places() == 0 and strays.items() == 0
   expect strays.try_pool(edit tree, kept: 2, limit: 2.0)
 

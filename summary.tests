@@ -1,4 +1,5 @@
 import ./plain
+import ./samples { copies }
 
 fn summarise(vectors: [List<F64>]) -> Summary {
   var summary = Summary.of(vectors[0])
@@ -29,9 +30,9 @@ test "two groups merge into the summary of all their vectors" (
   expect summary.radius.is_near(plain.radius(vectors), 1e-9)
 }
 
-test "copies of one vector have exactly that centre, and no radius" (value: F64, copies: u8) {
+test "copies of one vector have exactly that centre, and no radius" (value: F64, more: u8) {
   if not value.is_finite() { return }
-  summary = summarise(List.filled_by(Int(copies) + 1, _ => List.filled(2, value)))
+  summary = summarise(List.filled_by(Int(more) + 1, _ => List.filled(2, value)))
   expect summary.centre() == [value, value] and summary.radius == 0.0
 }
 
@@ -48,11 +49,8 @@ test "pulls that are too small to move the centre still add up" {
 }
 
 test "one far item doesn't blur the mean of a large group that it absorbs" {
-  var crowd = Summary.of([1.0])
-  for _ in 0..40 { crowd.absorb(crowd) }
-
   var summary = Summary.of([1e15])
-  summary.absorb(crowd)
+  summary.absorb(copies([1.0], 1 << 40))
   expect summary.centre()[0].is_near((1e15 + F64(1 << 40)) / F64((1 << 40) + 1), 1e-12)
 }
 
@@ -77,10 +75,7 @@ test "a mean at the end of the floats stays between its values" (groups: List<(B
   for (is_negative, steps, doublings) in groups.first_items(100) {
     size = F64.from_bits(largest.bits() - steps % 4)
     value = if is_negative { -size } else { size }
-    var group = Summary.of([value])
-    for _ in 0..doublings % 56 { group.absorb(group) }
-
-    summary.absorb(group)
+    summary.absorb(copies([value], 1 << (doublings % 56)))
     least = min(least, value)
     expect least <= summary.centre()[0] <= largest and summary.radius >= 0.0
   }

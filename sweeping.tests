@@ -1,4 +1,4 @@
-fn singles(values: [F64]) -> List<Summary> { values.map(value => Summary.of([value])) }
+import ./samples { singles }
 
 // Each of the first values has a partner 2 away, which is `count` places later.
 fn parted_pairs(count: Size) -> List<Summary> {
