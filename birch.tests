@@ -4,29 +4,19 @@ import sim
 import tasks
 import ./plain
 import ./samples { copies, tree_of }
+import ./tests/streams { clustered, new_clusterer }
 
-fn as_is(vector: List<F64>) -> List<F64> { vector }
 fn byte_count(word: Str) -> List<F64> { [F64(word.size)] }
 
-fn clustered(
-  vectors: [List<F64>],
-  max_clusters: Budget,
-  share: StrayShare = 0.0,
-) -> Clusterer<List<F64>> {
-  var clusterer = Clusterer<List<F64>>.new(as_is, vectors[0].size, max_clusters, stray_share: share)
-  for vector in vectors { clusterer.add(vector) }
-  clusterer
-}
-
 test "a new clusterer has no clusters" {
-  clusterer = Clusterer<List<F64>>.new(as_is, dimensions: 2, max_clusters: 4)
+  clusterer = Clusterer<Str>.new(byte_count, dimensions: 1, max_clusters: 4)
   expect clusterer.clusters().is_empty() and clusterer.count == 0 and clusterer.threshold == 0.0
 }
 
 fn new_panics(dimensions: Int, max_clusters: Int, threshold: F64, share: F64 = 0.0) -> Bool {
   sim.allow_panics(1)
   tasks.isolated(() => {
-    _ = Clusterer<List<F64>>.new(as_is, dimensions, max_clusters, threshold, share)
+    _ = new_clusterer(dimensions, max_clusters, share, threshold)
   }) catch stop {
     return stop.reason == :panic
   }
@@ -48,7 +38,7 @@ test "a stray share has to be from 0 to 0.5" {
 test "new takes the ends of each range, and reserves nothing for a budget that isn't used" {
   budget = each(1, Int.max_value())
   threshold = each(-0.0, 5e-324, F64.infinity())
-  var clusterer = Clusterer<List<F64>>.new(as_is, 1, budget, threshold)
+  var clusterer = new_clusterer(1, budget, threshold: threshold)
   for _ in 0..2 { clusterer.add([7.0]) }
   expect clusterer.clusters() == [Cluster { count: 2, centre: [7.0], radius: 0.0 }]
   expect clusterer.threshold == threshold
@@ -99,7 +89,7 @@ test "a bad vector is refused, and changes nothing" {
 test "items are counted up to the largest Int, and one more panics" {
   count = Int.max_value() - 1
   tree = tree_of([copies([1.0], count)])
-  var clusterer = Clusterer { ..Clusterer<List<F64>>.new(as_is, 1, 1), count, tree }
+  var clusterer = Clusterer { ..new_clusterer(1, 1), count, tree }
 
   clusterer.add([2.0])
   expect clusterer.clusters().map(cluster => cluster.count) == [Int.max_value()]
@@ -116,7 +106,7 @@ expect "{BadVector.not_finite(1)}" == "the vector's value at index 1 isn't finit
 
 test "any floats are refused or counted, within the budget" (points: List<(F64, F64)>, room: u8) {
   budget = Int(room) % 20 + 1
-  var clusterer = Clusterer<List<F64>>.new(as_is, dimensions: 2, max_clusters: budget)
+  var clusterer = new_clusterer(2, budget)
   var accepted = 0
   for (x, y) in points {
     if not (x.is_finite() and y.is_finite()) {
@@ -226,7 +216,7 @@ test "the nearest cluster is found, and a tie goes to the first" {
 }
 
 test "nothing is nearest before the first item, and a bad vector is refused" {
-  clusterer = Clusterer<List<F64>>.new(as_is, dimensions: 1, max_clusters: 4)
+  clusterer = new_clusterer(dimensions: 1, budget: 4)
   expect clusterer.nearest([1.0]) is none
   expect clusterer.nearest([1.0, 2.0]) fails :wrong_length(1, 2)
   expect clusterer.nearest([F64.nan()]) fails :not_finite(0)
@@ -266,7 +256,7 @@ test "a stream that keeps filling the tree stays within a fixed amount of memory
   limits = tasks.Limits { memory: budget * (400 + 32 * dimensions) }
   accepted = tasks.isolated(limits, () => {
     var rng = random.new(3)
-    var clusterer = Clusterer<List<F64>>.new(as_is, dimensions, budget)
+    var clusterer = new_clusterer(dimensions, budget)
     for i in 0..budget * 20 {
       clusterer.add(List.filled_by(dimensions, _ => F64(i) * rng.float()))
     }
@@ -280,7 +270,7 @@ test "a stream that keeps filling the tree stays within a fixed amount of memory
 test "values that keep halving stay within the memory that README.md gives" {
   budget = 1000
   accepted = tasks.isolated(tasks.Limits { memory: budget * (350 + 22) }, () => {
-    var clusterer = Clusterer<List<F64>>.new(as_is, dimensions: 1, max_clusters: budget)
+    var clusterer = new_clusterer(1, budget)
     for i in 0..budget { clusterer.add([0.5.powi(i)]) }
     clusterer.count
   })
@@ -348,7 +338,7 @@ test "a very remote item doesn't take nearest past the memory that README.md giv
   (budget, dimensions) = (300, 128)
   limits = tasks.Limits { memory: (budget + 10) * (350 + 22 * dimensions) }
   found = tasks.isolated(limits, () => {
-    var rng = random.new(1), clusterer = Clusterer<List<F64>>.new(as_is, dimensions, budget)
+    var rng = random.new(1), clusterer = new_clusterer(dimensions, budget)
     for _ in 0..budget { clusterer.add(List.filled_by(dimensions, _ => rng.float())) }
     clusterer.nearest(List.filled(dimensions, F64.max_value()))
   })

@@ -1,37 +1,17 @@
 // Checks what a caller sees of a change of budget, on examples.
-import birch { BadBudget, Budget, Cluster, Clusterer, StrayShare }
-import random { Rng }
+import birch { BadBudget, Clusterer }
+import random
 import ../plain
-import ./streams { Shape, new_clusterer, vector_at }
-
-// A cluster in one dimension: its count, centre and radius.
-type Row = (Int, F64, F64)
-
-fn clustered(values: [F64], budget: Budget = 8, share: StrayShare = 0.0) -> Clusterer<List<F64>> {
-  var clusterer = new_clusterer(1, budget, share)
-  for value in values { clusterer.add([value]) }
-  clusterer
-}
-
-fn row_of(cluster: Cluster, places: Int = 4) -> Row {
-  (cluster.count, cluster.centre[0].round_to(places), cluster.radius.round_to(places))
-}
-
-// Returns the ordinary clusters, from left to right.
-fn rows(clusterer: Clusterer<List<F64>>) -> List<Row> {
-  ordinary = clusterer.clusters().filter(cluster => not cluster.is_strays)
-  ordinary.map(cluster => row_of(cluster)).sorted_by(row => row.1)
-}
-
-fn strays_of(clusterer: Clusterer<List<F64>>) -> Row? {
-  row_of(try clusterer.clusters().first_where(cluster => cluster.is_strays), places: 2)
+import ./rows { Row, items_near, ordinary_rows, strays_row }
+import ./streams {
+  Shape, add_readings, five_states, new_clusterer, on_a_line, states_then_wild, vector_at,
 }
 
 test "a larger budget makes room for later items, and one that fits changes nothing else" {
-  var clusterer = clustered([0.0, 10.0, 20.0, 30.0], budget: 4)
+  var clusterer = on_a_line([0.0, 10.0, 20.0, 30.0], budget: 4)
   clusterer.set_max_clusters(8)
   for value in [40.0, 50.0, 60.0, 70.0] { clusterer.add([value]) }
-  expect rows(clusterer) == List.filled_by(8, at => (1, 10.0 * F64(at), 0.0))
+  expect ordinary_rows(clusterer) == List.filled_by(8, at => (1, 10.0 * F64(at), 0.0))
   expect clusterer.threshold == 0.0
 
   before = clusterer.clusters()
@@ -42,7 +22,7 @@ test "a larger budget makes room for later items, and one that fits changes noth
 }
 
 test "a budget below 1 is refused, and changes nothing" {
-  var clusterer = clustered(List.filled_by(each(0, 8), at => 10.0 * F64(at)))
+  var clusterer = on_a_line(List.filled_by(each(0, 8), at => 10.0 * F64(at)))
   before = clusterer
   budget = each(0, -3, Int.min_value())
   expect clusterer.set_max_clusters(budget) fails :below_one(found) and found == budget
@@ -57,7 +37,7 @@ expect "{BadBudget.no_room_for_strays}"
 const three_pairs = [0.0, 1.0, 100.0, 101.0, 200.0, 201.0]
 
 test "clusters merge once they don't fit, and a larger budget doesn't split them again" {
-  var clusterer = clustered(three_pairs)
+  var clusterer = on_a_line(three_pairs)
   (before, grouping) = (clusterer.clusters(), clusterer.grouping(6))
   clusterer.set_max_clusters(6)
   expect clusterer.clusters() == before and before.size == 6 and clusterer.threshold == 0.0
@@ -65,69 +45,67 @@ test "clusters merge once they don't fit, and a larger budget doesn't split them
   clusterer.set_max_clusters(4)
   pairs: List<Row> = [(2, 0.5, 0.5), (2, 100.5, 0.5), (2, 200.5, 0.5)]
   threshold = clusterer.threshold
-  expect rows(clusterer) == pairs and 0.5 <= threshold < 1.0
+  expect ordinary_rows(clusterer) == pairs and 0.5 <= threshold < 1.0
   expect grouping.groups.map(group => group.centre[0]) == three_pairs[..]
 
   clusterer.set_max_clusters(100)
   for value in [300.0, 400.0] { clusterer.add([value]) }
-  expect rows(clusterer) == pairs + [(1, 300.0, 0.0), (1, 400.0, 0.0)]
+  expect ordinary_rows(clusterer) == pairs + [(1, 300.0, 0.0), (1, 400.0, 0.0)]
   expect clusterer.threshold == threshold
 }
 
 test "a budget of 1 leaves one cluster, whatever the share" {
-  var clusterer = clustered(three_pairs, share: each(0.0, 0.5))
+  var clusterer = on_a_line(three_pairs, share: each(0.0, 0.5))
   clusterer.set_max_clusters(1)
-  expect rows(clusterer) == [(6, 100.5, 81.6512)] and strays_of(clusterer) is none
-}
-
-fn states_then_wild() -> List<F64> {
-  List.filled_by(3000, i => F64(i % 3 * 10)) + List.filled_by(5, i => F64(i + 1) * 1000.0)
+  expect ordinary_rows(clusterer) == [(6, 100.5, 81.6512)] and strays_row(clusterer) is none
 }
 
 test "a cut pools the smallest clusters if the share allows" {
-  var clusterer = clustered(states_then_wild(), share: 0.01)
+  var clusterer = on_a_line(states_then_wild(5), share: 0.01)
   clusterer.set_max_clusters(5)
-  expect rows(clusterer) == [(1000, 0.0, 0.0), (1000, 10.0, 0.0), (1000, 20.0, 0.0)]
-  expect strays_of(clusterer) == (5, 3000.0, 1414.21) and clusterer.threshold == 0.0
+  expect ordinary_rows(clusterer) == [(1000, 0.0, 0.0), (1000, 10.0, 0.0), (1000, 20.0, 0.0)]
+  expect strays_row(clusterer) == (5, 3000.0, 1414.2136) and clusterer.threshold == 0.0
 }
 
 test "if the share can't take the whole cut, it pools what it can and the rest merge" {
-  var clusterer = clustered(states_then_wild(), share: 0.001)
+  var clusterer = on_a_line(states_then_wild(5), share: 0.001)
   clusterer.set_max_clusters(5)
-  expect rows(clusterer) == [(3000, 10.0, 8.165), (1, 1000.0, 0.0), (1, 2000.0, 0.0)]
-  expect strays_of(clusterer) == (3, 4000.0, 816.5) and clusterer.threshold > 0.0
+  expect ordinary_rows(clusterer) == [(3000, 10.0, 8.165), (1, 1000.0, 0.0), (1, 2000.0, 0.0)]
+  expect strays_row(clusterer) == (3, 4000.0, 816.4966) and clusterer.threshold > 0.0
 }
 
 fn pairs_then_wild() -> Clusterer<List<F64>> {
   pairs = List.filled_by(3000, at => three_pairs[at % 6])
-  clustered(pairs + [10_000.0, 20_000.0, 30_000.0], budget: 16, share: 0.01)
+  on_a_line(pairs + [10_000.0, 20_000.0, 30_000.0], budget: 16, share: 0.01)
 }
 
 test "a cut pools three wild readings, and then merges just the pairs" {
   var clusterer = pairs_then_wild()
   clusterer.set_max_clusters(5)
-  expect rows(clusterer) == [(1000, 0.5, 0.5), (1000, 100.5, 0.5), (1000, 200.5, 0.5)]
-  expect strays_of(clusterer) == (3, 20_000.0, 8164.97) and 0.5 <= clusterer.threshold < 1.0
+  expect ordinary_rows(clusterer) == [(1000, 0.5, 0.5), (1000, 100.5, 0.5), (1000, 200.5, 0.5)]
+  expect strays_row(clusterer) == (3, 20_000.0, 8164.9658) and 0.5 <= clusterer.threshold < 1.0
 }
 
 test "a cut to 2 still pools the wild readings, and a cut to 1 pools nothing" {
   var two = pairs_then_wild(), one = pairs_then_wild()
   two.set_max_clusters(2)
-  expect rows(two) == [(3000, 100.5, 81.6512)] and strays_of(two) == (3, 20_000.0, 8164.97)
+  expect ordinary_rows(two) == [(3000, 100.5, 81.6512)]
+    and strays_row(two) == (3, 20_000.0, 8164.9658)
 
   one.set_max_clusters(1)
-  expect rows(one).map(row => row.0) == [3003] and strays_of(one) is none
+  expect ordinary_rows(one).map(row => row.0) == [3003] and strays_row(one) is none
 }
 
 test "once there are strays, a budget of 1 is refused, and one of 2 leaves them alone" {
-  var clusterer = clustered(states_then_wild(), share: 0.01)
+  var clusterer = on_a_line(states_then_wild(5), share: 0.01)
   clusterer.set_max_clusters(5)
   before = clusterer
   expect clusterer.set_max_clusters(1) fails :no_room_for_strays
   expect clusterer == before
 
   clusterer.set_max_clusters(2)
-  expect rows(clusterer) == [(3000, 10.0, 8.165)] and strays_of(clusterer) == strays_of(before)
+  expect ordinary_rows(clusterer) == [(3000, 10.0, 8.165)]
+    and strays_row(clusterer) == strays_row(before)
 }
 
 test "a budget that's changed before any item is as good as one given at the start" {
@@ -144,7 +122,7 @@ test "a budget that's changed before any item is as good as one given at the sta
 }
 
 test "a cut merges the nearest clusters even among the largest floats" {
-  var clusterer = clustered([-1.7e308, -1.6e308, 1.6e308, 1.7e308])
+  var clusterer = on_a_line([-1.7e308, -1.6e308, 1.6e308, 1.7e308])
   clusterer.set_max_clusters(2)
   clusters = clusterer.clusters().sorted_by(cluster => cluster.centre[0])
   expect clusters.map(cluster => cluster.count) == [2, 2]
@@ -154,17 +132,11 @@ test "a cut merges the nearest clusters even among the largest floats" {
   }
 }
 
-fn five_states() -> List<List<F64>> {
-  List.filled_by(5, state => List.filled_by(4, axis => 30.0 * F64(Int(axis + 1 == state))))
-}
-
 test "five states stay apart when a budget of 4,096 is cut to 16 or 8" {
   set_time_limit(120s)
   var rng = random.new(each(0..10)), large = new_clusterer(4, 4096)
   states = five_states()
-  for at in 0..100_000 {
-    large.add(states[at / 2000 % 5].map(value => value + rng.normal()))
-  }
+  add_readings(edit large, 100_000, none, edit rng)
 
   for (budget, left) in [(16, 12), (8, 6)] {
     var clusterer = copy large, counts = List.filled(5, 0)
@@ -178,22 +150,6 @@ test "five states stay apart when a budget of 4,096 is cut to 16 or 8" {
     expect clusterer.cluster_count() == left and clusterer.threshold < 4.0
     expect counts == List.filled(5, 20_000)
   }
-}
-
-// Adds the next readings of the five states, which take turns, with a wild one at each `period`.
-fn add_readings(edit clusterer: Clusterer<List<F64>>, readings: Int, period: Int, edit rng: Rng) {
-  states = five_states()
-  first = clusterer.count
-  for at in first..first + readings {
-    clusterer.add(states[at / 2000 % 5].map(value => {
-      if (at + 1) % period == 0 { 1000.0 * rng.float() - 500.0 } else { value + rng.normal() }
-    }))
-  }
-}
-
-fn items_near(clusterer: Clusterer<List<F64>>, state: [F64], distance: F64) -> Int {
-  ordinary = clusterer.clusters().filter(cluster => not cluster.is_strays)
-  ordinary.filter(each => plain.distance(each.centre, state) <= distance).sum(each => each.count)
 }
 
 test "one deep cut pools wild readings, and keeps five states apart" {
@@ -241,7 +197,7 @@ type Step = add(F64, F64) | add_common(i8) | change(i8) | change_to_any(Int)
 
 fn expect_change(edit clusterer: Clusterer<List<F64>>, budget: Int) {
   before = clusterer
-  if budget < (if strays_of(before) is none { 1 } else { 2 }) {
+  if budget < (if strays_row(before) is none { 1 } else { 2 }) {
     expect clusterer.set_max_clusters(budget) fails _
     expect clusterer == before
     return
@@ -258,8 +214,9 @@ fn expect_change(edit clusterer: Clusterer<List<F64>>, budget: Int) {
 
   // Merging is for good, so it never happens while the share has room for another cluster.
   if budget > 1 and clusterer.threshold > before.threshold {
-    strays = strays_of(clusterer)?.0 else 0
-    expect rows(clusterer).all(row => F64(strays + row.0) > before.stray_share * F64(before.count))
+    strays = strays_row(clusterer)?.0 else 0
+    expect ordinary_rows(clusterer)
+      .all(row => F64(strays + row.0) > before.stray_share * F64(before.count))
   }
 }
 
@@ -298,7 +255,7 @@ test "a cut by one makes room just as an item does, unless the share can take ju
 
   cut.set_max_clusters(budget)
   if budget == 2 and share == 0.5 {
-    expect strays_of(cut)?.0 == 1 and strays_of(overfilled) is none
+    expect strays_row(cut)?.0 == 1 and strays_row(overfilled) is none
   } else {
     expect cut == overfilled
   }

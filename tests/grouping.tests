@@ -1,44 +1,30 @@
 // Checks what a caller sees of a grouping, on examples.
-import birch { Clusterer, Group, Nearest, StrayShare }
+import birch { Nearest }
 import random
 import sim
 import tasks
 import ../plain
-import ./streams { new_clusterer }
-
-// A group in one dimension: its count, centre and radius.
-type Row = (Int, F64, F64)
-
-fn clustered(values: [F64], share: StrayShare = 0.0) -> Clusterer<List<F64>> {
-  var clusterer = new_clusterer(1, 8, share)
-  for value in values { clusterer.add([value]) }
-  clusterer
-}
-
-fn row_of(group: Group, places: Int = 4) -> Row {
-  (group.count, group.centre[0].round_to(places), group.radius.round_to(places))
-}
-
-fn rows(groups: [Group]) -> List<Row> { groups.map(group => row_of(group)) }
+import ./rows { group_rows, row_of }
+import ./streams { add_readings, five_states, new_clusterer, on_a_line, states_then_wild }
 
 const six_values = [0.0, 2.0, 2.0, 10.0, 12.0, 30.0]
 
 test "five clusters make three groups, with the largest first" {
-  clusterer = clustered(six_values)
+  clusterer = on_a_line(six_values)
   grouping = clusterer.grouping(3)
-  expect rows(grouping.groups) == [(3, 1.3333, 0.9428), (2, 11.0, 1.0), (1, 30.0, 0.0)]
+  expect group_rows(grouping.groups) == [(3, 1.3333, 0.9428), (2, 11.0, 1.0), (1, 30.0, 0.0)]
   expect clusterer.clusters().map(cluster => cluster.centre[0]) == [0.0, 2.0, 10.0, 12.0, 30.0]
   expect grouping.group_of == [0, 0, 1, 1, 2]
   expect grouping.set_aside is none and grouping.is_settled
 }
 
 test "one group has all the items" {
-  grouping = clustered(six_values).grouping(1)
-  expect rows(grouping.groups) == [(6, 9.3333, 10.2415)] and grouping.is_settled
+  grouping = on_a_line(six_values).grouping(1)
+  expect group_rows(grouping.groups) == [(6, 9.3333, 10.2415)] and grouping.is_settled
 }
 
 test "with room to spare, each cluster is a group" {
-  grouping = clustered(six_values).grouping(each(5, 1_000_000_000_000, Int.max_value()))
+  grouping = on_a_line(six_values).grouping(each(5, 1_000_000_000_000, Int.max_value()))
   expect grouping.groups.map(group => group.centre[0]) == [2.0, 0.0, 10.0, 12.0, 30.0]
   expect grouping.group_of == [1, 0, 2, 3, 4] and grouping.is_settled
 }
@@ -50,7 +36,7 @@ test "equal counts are ordered axis by axis, and the two zeros are equal" {
 }
 
 test "before any item, there are no groups and nothing is set aside" {
-  grouping = clustered([]).grouping(3)
+  grouping = on_a_line([]).grouping(3)
   expect grouping.groups.is_empty() and grouping.group_of.is_empty()
   expect grouping.set_aside is none and grouping.is_settled
   expect grouping.label([1.0]) is none
@@ -58,27 +44,27 @@ test "before any item, there are no groups and nothing is set aside" {
 }
 
 test "a label is the nearest group, and the first of two that tie" {
-  grouping = clustered(six_values).grouping(3)
+  grouping = on_a_line(six_values).grouping(3)
   expect grouping.label([20.5]) == Nearest { index: 1, distance: 9.5 }
   expect grouping.label([21.0]) == Nearest { index: 2, distance: 9.0 }
 }
 
 test "labelling refuses what adding would" {
-  grouping = clustered(six_values).grouping(3)
+  grouping = on_a_line(six_values).grouping(3)
   expect grouping.label([F64.nan()]) fails :not_finite(0)
   expect grouping.label([1.0, 2.0]) fails :wrong_length(1, 2)
 }
 
 test "a label is the nearest group even if every distance overflows" {
-  grouping = clustered([-1.7e308, -1.6e308]).grouping(2)
+  grouping = on_a_line([-1.7e308, -1.6e308]).grouping(2)
   expect grouping.label([1.7e308]) == Nearest { index: 1, distance: F64.infinity() }
 }
 
 test "later adds don't change a grouping" {
-  var clusterer = clustered(six_values)
+  var clusterer = on_a_line(six_values)
   grouping = clusterer.grouping(3)
   for _ in 0..100 { clusterer.add([20.5]) }
-  expect rows(grouping.groups) == [(3, 1.3333, 0.9428), (2, 11.0, 1.0), (1, 30.0, 0.0)]
+  expect group_rows(grouping.groups) == [(3, 1.3333, 0.9428), (2, 11.0, 1.0), (1, 30.0, 0.0)]
   expect grouping.group_of == [0, 0, 1, 1, 2]
   expect grouping.label([20.5]) == Nearest { index: 1, distance: 9.5 }
 }
@@ -104,18 +90,19 @@ test "asking panics on arguments that are out of range" {
 fn two_crowds_and_one() -> List<F64> { List.filled(100, 0.0) + List.filled(100, 10.0) + [40.0] }
 
 test "one far item doesn't take a group from two crowds" {
-  grouping = clustered(two_crowds_and_one()).grouping(2)
-  expect rows(grouping.groups) == [(101, 10.297, 2.9703), (100, 0.0, 0.0)] and grouping.is_settled
+  grouping = on_a_line(two_crowds_and_one()).grouping(2)
+  expect group_rows(grouping.groups) == [(101, 10.297, 2.9703), (100, 0.0, 0.0)]
+    and grouping.is_settled
 }
 
 test "a reach gives the far item its own group, and no more groups than it needs" {
-  grouping = clustered(two_crowds_and_one()).grouping(each(2, 5), reach: 10.0)
-  expect rows(grouping.groups) == [(200, 5.0, 5.0), (1, 40.0, 0.0)] and grouping.is_settled
+  grouping = on_a_line(two_crowds_and_one()).grouping(each(2, 5), reach: 10.0)
+  expect group_rows(grouping.groups) == [(200, 5.0, 5.0), (1, 40.0, 0.0)] and grouping.is_settled
 }
 
 test "an infinite reach makes one group" {
-  grouping = clustered(two_crowds_and_one()).grouping(5, reach: F64.infinity())
-  expect rows(grouping.groups) == [(201, 5.1741, 5.5624)] and grouping.is_settled
+  grouping = on_a_line(two_crowds_and_one()).grouping(5, reach: F64.infinity())
+  expect group_rows(grouping.groups) == [(201, 5.1741, 5.5624)] and grouping.is_settled
 }
 
 test "evenly spread clusters get the fewest groups that the reach allows" {
@@ -128,33 +115,26 @@ test "evenly spread clusters get the fewest groups that the reach allows" {
   expect fewest <= size <= fewest + fewest / 5
 }
 
-fn states_then_wild() -> Clusterer<List<F64>> {
-  states = List.filled_by(3000, i => F64(i % 3 * 10))
-  clustered(states + List.filled_by(6, i => F64(i + 1) * 1000.0), share: 0.01)
-}
-
 test "the strays are set aside, and take none of the places" {
-  grouping = states_then_wild().grouping(5)
+  grouping = on_a_line(states_then_wild(6), share: 0.01).grouping(5)
   expect grouping.groups.map(group => group.centre[0]) == [0.0, 10.0, 20.0, 1000.0, 2000.0]
-  expect row_of(try grouping.set_aside, places: 2) == (4, 4500.0, 1118.03)
+  expect row_of(try grouping.set_aside) == (4, 4500.0, 1118.034)
   expect grouping.group_of.size == 6 and grouping.group_of[5] is none and grouping.is_settled
 }
 
 test "clusters below the least count are set aside with the strays" {
-  grouping = states_then_wild().grouping(3, least_count: each(2, 1000))
-  expect rows(grouping.groups) == [(1000, 0.0, 0.0), (1000, 10.0, 0.0), (1000, 20.0, 0.0)]
-  expect row_of(try grouping.set_aside, places: 2) == (6, 3500.0, 1707.83) and grouping.is_settled
+  grouping = on_a_line(states_then_wild(6), share: 0.01).grouping(3, least_count: each(2, 1000))
+  expect group_rows(grouping.groups) == [(1000, 0.0, 0.0), (1000, 10.0, 0.0), (1000, 20.0, 0.0)]
+  expect row_of(try grouping.set_aside) == (6, 3500.0, 1707.8251) and grouping.is_settled
   expect grouping.label([3500.0]) == Nearest { index: 2, distance: 3480.0 }
 }
 
 test "if no cluster is kept, there are no groups" {
-  grouping = states_then_wild().grouping(3, least_count: 1001)
+  grouping = on_a_line(states_then_wild(6), share: 0.01).grouping(3, least_count: 1001)
   expect grouping.groups.is_empty() and grouping.is_settled
   expect grouping.label([3500.0]) is none
   expect grouping.group_of.size == 6 and grouping.group_of.all(group => group is none)
-
-  aside = try grouping.set_aside
-  expect row_of(aside).0 == 3006 and row_of(aside).1 == 16.9661 and row_of(aside, 2).2 == 173.64
+  expect row_of(try grouping.set_aside) == (3006, 16.9661, 173.6412)
 }
 
 test "the largest and smallest values are grouped like any others" {
@@ -163,7 +143,7 @@ test "the largest and smallest values are grouped like any others" {
     ([1e-300, 2e-300, 1.1e-299, 1.2e-299], [1.5e-300, 1.15e-299], 5e-301),
   )
 
-  grouping = clustered(values).grouping(2)
+  grouping = on_a_line(values).grouping(2)
   expect grouping.groups.size == 2 and grouping.is_settled
   for at, group in grouping.groups {
     expect group.count == 2 and (group.centre[0] / centres[at]).is_near(1.0, 1e-14)
@@ -191,17 +171,12 @@ test "sixteen colours fit a speckled picture closely" {
 test "five states are found among wild readings, and then a rare sixth" {
   set_time_limit(120s)
   var rng = random.new(1), clusterer = new_clusterer(4, each(64, 256), 0.01)
-  states = List.filled_by(5, state => List.filled_by(4, axis => 30.0 * F64(Int(axis + 1 == state))))
-  for at in 0..400_000 {
-    clusterer.add(states[at / 2000 % 5].map(value => {
-      if at % 1000 == 999 { 1000.0 * rng.float() - 500.0 } else { value + rng.normal() }
-    }))
-  }
+  add_readings(edit clusterer, 400_000, 1000, edit rng)
 
   five = clusterer.grouping(12, least_count: 5, reach: 12.0)
   expect five.groups.size == 5 and five.is_settled
   expect five.groups.all(group => group.count >= 78_000 and group.radius < 2.1)
-  for state in states {
+  for state in five_states() {
     expect five.groups.any(group => plain.distance(group.centre, state) <= 0.1)
   }
 

@@ -31,7 +31,7 @@ fn site_of(layout: Layout, group: Int, dimensions: Size, edit rng: Rng) -> List<
 }
 
 // Visits the groups at random.
-fn clustered(
+fn visited(
   layout: Layout,
   dimensions: Size,
   side: F64,
@@ -60,12 +60,12 @@ test "far-apart groups aren't mixed while they take at most two thirds of the bu
   dimensions = each(2, 24)
   side = each(0.0, 1.0)
   budget = each(300, 400)
-  expect items_mixed(clustered(layout, dimensions, side, budget, 4000), side) == 0
+  expect items_mixed(visited(layout, dimensions, side, budget, 4000), side) == 0
 }
 
 test "a long stream from the same groups doesn't end up mixing them" {
   set_time_limit(120s)
-  expect items_mixed(clustered(:many_sizes, 16, 10_000.0, 300, 300_000), 10_000.0) == 0
+  expect items_mixed(visited(:many_sizes, 16, 10_000.0, 300, 300_000), 10_000.0) == 0
 }
 
 test "a deep cut doesn't mix groups that take at most two thirds of the new budget" {
@@ -73,7 +73,7 @@ test "a deep cut doesn't mix groups that take at most two thirds of the new budg
   layout = each(Layout.all)
   dimensions = each(2, 24)
   budget = each(3, 15, 48, 300)
-  var clusterer = clustered(layout, dimensions, 1.0, 1500, 1500, groups: budget * 2 / 3)
+  var clusterer = visited(layout, dimensions, 1.0, 1500, 1500, groups: budget * 2 / 3)
   clusterer.set_max_clusters(budget)
   expect items_mixed(clusterer, 1.0) == 0
 }

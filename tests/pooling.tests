@@ -1,34 +1,11 @@
 // Checks what a caller sees of the strays.
-import birch { Budget, Cluster, Clusterer, StrayShare }
+import birch { Cluster, Clusterer }
 import random
 import ../plain
-import ./streams { Shape, new_clusterer, vector_at }
-
-// A cluster in one dimension: its count, and its centre and radius to two places.
-type Row = (Int, F64, F64)
-
-fn clustered(values: [F64], budget: Budget, share: StrayShare) -> Clusterer<List<F64>> {
-  var clusterer = new_clusterer(1, budget, share)
-  for value in values { clusterer.add([value]) }
-  clusterer
-}
-
-fn rounded(value: F64) -> F64 { (value * 100.0).round() / 100.0 }
-
-// The ordinary clusters are given from left to right.
-fn expect_clusters(clusterer: Clusterer<List<F64>>, ordinary: [Row], strays: Row?) {
-  clusters = clusterer.clusters()
-  expect clusters.size == ordinary.size + Int(strays is not none)
-  expect clusters.size == clusterer.cluster_count()
-  for at, cluster in clusters { expect cluster.is_strays == (at == ordinary.size) }
-
-  rows = clusters.map(each => (each.count, rounded(each.centre[0]), rounded(each.radius)))
-  expect rows[..ordinary.size].sorted_by(row => row.1) == ordinary
-  if strays is some(row) { expect rows[ordinary.size] == row }
-}
-
-fn states_then_wild() -> List<F64> {
-  List.filled_by(3000, i => F64(i % 3 * 10)) + List.filled_by(6, i => F64(i + 1) * 1000.0)
+import ./rows { Row, expect_clusters, items_near, ordinary_in, strays_in }
+import ./streams {
+  Shape, add_readings, five_states, new_clusterer, on_a_line, reading_at, states_then_wild,
+  vector_at,
 }
 
 const survivors: List<Row> = [
@@ -40,8 +17,8 @@ const survivors: List<Row> = [
 ]
 
 test "wild readings are pooled, and the states stay apart" {
-  clusterer = clustered(states_then_wild(), 8, 0.01)
-  expect_clusters(clusterer, survivors, strays: (4, 4500.0, 1118.03))
+  clusterer = on_a_line(states_then_wild(6), 8, 0.01)
+  expect_clusters(clusterer, survivors, strays: (4, 4500.0, 1118.034))
   expect clusterer.threshold == 0.0
 }
 
@@ -49,61 +26,51 @@ fn as_vector(value: F64) -> List<F64> { [value] }
 
 test "with no share given, wild readings still merge the states" {
   var clusterer = Clusterer<F64>.new(as_vector, dimensions: 1, max_clusters: 8)
-  for value in states_then_wild() { clusterer.add(value) }
+  for value in states_then_wild(6) { clusterer.add(value) }
   expect clusterer.clusters().any(cluster => cluster.count == 3001)
   expect clusterer.clusters().all(cluster => not cluster.is_strays)
 }
 
 test "an item at the strays' centre isn't nearest to them, and doesn't join them" {
-  var clusterer = clustered(states_then_wild(), 8, 0.01)
+  var clusterer = on_a_line(states_then_wild(6), 8, 0.01)
   found = clusterer.nearest([4500.0]) else panic("there are clusters")
   expect clusterer.clusters()[found.index].centre == [2000.0] and found.distance == 2500.0
 
   clusterer.add([4500.0])
-  expect_clusters(clusterer, survivors + [(1, 4500.0, 0.0)], strays: (4, 4500.0, 1118.03))
+  expect_clusters(clusterer, survivors + [(1, 4500.0, 0.0)], strays: (4, 4500.0, 1118.034))
 }
 
 test "pooling again adds to the same strays" {
-  clusterer = clustered(states_then_wild() + [7000.0, 8000.0, 9000.0], 8, 0.01)
+  clusterer = on_a_line(states_then_wild(6) + [7000.0, 8000.0, 9000.0], 8, 0.01)
   expect_clusters(clusterer, survivors, strays: (7, 6000.0, 2000.0))
   expect clusterer.threshold == 0.0
 }
 
 test "the strays may reach their share, and after that the other clusters coarsen" {
-  var clusterer = clustered(List.filled(6, 0.0) + [100.0, 300.0], 2, 0.25)
+  var clusterer = on_a_line(List.filled(6, 0.0) + [100.0, 300.0], 2, 0.25)
   expect_clusters(clusterer, [(6, 0.0, 0.0)], strays: (2, 200.0, 100.0))
   expect clusterer.threshold == 0.0
 
   clusterer.add([210.0])
-  expect_clusters(clusterer, [(7, 30.0, 73.48)], strays: (2, 200.0, 100.0))
+  expect_clusters(clusterer, [(7, 30.0, 73.4847)], strays: (2, 200.0, 100.0))
   expect clusterer.threshold > 0.0
 }
 
 test "nothing is pooled if the strays would be too many" {
-  clusterer = clustered(List.filled(5, 0.0) + [100.0, 300.0], 2, 0.25)
-  expect_clusters(clusterer, [(6, 16.67, 37.27), (1, 300.0, 0.0)], strays: none)
+  clusterer = on_a_line(List.filled(5, 0.0) + [100.0, 300.0], 2, 0.25)
+  expect_clusters(clusterer, [(6, 16.6667, 37.2678), (1, 300.0, 0.0)], strays: none)
 }
 
 test "a budget of 1 has no room for strays" {
-  clusterer = clustered(List.filled(9, 0.0) + [100.0], 1, 0.5)
+  clusterer = on_a_line(List.filled(9, 0.0) + [100.0], 1, 0.5)
   expect_clusters(clusterer, [(10, 10.0, 30.0)], strays: none)
 }
 
 test "five states stay apart though one reading in 1,000 is wild" {
   set_time_limit(120s)
   var rng = random.new(1), clusterer = new_clusterer(4, each(10, 16, 64, 256), 0.01)
-  states = List.filled_by(5, state => List.filled_by(4, axis => 30.0 * F64(Int(axis + 1 == state))))
-  for at in 0..400_000 {
-    clusterer.add(states[at / 2000 % 5].map(value => {
-      if at % 1000 == 999 { 1000.0 * rng.float() - 500.0 } else { value + rng.normal() }
-    }))
-  }
-
-  ordinary = clusterer.clusters().filter(cluster => not cluster.is_strays)
-  for state in states {
-    expect ordinary.any(cluster => plain.distance(cluster.centre, state) <= 3.0)
-  }
-
+  add_readings(edit clusterer, 400_000, 1000, edit rng)
+  for state in five_states() { expect items_near(clusterer, state, 3.0) > 0 }
   expect clusterer.threshold < 5.0 and strays_in(clusterer.clusters()) <= 4000
 }
 
@@ -117,21 +84,11 @@ test "among wild readings, states stay apart in a budget of twice their number a
     List.filled_by(count, at => List.filled_by(4, axis => 30.0 * F64((at >> (2 * axis)) % 4)))
   for at in 0..300_000 {
     is_wild = rng.chance(0.001)
-    clusterer.add(states[at / 2000 % count].map(value => {
-      if is_wild { 1000.0 * rng.float() - 500.0 } else { value + rng.normal() }
-    }))
+    clusterer.add(reading_at(states, at, is_wild, edit rng))
   }
 
-  ordinary = clusterer.clusters().filter(cluster => not cluster.is_strays)
-  for state in states {
-    expect ordinary.any(cluster => plain.distance(cluster.centre, state) <= 3.0)
-  }
-
+  for state in states { expect items_near(clusterer, state, 3.0) > 0 }
   expect clusterer.threshold < 5.0
-}
-
-fn strays_in(clusters: [Cluster]) -> Int {
-  clusters.filter(cluster => cluster.is_strays).sum(cluster => cluster.count)
 }
 
 fn pooling_order(cluster: Cluster, largest: Cluster) -> (Int, F64) {
@@ -180,7 +137,7 @@ test "each item that overfills the budget pools what a slow model does, or else 
 
         expect before.size == budget and after.size == total and is_pooled != is_coarsened
 
-        ordinary = before.filter(each => not each.is_strays) + [item]
+        ordinary = ordinary_in(before) + [item]
         counts = ordinary.map(each => each.count).sorted()
         strays = clusterer.count - counts.last_items(total - 1).sum()
         expect is_pooled == (F64(strays) <= share * F64(clusterer.count))
@@ -203,7 +160,7 @@ test "each item that overfills the budget pools what a slow model does, or else 
 // and mean. That's for a cut that's too deep to pool wholly, so some cluster always stops it.
 fn pooled_in_part(before: [Cluster], largest: Cluster, limit: F64) -> (Int, List<F64>) {
   var pooled = before.filter(each => each.is_strays)
-  ordinary = before.filter(each => not each.is_strays)
+  ordinary = ordinary_in(before)
   for next in ordinary.sorted_by(each => pooling_order(each, largest)) {
     if F64(pooled.sum(each => each.count) + next.count) > limit { break }
     pooled.push(next)
@@ -214,7 +171,7 @@ fn pooled_in_part(before: [Cluster], largest: Cluster, limit: F64) -> (Int, List
 }
 
 fn expect_pooled_in_part(before: [Cluster], after: [Cluster], limit: F64) {
-  ordinary = before.filter(each => not each.is_strays)
+  ordinary = ordinary_in(before)
   most = ordinary.map(each => each.count).max()
   centre = after.first_where(each => each.is_strays)?.centre else []
   expect ordinary.filter(each => each.count == most).any(largest => {
@@ -233,7 +190,7 @@ test "a cut pools what a slow model does, and only coarsens if that isn't enough
     // The stream may have used up the share, and a steady spell frees some.
     for _ in 0..500 { full.add([0.0, 0.0]) }
     before = full.clusters()
-    ordinary = before.filter(each => not each.is_strays)
+    ordinary = ordinary_in(before)
     counts = ordinary.map(each => each.count).sorted()
     limit = share * F64(full.count)
 
