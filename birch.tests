@@ -251,33 +251,6 @@ test "the nearest cluster is found where the squares of distances overflow or un
   }
 }
 
-test "a stream that keeps filling the tree stays within a fixed amount of memory" {
-  (budget, dimensions) = each((1000, 1), (1000, 4), (200, 64))
-  limits = tasks.Limits { memory: budget * (400 + 32 * dimensions) }
-  accepted = tasks.isolated(limits, () => {
-    var rng = random.new(3)
-    var clusterer = new_clusterer(dimensions, budget)
-    for i in 0..budget * 20 {
-      clusterer.add(List.filled_by(dimensions, _ => F64(i) * rng.float()))
-    }
-
-    clusterer.count
-  })
-
-  expect accepted == budget * 20
-}
-
-test "values that keep halving stay within the memory that README.md gives" {
-  budget = 1000
-  accepted = tasks.isolated(tasks.Limits { memory: budget * (350 + 22) }, () => {
-    var clusterer = new_clusterer(1, budget)
-    for i in 0..budget { clusterer.add([0.5.powi(i)]) }
-    clusterer.count
-  })
-
-  expect accepted == budget
-}
-
 test "the nearest cluster is found even if every distance is beyond the largest float" {
   clusterer = clustered([[-1.7e308], [-1e308]], 2)
   expect clusterer.nearest([1e308]) == Nearest { index: 1, distance: F64.infinity() }
@@ -332,16 +305,4 @@ test "a sensor that always reports a huge 'no data' value doesn't blur the other
 
   clusterer = clustered(List.filled_by(6000, _ => sites[rng.below(sites.size)]), 400)
   expect clusterer.clusters().filter(cluster => cluster.radius > 0.0).sum(each => each.count) == 0
-}
-
-test "a very remote item doesn't take nearest past the memory that README.md gives" {
-  (budget, dimensions) = (300, 128)
-  limits = tasks.Limits { memory: (budget + 10) * (350 + 22 * dimensions) }
-  found = tasks.isolated(limits, () => {
-    var rng = random.new(1), clusterer = new_clusterer(dimensions, budget)
-    for _ in 0..budget { clusterer.add(List.filled_by(dimensions, _ => rng.float())) }
-    clusterer.nearest(List.filled(dimensions, F64.max_value()))
-  })
-
-  expect found?.distance == F64.infinity()
 }

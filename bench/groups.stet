@@ -4,6 +4,7 @@
 import birch { Clusterer, Group }
 import random
 import tasks
+import ./allowance
 
 // The values are drawn evenly from 0 to `scale`, which takes k-means longest to settle.
 data Workload {
@@ -45,7 +46,7 @@ fn run(workload: Workload) {
   for vector in vectors[..clusters] { clusterer.add(vector) }
 
   start = Clock.monotonic()
-  limits = tasks.Limits { memory: (clusters + 2) * (900 + 100 * dimensions) }
+  limits = tasks.Limits { memory: allowance.for_grouping(clusters, dimensions) }
   grouping = tasks.isolated(limits, () => clusterer.grouping(max_groups, reach: reach))
   grouped = Clock.monotonic()
   if workload == palette and grouped - start > 5s { panic("a palette takes a few seconds at most") }

@@ -4,6 +4,7 @@ import birch { Clusterer }
 import cores
 import random { Rng }
 import tasks
+import ./allowance
 
 // These keep filling the tree. The last leaves branches with few children, which takes most memory.
 type Shape = rising | widening | heavy_tailed | exponential
@@ -38,7 +39,10 @@ fn Stream.fits_in(self, memory: Int) -> Bool {
 fn Stream.problem(self) -> Text? {
   // A coordinate takes 16 bytes, and there are at most 4/3 as many nodes as clusters. So in many
   // dimensions, this has no room for a rebuild that copies the clusters.
-  if not @fits_in(@budget * (350 + 22 * @dimensions)) { return "{self} took too much memory" }
+  if not @fits_in(allowance.for_clusters(@budget, @dimensions)) {
+    return "{self} took too much memory"
+  }
+
   if @fits_in(@budget * (64 + 16 * @dimensions)) {
     return "{self} fitted in less than its clusters take, so the limit isn't enforced"
   }

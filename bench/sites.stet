@@ -3,6 +3,7 @@
 import birch { Clusterer }
 import random
 import tasks
+import ./allowance
 
 // The sites are spread evenly in a unit cube, and `noise` is the deviation on each axis. The budget
 // is cut to 1.5 times the sites at the end, and then the threshold has to be below `limit`.
@@ -23,7 +24,7 @@ fn run(workload: Workload) {
 
   start = Clock.monotonic()
   threshold = tasks.isolated(
-    tasks.Limits { memory: (budget + 10) * (350 + 22 * dimensions) },
+    tasks.Limits { memory: allowance.for_summary(budget, dimensions) },
     () => {
       var draws = copy rng, clusterer = Clusterer<[F64]>.new(as_is, dimensions, budget)
       for _ in 0..items {

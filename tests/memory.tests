@@ -1,7 +1,35 @@
 // Checks the memory that README.md gives. bench/memory.stet does that for much longer streams.
 import random
 import tasks
+import ../bench/allowance
 import ./streams { new_clusterer }
+
+test "a stream that keeps filling the tree stays within a fixed amount of memory" {
+  (budget, dimensions) = each((1000, 1), (1000, 4), (200, 64))
+  limits = tasks.Limits { memory: allowance.for_summary(budget, dimensions) }
+  accepted = tasks.isolated(limits, () => {
+    var rng = random.new(3)
+    var clusterer = new_clusterer(dimensions, budget)
+    for i in 0..budget * 20 {
+      clusterer.add(List.filled_by(dimensions, _ => F64(i) * rng.float()))
+    }
+
+    clusterer.count
+  })
+
+  expect accepted == budget * 20
+}
+
+test "values that keep halving stay within the memory that README.md gives" {
+  budget = 1000
+  accepted = tasks.isolated(tasks.Limits { memory: allowance.for_clusters(budget, 1) }, () => {
+    var clusterer = new_clusterer(1, budget)
+    for i in 0..budget { clusterer.add([0.5.powi(i)]) }
+    clusterer.count
+  })
+
+  expect accepted == budget
+}
 
 // How fast a stream spreads or closes in decides how lopsided its splits are, and on which side.
 test "memory stays within its bound however fast the values rise or fall" {
@@ -11,7 +39,7 @@ test "memory stays within its bound however fast the values rise or fall" {
   (budget, dimensions) = each((600, 1), (600, 3), (300, 17), (16, 129), (1, 4097))
   items = budget * 3 / 2 + 1
 
-  limits = tasks.Limits { memory: (budget + 10) * (350 + 22 * dimensions) }
+  limits = tasks.Limits { memory: allowance.for_summary(budget, dimensions) }
   accepted = tasks.isolated(limits, () => {
     var rng = random.new(1), clusterer = new_clusterer(dimensions, budget, share)
     for at in 0..items {
@@ -33,8 +61,9 @@ test "after a cut, a summary's memory is within the bound for its new budget" {
   share = each(0.0, 0.5)
   summaries = 40
 
-  clusters = (large + 10) + summaries * (small + 10)
-  kept = tasks.isolated(tasks.Limits { memory: clusters * (350 + 22 * dimensions) }, () => {
+  memory =
+    allowance.for_summary(large, dimensions) + summaries * allowance.for_summary(small, dimensions)
+  kept = tasks.isolated(tasks.Limits { memory }, () => {
     var rng = random.new(1)
     List.filled_by(summaries, _ => {
       var clusterer = new_clusterer(dimensions, large, share)
@@ -55,8 +84,8 @@ test "reading a full tree only adds the memory of the answer" {
   ratio = each(0.5, 1.0, 2.0)
   (budget, dimensions) = each((600, 1), (600, 3), (300, 17), (300, 129), (16, 129), (1, 4097))
 
-  answer_size = if question == :clusters { budget * (64 + 10 * dimensions) } else { 0 }
-  limits = tasks.Limits { memory: (budget + 10) * (350 + 22 * dimensions) + answer_size }
+  answer_size = if question == :clusters { allowance.for_list(budget, dimensions) } else { 0 }
+  limits = tasks.Limits { memory: allowance.for_summary(budget, dimensions) + answer_size }
   is_answered = tasks.isolated(limits, () => {
     var rng = random.new(1), clusterer = new_clusterer(dimensions, budget)
     for at in 0..budget {
@@ -73,6 +102,18 @@ test "reading a full tree only adds the memory of the answer" {
   expect is_answered
 }
 
+test "a very remote item doesn't take nearest past the memory that README.md gives" {
+  (budget, dimensions) = (300, 128)
+  limits = tasks.Limits { memory: allowance.for_summary(budget, dimensions) }
+  found = tasks.isolated(limits, () => {
+    var rng = random.new(1), clusterer = new_clusterer(dimensions, budget)
+    for _ in 0..budget { clusterer.add(List.filled_by(dimensions, _ => rng.float())) }
+    clusterer.nearest(List.filled(dimensions, F64.max_value()))
+  })
+
+  expect found?.distance == F64.infinity()
+}
+
 test "a grouping's memory stays within its bound, however many groups are allowed" {
   (budget, dimensions) = each((260, 1), (260, 3), (65, 129), (1, 4097))
   var rng = random.new(1), clusterer = new_clusterer(dimensions, budget)
@@ -83,7 +124,7 @@ test "a grouping's memory stays within its bound, however many groups are allowe
   max_groups = each(1, max(budget - 1, 1), 1_000_000_000_000)
   reach = spread * each(0.0, 0.001, 0.1, 0.66)
 
-  limits = tasks.Limits { memory: (budget + 2) * (900 + 100 * dimensions) }
+  limits = tasks.Limits { memory: allowance.for_grouping(budget, dimensions) }
   size = tasks.isolated(limits, () => clusterer.grouping(max_groups, reach: reach).groups.size)
   expect 1 <= size <= min(max_groups, budget)
 }
