@@ -2,7 +2,7 @@
 import birch { BadBudget, Clusterer }
 import random
 import ../plain
-import ./rows { Row, items_near, ordinary_rows, strays_row }
+import ./rows { Row, expect_clusters, items_near, ordinary_rows, strays_row }
 import ./streams {
   Shape, add_readings, five_states, new_clusterer, on_a_line, states_then_wild, vector_at,
 }
@@ -72,6 +72,42 @@ test "if the share can't take the whole cut, it pools what it can and the rest m
   clusterer.set_max_clusters(5)
   expect ordinary_rows(clusterer) == [(3000, 10.0, 8.165), (1, 1000.0, 0.0), (1, 2000.0, 0.0)]
   expect strays_row(clusterer) == (3, 4000.0, 816.4966) and clusterer.threshold > 0.0
+}
+
+test "a cut pools a single cluster, though that frees no place" {
+  values = List.filled(4, 0.0) + List.filled(4, 2.0) + List.filled(3, 100.0) + [500.0]
+  var clusterer = on_a_line(values, share: 0.125)
+  clusterer.set_max_clusters(3)
+  expect_clusters(clusterer, [(8, 1.0, 1.0), (3, 100.0, 0.0)], strays: (1, 500.0, 0.0))
+  expect clusterer.threshold == 1.0
+
+  found = try clusterer.nearest([500.0])
+  expect clusterer.clusters()[found.index].centre == [100.0] and found.distance == 400.0
+  expect clusterer.set_max_clusters(1) fails :no_room_for_strays
+}
+
+test "a cut fills the share that earlier strays have left" {
+  states = List.filled_by(3000, at => [0.0, 10.0, 30.0][at % 3])
+  var clusterer =
+    on_a_line(states + [1000.0, 2000.0, 3000.0, 4000.0, 5000.0, 6000.0], share: 0.0017)
+  expect strays_row(clusterer) == (4, 4500.0, 1118.034)
+
+  clusterer.set_max_clusters(5)
+  ordinary: List<Row> = [(2000, 5.0, 5.0), (1000, 30.0, 0.0), (1, 1000.0, 0.0)]
+  expect_clusters(clusterer, ordinary, strays: (5, 4000.0, 1414.2136))
+  expect clusterer.threshold == 5.0
+}
+
+test "a cut raises a starting threshold to half the distance between the centres that merge" {
+  var clusterer = new_clusterer(1, 4, threshold: 5.0)
+  for value in [0.0, 10.0, 100.0, 200.0, 300.0] { clusterer.add([value]) }
+  far: List<Row> = [(1, 200.0, 0.0), (1, 300.0, 0.0)]
+  expect_clusters(clusterer, [(2, 5.0, 5.0), (1, 100.0, 0.0)] + far, strays: none)
+  expect clusterer.threshold == 5.0
+
+  clusterer.set_max_clusters(3)
+  expect_clusters(clusterer, [(3, 36.6667, 44.9691)] + far, strays: none)
+  expect clusterer.threshold == 47.5
 }
 
 fn pairs_then_wild() -> Clusterer<List<F64>> {

@@ -1,11 +1,13 @@
 // Checks what a caller sees of a grouping, on examples.
-import birch { Nearest }
+import birch { Cluster, Group, Nearest }
 import random
 import sim
 import tasks
 import ../plain
 import ./rows { group_rows, row_of }
-import ./streams { add_readings, five_states, new_clusterer, on_a_line, states_then_wild }
+import ./streams {
+  add_readings, clustered, five_states, new_clusterer, on_a_line, states_then_wild,
+}
 
 const six_values = [0.0, 2.0, 2.0, 10.0, 12.0, 30.0]
 
@@ -53,6 +55,16 @@ test "labelling refuses what adding would" {
   grouping = on_a_line(six_values).grouping(3)
   expect grouping.label([F64.nan()]) fails :not_finite(0)
   expect grouping.label([1.0, 2.0]) fails :wrong_length(1, 2)
+}
+
+test "add, nearest and label all refuse a vector for its length before its values" {
+  var clusterer = clustered([[1.0, 2.0]], 4)
+  grouping = clusterer.grouping(1)
+  expect clusterer.add([F64.nan()]) fails :wrong_length(2, 1)
+  expect clusterer.nearest([F64.nan()]) fails :wrong_length(2, 1)
+  expect grouping.label([F64.nan()]) fails :wrong_length(2, 1)
+  expect grouping.label([0.0, F64.infinity()]) fails :not_finite(1)
+  expect clusterer.count == 1
 }
 
 test "a label is the nearest group even if every distance overflows" {
@@ -127,6 +139,33 @@ test "clusters below the least count are set aside with the strays" {
   expect group_rows(grouping.groups) == [(1000, 0.0, 0.0), (1000, 10.0, 0.0), (1000, 20.0, 0.0)]
   expect row_of(try grouping.set_aside) == (6, 3500.0, 1707.8251) and grouping.is_settled
   expect grouping.label([3500.0]) == Nearest { index: 2, distance: 3480.0 }
+}
+
+test "a cut may pool what a grouping set aside, and doesn't change that grouping" {
+  var clusterer = new_clusterer(2, 8, 0.25)
+  for (count, point) in [(3, [0.0, 0.0]), (3, [6.0, 8.0]), (1, [60.0, 80.0]), (1, [-30.0, -40.0])] {
+    for _ in 0..count { clusterer.add(point) }
+  }
+
+  earlier = clusterer.grouping(4, least_count: 2)
+  clusterer.set_max_clusters(3)
+  expect clusterer.clusters().last()
+    == Cluster { count: 2, centre: [15.0, 20.0], radius: 75.0, is_strays: true }
+  expect clusterer.threshold == 0.0
+
+  expect earlier.groups == [
+    Group { count: 3, centre: [0.0, 0.0], radius: 0.0 },
+    Group { count: 3, centre: [6.0, 8.0], radius: 0.0 },
+  ]
+  expect earlier.set_aside == Group { count: 2, centre: [15.0, 20.0], radius: 75.0 }
+  expect earlier.label([3.0, 4.0]) == Nearest { index: 0, distance: 5.0 }
+
+  found = try clusterer.nearest([15.0, 20.0])
+  expect clusterer.clusters()[found.index].centre == [6.0, 8.0] and found.distance == 15.0
+
+  later = clusterer.grouping(1)
+  expect later.groups == [Group { count: 6, centre: [3.0, 4.0], radius: 5.0 }]
+  expect later.set_aside == earlier.set_aside
 }
 
 test "if no cluster is kept, there are no groups" {
