@@ -1,9 +1,9 @@
 // Makes room in a full tree, by raising the threshold and rebuilding it from its own clusters.
 import random { Rng }
 import ./neighbours { arrange, has_neighbours_costing, threshold_for }
-import ./summary { Count, Summary }
+import ./summary { Count, Summary, radii_within, summaries_sized }
 import ./sweeping { swept, threshold_to_sweep }
-import ./tree { Tree, radii_within, summaries_sized }
+import ./tree { Tree }
 
 // The least that the first rebuild multiplies the threshold by, unless that's ample already. Each
 // further one squares that, so the threshold soon overtakes any distance even if the estimates are

@@ -3,8 +3,7 @@ part proofs/grouping
 
 import ./partition { Part, can_pool, items_owned }
 import ./search { choose_parts }
-import ./summary { Count, Summary }
-import ./tree { summaries_sized }
+import ./summary { Count, Summary, summaries_sized }
 
 // `group_of` has a position in `groups` for each cluster, or none if that one is set aside.
 pub data Grouped {

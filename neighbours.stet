@@ -3,8 +3,7 @@
 // The tree can't be asked. Its branches' centres move as items arrive, so one group often ends up
 // as several clusters in different branches, and those are just the ones that ought to merge.
 import random { Rng }
-import ./summary { Count, Summary, plain_distance }
-import ./tree { merge_cost, radii_within, summaries_sized }
+import ./summary { Count, Summary, merge_cost, plain_distance, radii_within, summaries_sized }
 
 // How many of the clusters before it in the list each one is compared with.
 pub const window = 16

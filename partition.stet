@@ -1,6 +1,5 @@
 // A division of clusters into parts, and the refinement that moves each to its nearest part.
-import ./summary { Summary }
-import ./tree { summaries_sized }
+import ./summary { Summary, summaries_sized }
 
 // One distance has to be below this share of another to count as nearer beyond rounding.
 const beyond_rounding = 1.0 - 1e-13

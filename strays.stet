@@ -3,8 +3,8 @@
 // The pool is kept outside the tree, so no search finds it and no rebuild merges it.
 part proofs/strays
 
-import ./summary { Count, Summary }
-import ./tree { Tree, radii_within, summaries_sized }
+import ./summary { Count, Summary, radii_within, summaries_sized }
+import ./tree { Tree }
 
 // `cluster` is none until something has been pooled.
 pub type Strays { pub readonly cluster: Summary? }

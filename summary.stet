@@ -22,6 +22,14 @@ pub type Summary { pub readonly count: Count, pub readonly radius: F64, mean: Li
 pub spec fn Summary.dimensions(self) -> Int { @mean.size }
 pub spec fn Summary.values(self) -> [F64] { @mean.map(coordinate => coordinate.value) }
 
+pub spec fn summaries_sized(clusters: [Summary], dimensions: Int) -> Bool {
+  every cluster in clusters { cluster.dimensions() == dimensions }
+}
+
+pub spec fn radii_within(clusters: [Summary], limit: F64) -> Bool {
+  every cluster in clusters { cluster.radius <= limit }
+}
+
 // The textbook distance between two vectors, or none if its squares would overflow or underflow.
 pub spec fn plain_distance(a: [F64], b: [F64]) -> F64? {
   opaque
@@ -117,6 +125,17 @@ pub fn Summary.merged_radius(self, other: Summary) -> F64 {
 
   within = hypot(ours.sqrt() * @radius, theirs.sqrt() * other.radius)
   hypot(within, @scaled_distance(other, (ours * theirs).sqrt()))
+}
+
+// Returns the lowest threshold at which two groups may merge.
+//
+// BIRCH's own test is the merged radius. But one item hardly changes the radius of a million, so
+// by that test alone a large cluster swallows the first items of a new one, however far they are.
+// So the centres also have to be as close as those of two single items would have to be.
+pub fn merge_cost(a: Summary, b: Summary) -> F64 {
+  proved require a.dimensions() == b.dimensions()
+
+  max(a.merged_radius(b), a.distance(b) / 2.0)
 }
 
 // Adds the other group's vectors to this one.

@@ -3,8 +3,7 @@
 // In many dimensions, every cut in `arrange` parts some pieces of one group. With thousands of
 // groups, too few pieces are left together, and the estimated threshold reaches across groups.
 import ./neighbours { window }
-import ./summary { Count, Summary }
-import ./tree { merge_cost, radii_within, summaries_sized }
+import ./summary { Count, Summary, merge_cost, radii_within, summaries_sized }
 
 // The threshold may rise by this factor unchecked, so a steady stream doesn't pay for a sample.
 const modest_rise = 1.25

@@ -2,7 +2,7 @@
 // new group finds a nearby cluster by following the nearest child at each level.
 part proofs/tree
 
-import ./summary { Count, Summary, plain_distance }
+import ./summary { Count, Summary, merge_cost, plain_distance, radii_within, summaries_sized }
 
 // The most children that a branch, or the top of the tree, may have.
 const max_children = 16
@@ -229,17 +229,6 @@ fn nearest_node(nodes: [Node], group: Summary) -> Size? {
 }
 
 fn Node.is_cluster(self) -> Bool { @children.is_empty() }
-
-// Returns the lowest threshold at which two groups may merge.
-//
-// BIRCH's own test is the merged radius. But one item hardly changes the radius of a million, so
-// by that test alone a large cluster swallows the first items of a new one, however far they are.
-// So the centres also have to be as close as those of two single items would have to be.
-pub fn merge_cost(a: Summary, b: Summary) -> F64 {
-  proved require a.dimensions() == b.dimensions()
-
-  max(a.merged_radius(b), a.distance(b) / 2.0)
-}
 
 // Follows the nearest node. If that leads to no merge, it tries the next nearest, `detours` times.
 fn merge_among(edit nodes: [Node], group: Summary, threshold: F64, detours: Size) -> Bool {

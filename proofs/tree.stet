@@ -36,10 +36,6 @@ spec fn all_sized(nodes: [Node], dimensions: Int) -> Bool {
   every node in nodes { node.summary.dimensions() == dimensions }
 }
 
-pub spec fn summaries_sized(clusters: [Summary], dimensions: Int) -> Bool {
-  every cluster in clusters { cluster.dimensions() == dimensions }
-}
-
 // Says whether one branch could summarise all the nodes.
 spec fn can_be_siblings(nodes: [Node]) -> Bool {
   nodes.size == 0
@@ -52,10 +48,6 @@ spec fn can_join(nodes: [Node], group: Summary) -> Bool {
 
 spec fn all_within(nodes: [Node], limit: F64) -> Bool {
   every node in nodes { node.is_within(limit) }
-}
-
-pub spec fn radii_within(clusters: [Summary], limit: F64) -> Bool {
-  every cluster in clusters { cluster.radius <= limit }
 }
 
 spec fn Node.is_within(self, limit: F64) -> Bool {
