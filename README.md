@@ -126,7 +126,7 @@ A deep cut coarsens in stages, each of which merges about a quarter of the clust
 
 A grouping's memory is extra. With the result included, it measured up to about 830 bytes for each cluster in 3 dimensions, and 11 KB in 128, when there were nearly as many groups as clusters. Allow 900 bytes for each cluster and 100 more for each of its dimensions, for the clusters that you have and 2 more. A larger `max_groups` adds nothing to that.
 
-Its time grows with the clusters times the groups times the dimensions, and a label's with just the groups times the dimensions. bench/groups.stet measured these on one core, with evenly spread clusters:
+Its time grows with the clusters times the groups times the dimensions, and a label's with just the groups times the dimensions. bench/grouping.stet measured these on one core, with evenly spread clusters:
 
 | Dimensions | Clusters | `max_groups` | Reach | Groups | Time to group | Time for a label |
 |-:|-:|-:|-:|-:|-:|-:|

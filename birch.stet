@@ -3,7 +3,8 @@
 // The items aren't kept. Each one joins a nearby cluster or starts its own, and when there are too
 // many clusters, the threshold for "nearby" rises and the closest ones merge. A caller may allow a
 // share of the items to be pooled as strays instead, so that wild values don't raise the threshold.
-// At any time, the clusters can be gathered into a few final groups.
+// At any time, the clusters can be gathered into a few final groups. A site is a place where the
+// data itself gathers, such as a machine's state, which the clusters and groups only estimate.
 //
 // An importer's release can't use claims to prove a guard in a generic method. So arithmetic that
 // needs one is in the other modules, as test/guards.sh checks.
@@ -96,7 +97,7 @@ pub type Clusterer<Item> {
   }
   claim every method except [set_max_clusters] { @max_clusters == old @max_clusters }
 
-// A few groups of a summary's clusters, as they were when it was asked for.
+// A few groups of a clusterer's clusters, as they were when it was asked for.
 pub type Grouping<Item> {
   to_vector: fn(Item) -> List<F64>,
   dimensions: Dimensions,
@@ -188,12 +189,12 @@ pub fn Clusterer.add(edit self, item: Item) fails BadVector {
     }
   }
 
-  group = @summary_of(item)
+  point = @summary_of(item)
 
   // No cluster's count is above this one, so it's the only one that could overflow.
   @count = @count.checked_add(1) else too_many_items()
   proof limit_grows(@stray_share, old @count)
-  if not @tree.try_merge(group, @threshold) { @tree.push(group) }
+  if not @tree.try_merge(point, @threshold) { @tree.push(point) }
   size = Size.of(@tree.size + @strays.places()) else panic("the clusters fit in memory")
   if size <= @max_clusters { return }
 
@@ -305,13 +306,13 @@ pub fn Clusterer.nearest(self, item: Item) -> Nearest? fails BadVector {
 
   claim if succeeds and result is some(found) { found.is_nearest_in(@clusters(), @to_vector(item)) }
 
-  group = @summary_of(item)
-  distances = @tree.distances(group)
+  point = @summary_of(item)
+  distances = @tree.distances(point)
   index = try distances.find_min_by(distance => distance)
   if distances[index].is_finite() { return Nearest { index, distance: distances[index] } }
 
   // Every distance overflowed, so they don't say which cluster is nearest.
-  least_remote = try @tree.clusters().find_min_by(cluster => cluster.remoteness(group))
+  least_remote = try @tree.clusters().find_min_by(cluster => cluster.remoteness(point))
   Nearest { index: least_remote, distance: F64.infinity() }
 }
 

@@ -187,16 +187,16 @@ test "the mean survives values of every size, up to the largest float" (seed: u1
   expect math.exact_sum(centres).is_near(math.exact_sum(values), rounding)
 }
 
-test "well separated groups are found, however rare or late" {
+test "well separated sites are found, however rare or late" {
   var rng = random.new(each(0..5))
-  groups = [(0.0, 2000), (100.0, 300), (200.0, 5), (300.0, 1)]
+  sites = [(0.0, 2000), (100.0, 300), (200.0, 5), (300.0, 1)]
   var vectors = List<List<F64>>()
-  for (place, count) in groups {
+  for (place, count) in sites {
     for _ in 0..count { vectors.push([place + rng.normal(), rng.normal()]) }
   }
 
   clusters = clustered(vectors, 8).clusters()
-  for (place, count) in groups {
+  for (place, count) in sites {
     nearby = clusters.filter(cluster => cluster.centre[0].is_near(place, 5.0))
     expect nearby.sum(cluster => cluster.count) == count
   }

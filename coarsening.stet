@@ -11,7 +11,7 @@ import ./tree { Tree }
 const first_growth = 1.01
 
 // An ample threshold only rises in its last digit. Duplicates can fill the tree again and again, so
-// any more would compound until it merged groups that are far apart.
+// any more would compound until it merged sites that are far apart.
 const least_growth = 1.0 + F64.epsilon()
 
 // After this many rebuilds, that factor has overflowed, and the threshold can only be infinite.
@@ -20,13 +20,13 @@ const finite_rounds = 17
 // Adding this lifts a threshold that's too close to zero to grow by multiplying.
 const smallest_step = 5e-324
 
-// The most sweeps before one rebuild. Even 100,000 crowded groups only need a few.
+// The most sweeps before one rebuild. Even 100,000 crowded sites only need a few.
 const max_sweeps = 32
 
 // Coarsens the tree however far it's above `target`, about a quarter of its clusters at a time.
 //
 // A threshold is estimated from one neighbour for each cluster, and a few of those are in other
-// groups. One estimate for nearly every merge would reach those pairs, and join far-apart groups.
+// sites. One estimate for nearly every merge would reach those pairs, and join far-apart sites.
 pub fn coarsen_in_stages(edit tree: Tree, threshold: F64, target: Count) -> F64 {
   proved require threshold >= 0.0 and tree.is_within(threshold)
 

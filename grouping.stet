@@ -1,4 +1,4 @@
-// Turns a summary's clusters into a few groups, and sets aside the strays and the small ones.
+// Turns a clusterer's clusters into a few groups, and sets aside the strays and the small ones.
 part proofs/grouping
 
 import ./partition { Part, can_pool, items_owned }
@@ -90,7 +90,7 @@ pub fn group_clusters(
     proof one_more_placed(clusters, before, group_of, at, partition.owners[index], clusters.size)
   }
 
-  groups = partition.parts.map(part => summary_of(part, kept))
+  groups = partition.parts.map(part => summary_of_part(part, kept))
 
   // An importer's release has no proofs/found/, and its search gets stuck without this step.
   prove every group in groups { group.dimensions() == clusters[0].dimensions() }
@@ -143,7 +143,7 @@ fn not_kept(clusters: [read Summary], strays: Summary?, least_count: Count) -> L
   aside
 }
 
-fn summary_of(part: Part, clusters: [Summary]) -> Summary {
+fn summary_of_part(part: Part, clusters: [Summary]) -> Summary {
   proved require can_pool(clusters) and part.fits(clusters)
 
   claim result.count == part.summary.count and result.dimensions() == part.summary.dimensions()

@@ -1,6 +1,6 @@
 // Finds out which clusters are close together, ahead of a rebuild.
 //
-// The tree can't be asked. Its branches' centres move as items arrive, so one group often ends up
+// The tree can't be asked. Its branches' centres move as items arrive, so one site often ends up
 // as several clusters in different branches, and those are just the ones that ought to merge.
 import random { Rng }
 import ./summary { Count, Summary, merge_cost, plain_distance, radii_within, summaries_sized }
@@ -97,7 +97,7 @@ fn sort_and_cut(edit clusters: [Summary], dimensions: Size, edit rng: Rng) -> Si
   widest_gap(clusters.map(cluster => cluster.position_along(direction, origin: median)))
 }
 
-// Returns the index just after the widest gap, where a cut is least likely to divide a group. It
+// Returns the index just after the widest gap, where a cut is least likely to divide a site. It
 // only looks in the middle half, which limits the depth of `arrange`.
 fn widest_gap(positions: [F64]) -> Size {
   proved require positions.size > window

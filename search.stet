@@ -23,7 +23,7 @@ pub fn choose_parts(clusters: [Summary], max_parts: Count, reach: F64) -> Partit
   }
 
   // Seeds that are more than twice the reach apart can't share a part. If the clusters fall into
-  // narrow sets that far apart, this puts one seed in each, and their pieces are the answer.
+  // narrow sets that far apart, this puts one seed in each, and their parts are the answer.
   var seeds = Seeds.new(clusters)
   while seeds.farthest_beyond(2.0 * reach) is some(at) {
     decreases clusters.size - min(seeds.size, clusters.size)
@@ -57,14 +57,14 @@ fn by_centre(clusters: [Summary]) -> Partition {
   Partition.new(clusters, owners, size)
 }
 
-// Adds seeds until every piece is within the reach, and then joins what it can. Unlike `tightest`,
+// Adds seeds until every part is within the reach, and then joins what it can. Unlike `tightest`,
 // this serves a small cluster as well as a large one. Returns none if it needs far too many parts.
 fn cover(take seeds: Seeds, max_parts: Count, reach: F64) -> Partition? {
   claim terminates
   claim if result is some(found) { identical(found.clusters, old seeds.clusters) }
 
   while seeds.farthest_unreached(reach) is some(at) {
-    if seeds.size >= piece_limit(max_parts, seeds.clusters.size) { return none }
+    if seeds.size >= seed_limit(max_parts, seeds.clusters.size) { return none }
     seeds.add(at)
   }
 
@@ -128,15 +128,15 @@ fn tightest(clusters: [Summary], size: Count) -> Partition {
 
   var rng = random.new(1)  // With a fixed seed, the same clusters always give the same parts.
   var seeds = Seeds.new(clusters)
-  while seeds.size < piece_limit(size, clusters.size) { seeds.add(seeds.draw(edit rng) else break) }
+  while seeds.size < seed_limit(size, clusters.size) { seeds.add(seeds.draw(edit rng) else break) }
 
   var partition = join_down(seeds.partition(), size)
   settle(edit partition)
   partition
 }
 
-// Joining many small pieces avoids most of the bad starts that k-means can't recover from. Joining
+// Joining many small parts avoids most of the bad starts that k-means can't recover from. Joining
 // every cluster would too, but takes time in proportion to the square of their number.
-fn piece_limit(parts: Count, clusters: Size) -> Size {
+fn seed_limit(parts: Count, clusters: Size) -> Size {
   min(4 * min(parts, clusters) + 256, clusters)
 }

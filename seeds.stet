@@ -1,4 +1,4 @@
-// Cuts the clusters into pieces, by choosing some as seeds and giving each its nearest seed.
+// Cuts the clusters into parts, by choosing some as seeds and giving each its nearest seed.
 import random { Rng }
 import ./partition { Partition, can_pool }
 import ./summary { Summary }
@@ -45,7 +45,7 @@ pub fn Seeds.farthest_beyond(self, limit: F64) -> Size? {
   if @gaps[at].0 > limit { at } else { none }
 }
 
-// Finds the cluster that's farthest from its seed, among the pieces that aren't within the reach.
+// Finds the cluster that's farthest from its seed, among the parts that aren't within the reach.
 pub fn Seeds.farthest_unreached(self, reach: F64) -> Size? {
   claim if result is some(found) { found < @clusters.size }
 

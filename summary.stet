@@ -1,4 +1,4 @@
-// What is remembered of a group of vectors: how many there are, their mean and their spread.
+// What is remembered of some vectors: how many there are, their mean and their spread.
 //
 // The BIRCH paper keeps a sum and a sum of squares, and subtracts them to get the radius. That
 // loses every digit on data that's far from the origin, such as timestamps. This keeps the mean and
@@ -77,7 +77,8 @@ pub fn Summary.distance(self, other: Summary) -> F64 {
   if is_accurate(squared) { squared.sqrt() } else { @scaled_distance(other, 1.0) }
 }
 
-// Returns a key that orders groups by their distance from another, even if the distances overflow.
+// Returns a key that orders summaries by their distance from another, even if the distances
+// overflow.
 pub fn Summary.remoteness(self, other: Summary) -> (F64, F64) {
   proved require @dimensions() == other.dimensions()
 
@@ -88,7 +89,7 @@ pub fn Summary.remoteness(self, other: Summary) -> (F64, F64) {
   (distance, if distance.is_finite() { 0.0 } else { @scaled_distance(other, overflow_scale) })
 }
 
-// Returns a key that orders pairs of groups by how much merging them would add to the items'
+// Returns a key that orders pairs of summaries by how much merging them would add to the items'
 // squared distances from their centres. It's the root of twice that, so that it can't underflow.
 pub fn Summary.merging_loss(self, other: Summary) -> (F64, F64) {
   proved require @dimensions() == other.dimensions()
@@ -110,7 +111,7 @@ pub fn Summary.position_along(self, direction: [F64], origin: [F64]) -> F64 {
   position
 }
 
-// Returns the radius that the two groups would have together.
+// Returns the radius that the two summaries would have together.
 pub fn Summary.merged_radius(self, other: Summary) -> F64 {
   proved require @dimensions() == other.dimensions()
 
@@ -127,7 +128,7 @@ pub fn Summary.merged_radius(self, other: Summary) -> F64 {
   hypot(within, @scaled_distance(other, (ours * theirs).sqrt()))
 }
 
-// Returns the lowest threshold at which two groups may merge.
+// Returns the lowest threshold at which two summaries may merge.
 //
 // BIRCH's own test is the merged radius. But one item hardly changes the radius of a million, so
 // by that test alone a large cluster swallows the first items of a new one, however far they are.
@@ -138,7 +139,7 @@ pub fn merge_cost(a: Summary, b: Summary) -> F64 {
   max(a.merged_radius(b), a.distance(b) / 2.0)
 }
 
-// Adds the other group's vectors to this one.
+// Adds the other summary's vectors to this one.
 pub fn Summary.absorb(edit self, other: Summary) {
   require @mean.size == other.mean.size
   proved require @count + other.count <= Int.max_value()
@@ -159,7 +160,7 @@ pub fn Summary.absorb(edit self, other: Summary) {
 
   @radius = @merged_radius(other)
 
-  // The step starts from the larger group, since its rounding error grows with its length.
+  // The step starts from the larger summary, since its rounding error grows with its length.
   (ours, theirs) = shares(@count, other.count)
   for i in 0..@mean.size {
     invariant every j in 0..i {
@@ -180,19 +181,19 @@ pub fn Summary.absorb(edit self, other: Summary) {
   @count += other.count
 }
 
-// Works out the radius afresh from all the groups that were absorbed. A radius that has overflowed
-// stays infinite in `absorb`, even if later groups would bring it back in range.
+// Works out the radius afresh from all the summaries that were absorbed. A radius that has
+// overflowed stays infinite in `absorb`, even if later summaries would bring it back in range.
 pub fn Summary.remeasure(edit self, absorbed: [Summary]) {
-  proved require every group in absorbed {
-    group.dimensions() == @dimensions() and group.count <= @count
+  proved require every each in absorbed {
+    each.dimensions() == @dimensions() and each.count <= @count
   }
 
   claim @count == old @count and identical(@mean, old @mean)
 
   var radius = 0.0
-  for group in absorbed {
-    scale = root_share(group.count, @count)
-    radius = hypot(radius, hypot(scale * group.radius, @scaled_distance(group, scale)))
+  for each in absorbed {
+    scale = root_share(each.count, @count)
+    radius = hypot(radius, hypot(scale * each.radius, @scaled_distance(each, scale)))
   }
 
   @radius = radius

@@ -16,7 +16,7 @@ test "the corners of a rectangle have its middle as their centre" {
   expect summary.distance(Summary.of([0.0, 0.0])) == 5.0
 }
 
-test "two groups merge into the summary of all their vectors" (
+test "two summaries merge into that of all their vectors" (
   left: List<(i16, i16)>,
   right: List<(i16, i16)>,
 ) {
@@ -48,7 +48,7 @@ test "pulls that are too small to move the centre still add up" {
   expect summary.centre() == [1e15 + 0.5]
 }
 
-test "one far item doesn't blur the mean of a large group that it absorbs" {
+test "one far item doesn't blur the mean of a large cluster that it absorbs" {
   var summary = Summary.of([1e15])
   summary.absorb(copies([1.0], 1 << 40))
   expect summary.centre()[0].is_near((1e15 + F64(1 << 40)) / F64((1 << 40) + 1), 1e-12)
@@ -68,11 +68,11 @@ test "the largest floats merge without overflow" {
   expect summary.centre() == [0.0] and summary.radius == largest
 }
 
-// Each group is some steps in from the largest float or its negative, and has 2^doublings items.
-test "a mean at the end of the floats stays between its values" (groups: List<(Bool, u8, u8)>) {
+// Each cluster is some steps in from the largest float or its negative, and has 2^doublings items.
+test "a mean at the end of the floats stays between its values" (clusters: List<(Bool, u8, u8)>) {
   largest = F64.max_value()
   var summary = Summary.of([largest]), least = largest
-  for (is_negative, steps, doublings) in groups.first_items(100) {
+  for (is_negative, steps, doublings) in clusters.first_items(100) {
     size = F64.from_bits(largest.bits() - steps % 4)
     value = if is_negative { -size } else { size }
     summary.absorb(copies([value], 1 << (doublings % 56)))

@@ -1,14 +1,14 @@
 // Finds and merges the close pairs that an arrangement's windows overlook.
 //
-// In many dimensions, every cut in `arrange` parts some pieces of one group. With thousands of
-// groups, too few pieces are left together, and the estimated threshold reaches across groups.
+// In many dimensions, every cut in `arrange` separates some clusters of one site. With thousands of
+// sites, too few of those are left together, and the estimated threshold reaches across sites.
 import ./neighbours { window }
 import ./summary { Count, Summary, merge_cost, radii_within, summaries_sized }
 
 // The threshold may rise by this factor unchecked, so a steady stream doesn't pay for a sample.
 const modest_rise = 1.25
 
-// How many clusters are compared with all those before them. If groups take two thirds of the
+// How many clusters are compared with all those before them. If sites take two thirds of the
 // budget, a twelfth of the clusters can merge beyond those that must, and this many will show it.
 const sample_size = 128
 

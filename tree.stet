@@ -1,5 +1,6 @@
 // A BIRCH tree. Its leaves are the clusters, and each branch summarises all that's below it, so a
-// new group finds a nearby cluster by following the nearest child at each level.
+// newcomer finds a nearby cluster by following the nearest child at each level. A newcomer is the
+// summary of one item, or of a cluster that a rebuild puts back.
 part proofs/tree
 
 import ./summary { Count, Summary, merge_cost, plain_distance, radii_within, summaries_sized }
@@ -41,9 +42,9 @@ pub spec fn Tree.nodes(self) -> Int {
 // Says whether every cluster's radius is at most the limit.
 pub spec fn Tree.is_within(self, limit: F64) -> Bool { all_within(@top, limit) }
 
-// Says whether the group has the tree's dimensions, and adding it would overflow no count.
-pub spec fn Tree.can_take(self, group: Summary) -> Bool {
-  group.dimensions() == @dimensions and @items() + group.count <= Int.max_value()
+// Says whether the newcomer has the tree's dimensions, and adding it would overflow no count.
+pub spec fn Tree.can_take(self, newcomer: Summary) -> Bool {
+  newcomer.dimensions() == @dimensions and @items() + newcomer.count <= Int.max_value()
 }
 
 pub fn Tree.new(dimensions: Int) -> Tree {
@@ -52,13 +53,13 @@ pub fn Tree.new(dimensions: Int) -> Tree {
   Tree { top: [], size: 0, dimensions }
 }
 
-// Merges the group into a nearby cluster, and returns false if it finds none that the threshold
+// Merges the newcomer into a nearby cluster, and returns false if it finds none that the threshold
 // allows.
-pub fn Tree.try_merge(edit self, group: Summary, threshold: F64) -> Bool {
-  proved require @can_take(group)
+pub fn Tree.try_merge(edit self, newcomer: Summary, threshold: F64) -> Bool {
+  proved require @can_take(newcomer)
 
   claim if result {
-    @items() == (old self).items() + group.count
+    @items() == (old self).items() + newcomer.count
   } else {
     identical(self, old self)
   }
@@ -67,19 +68,19 @@ pub fn Tree.try_merge(edit self, group: Summary, threshold: F64) -> Bool {
   claim if threshold == F64.infinity() and @size > 0 { result }
   claim if (old self).is_within(threshold) { @is_within(threshold) }
 
-  merge_among(edit @top, group, threshold, max_detours)
+  merge_among(edit @top, newcomer, threshold, max_detours)
 }
 
-// Adds the group as a new cluster.
-pub fn Tree.push(edit self, take group: Summary) {
-  proved require @can_take(group)
+// Adds the newcomer as a new cluster.
+pub fn Tree.push(edit self, take newcomer: Summary) {
+  proved require @can_take(newcomer)
 
-  claim @items() == (old self).items() + (old group).count and @size == old @size + 1
+  claim @items() == (old self).items() + (old newcomer).count and @size == old @size + 1
   claim every limit: F64 {
-    if (old self).is_within(limit) and (old group).radius <= limit { @is_within(limit) }
+    if (old self).is_within(limit) and (old newcomer).radius <= limit { @is_within(limit) }
   }
 
-  push_among(edit @top, group)
+  push_among(edit @top, newcomer)
   @size += 1
   if @top.size > max_children {
     (first, second) = split(replace(edit @top, []))
@@ -104,16 +105,16 @@ pub fn Tree.clusters(self) -> List<read Summary> {
   clusters
 }
 
-// Returns each cluster's distance from the group, from left to right.
-pub fn Tree.distances(self, group: Summary) -> List<F64> {
-  proved require group.dimensions() == @dimensions
+// Returns each cluster's distance from the point, from left to right.
+pub fn Tree.distances(self, point: Summary) -> List<F64> {
+  proved require point.dimensions() == @dimensions
 
-  claim result.size == @size and are_distances(result, @leaves(), group)
+  claim result.size == @size and are_distances(result, @leaves(), point)
 
   var distances = List<F64>()
   distances.reserve(@size)
-  prove are_distances(distances, Leaves { clusters: [] }.clusters, group)
-  list_distances(@top, group, edit distances)
+  prove are_distances(distances, Leaves { clusters: [] }.clusters, point)
+  list_distances(@top, point, edit distances)
   distances
 }
 
@@ -165,27 +166,27 @@ fn list_clusters(nodes: [Node], edit clusters: List<read Summary>) {
   }
 }
 
-fn list_distances(nodes: [Node], group: Summary, edit distances: List<F64>) {
-  proved require all_sized(nodes, group.dimensions())
+fn list_distances(nodes: [Node], point: Summary, edit distances: List<F64>) {
+  proved require all_sized(nodes, point.dimensions())
 
   claim distances.size == old distances.size + clusters_in(nodes)
   claim every earlier: Leaves {
-    if are_distances(old distances, earlier.clusters, group) {
-      are_distances(distances, earlier.clusters + leaves_in(nodes), group)
+    if are_distances(old distances, earlier.clusters, point) {
+      are_distances(distances, earlier.clusters + leaves_in(nodes), point)
     }
   }
 
   for at, node in nodes {
     invariant every earlier: Leaves {
-      if are_distances(old distances, earlier.clusters, group) {
-        are_distances(distances, earlier.clusters + leaves_in(nodes[..at]), group)
+      if are_distances(old distances, earlier.clusters, point) {
+        are_distances(distances, earlier.clusters + leaves_in(nodes[..at]), point)
       }
     }
 
     if node.is_cluster() {
-      distances.push(node.summary.distance(group))
+      distances.push(node.summary.distance(point))
     } else {
-      list_distances(node.children, group, edit distances)
+      list_distances(node.children, point, edit distances)
     }
   }
 }
@@ -220,80 +221,80 @@ fn move_clusters(take nodes: List<Node>, edit clusters: List<Summary>) {
   }
 }
 
-fn nearest_node(nodes: [Node], group: Summary) -> Size? {
-  proved require all_sized(nodes, group.dimensions())
+fn nearest_node(nodes: [Node], newcomer: Summary) -> Size? {
+  proved require all_sized(nodes, newcomer.dimensions())
 
   claim if result is some(at) { at < nodes.size } else { nodes.size == 0 }
 
-  nodes.find_min_by(node => node.summary.remoteness(group))
+  nodes.find_min_by(node => node.summary.remoteness(newcomer))
 }
 
 fn Node.is_cluster(self) -> Bool { @children.is_empty() }
 
 // Follows the nearest node. If that leads to no merge, it tries the next nearest, `detours` times.
-fn merge_among(edit nodes: [Node], group: Summary, threshold: F64, detours: Size) -> Bool {
-  proved require can_join(nodes, group)
+fn merge_among(edit nodes: [Node], newcomer: Summary, threshold: F64, detours: Size) -> Bool {
+  proved require can_join(nodes, newcomer)
 
   claim if result {
-    items_in(nodes) == items_in(old nodes) + group.count
+    items_in(nodes) == items_in(old nodes) + newcomer.count
   } else {
     identical(nodes, old nodes)
   }
 
   claim clusters_in(nodes) == clusters_in(old nodes)
-  claim all_sized(nodes, group.dimensions())
+  claim all_sized(nodes, newcomer.dimensions())
   claim if all_filled(old nodes) { all_filled(nodes) }
   claim if all_within(old nodes, threshold) { all_within(nodes, threshold) }
   claim if threshold == F64.infinity() and nodes.size > 0 { result }
   claim terminates
 
-  nearest = nearest_node(nodes, group) else return false
+  nearest = nearest_node(nodes, newcomer) else return false
 
   // allow(deep-input): the tree is balanced, so its depth is the logarithm of its size.
-  if nodes[nearest].merge(group, threshold, detours) { return true }
+  if nodes[nearest].merge(newcomer, threshold, detours) { return true }
   if detours == 0 or nodes[nearest].is_cluster() { return false }
 
   // A detour takes no further ones, or the search would grow exponentially with the depth.
-  for at in by_distance(nodes, group).first_items(detours + 1) {
-    if at != nearest and nodes[at].merge(group, threshold, 0) { return true }
+  for at in by_distance(nodes, newcomer).first_items(detours + 1) {
+    if at != nearest and nodes[at].merge(newcomer, threshold, 0) { return true }
   }
 
   false
 }
 
-// Merges the group into this cluster, or into one below this branch, if the threshold allows.
-fn Node.merge(edit self, group: Summary, threshold: F64, detours: Size) -> Bool {
-  proved require @summary.dimensions() == group.dimensions()
-    and @items() + group.count <= Int.max_value()
+// Merges the newcomer into this cluster, or into one below this branch, if the threshold allows.
+fn Node.merge(edit self, newcomer: Summary, threshold: F64, detours: Size) -> Bool {
+  proved require @summary.dimensions() == newcomer.dimensions()
+    and @items() + newcomer.count <= Int.max_value()
 
   claim if result {
-    @items() == (old self).items() + group.count
+    @items() == (old self).items() + newcomer.count
   } else {
     identical(self, old self)
   }
 
-  claim @clusters() == (old self).clusters() and @summary.dimensions() == group.dimensions()
+  claim @clusters() == (old self).clusters() and @summary.dimensions() == newcomer.dimensions()
   claim if (old self).is_filled() { @is_filled() }
   claim if threshold == F64.infinity() { result }
   claim if (old self).is_within(threshold) { @is_within(threshold) }
 
   is_merged = if @is_cluster() {
-    merge_cost(@summary, group) <= threshold
+    merge_cost(@summary, newcomer) <= threshold
   } else {
-    merge_among(edit @children, group, threshold, detours)
+    merge_among(edit @children, newcomer, threshold, detours)
   }
 
-  if is_merged { @summary.absorb(group) }
+  if is_merged { @summary.absorb(newcomer) }
   is_merged
 }
 
 // Returns the nodes' positions, from the nearest to the farthest.
-fn by_distance(nodes: [Node], group: Summary) -> List<Size> {
-  proved require all_sized(nodes, group.dimensions())
+fn by_distance(nodes: [Node], newcomer: Summary) -> List<Size> {
+  proved require all_sized(nodes, newcomer.dimensions())
 
   claim every at in result { at < nodes.size }
 
-  distances = nodes.map(node => node.summary.remoteness(group))
+  distances = nodes.map(node => node.summary.remoteness(newcomer))
   var positions: List<Size> = List.filled_by(nodes.size, at => at)
   positions.sort_by(at => distances[at])
   positions
@@ -301,29 +302,29 @@ fn by_distance(nodes: [Node], group: Summary) -> List<Size> {
 
 // Adds a cluster below the nearest branch, and splits that branch if it overflows. So `nodes` may
 // be left with one too many, which the caller has to split in turn.
-fn push_among(edit nodes: List<Node>, take group: Summary) {
-  proved require can_join(nodes, group)
+fn push_among(edit nodes: List<Node>, take newcomer: Summary) {
+  proved require can_join(nodes, newcomer)
 
-  claim items_in(nodes) == items_in(old nodes) + (old group).count
+  claim items_in(nodes) == items_in(old nodes) + (old newcomer).count
   claim clusters_in(nodes) == clusters_in(old nodes) + 1
   claim nodes.size >= max(old nodes.size, 1)
-  claim all_sized(nodes, group.dimensions())
+  claim all_sized(nodes, newcomer.dimensions())
   claim if all_filled(old nodes) { all_filled(nodes) }
   claim every limit: F64 {
-    if all_within(old nodes, limit) and (old group).radius <= limit { all_within(nodes, limit) }
+    if all_within(old nodes, limit) and (old newcomer).radius <= limit { all_within(nodes, limit) }
   }
 
-  if nearest_node(nodes, group) is some(at) and not nodes[at].is_cluster() {
+  if nearest_node(nodes, newcomer) is some(at) and not nodes[at].is_cluster() {
     edit branch = nodes[at]
-    branch.summary.absorb(group)
-    push_among(edit branch.children, group)
+    branch.summary.absorb(newcomer)
+    push_among(edit branch.children, newcomer)
     if branch.children.size > max_children {
       (first, second) = split(replace(edit branch.children, []))
       nodes[at] = first
       nodes.push(second)
     }
   } else {
-    nodes.push(Node { summary: group })
+    nodes.push(Node { summary: newcomer })
   }
 }
 
@@ -349,11 +350,11 @@ fn split(take nodes: List<Node>) -> (Node, Node) {
   (branch_of(nodes), branch_of(rest))
 }
 
-// This is negative if the group is nearer to `left`, and positive if it's nearer to `right`.
-fn lean(group: Summary, left: Summary, right: Summary) -> F64 {
-  proved require group.dimensions() == left.dimensions() == right.dimensions()
+// This is negative if the summary is nearer to `left`, and positive if it's nearer to `right`.
+fn lean(summary: Summary, left: Summary, right: Summary) -> F64 {
+  proved require summary.dimensions() == left.dimensions() == right.dimensions()
 
-  (to_left, to_right) = (group.distance(left), group.distance(right))
+  (to_left, to_right) = (summary.distance(left), summary.distance(right))
 
   // Both may have overflowed, and subtracting those would give NaN.
   if to_left == to_right { 0.0 } else { to_left - to_right }

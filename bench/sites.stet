@@ -1,4 +1,4 @@
-// Times streams of many groups in many dimensions, and checks that they stay apart within the
+// Times streams of many sites in many dimensions, and checks that they stay apart within the
 // memory that README.md gives. With the argument "large", it runs those that the gate doesn't.
 import birch { Clusterer }
 import random
@@ -41,7 +41,7 @@ fn run(workload: Workload) {
   microseconds = (Clock.monotonic() - start).float_seconds() * 1e6 / F64(items)
   Console.print("{items} items, {sites.size} sites, {dimensions} dimensions, a budget of {budget}:")
   Console.print("  {microseconds.round()} µs an item, and a threshold of {threshold.to_fixed(3)}")
-  if threshold >= workload.limit { panic("far-apart groups stay apart") }
+  if threshold >= workload.limit { panic("far-apart sites stay apart") }
 }
 
 fn main() {

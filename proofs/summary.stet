@@ -1,4 +1,4 @@
-// Why a step toward another group gives the weighted mean of the two.
+// Why a step toward another summary gives the weighted mean of the two.
 part of summary
 
 // Says whether this is `share` of the way from `a` to `b`, up to rounding.

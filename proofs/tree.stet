@@ -9,10 +9,10 @@ spec fn Node.leaves(self) -> [Summary] {
   if @children.size == 0 { [@summary] } else { @children.flat_map(child => child.leaves()) }
 }
 
-spec fn are_distances(distances: [F64], clusters: [Summary], group: Summary) -> Bool {
+spec fn are_distances(distances: [F64], clusters: [Summary], point: Summary) -> Bool {
   distances.size == clusters.size and every i, cluster in clusters {
     distances[i] >= 0.0
-      and if plain_distance(cluster.values(), group.values()) is some(plain) {
+      and if plain_distance(cluster.values(), point.values()) is some(plain) {
         distances[i] == plain
       }
   }
@@ -42,8 +42,8 @@ spec fn can_be_siblings(nodes: [Node]) -> Bool {
     or (all_sized(nodes, nodes[0].summary.dimensions()) and items_in(nodes) <= Int.max_value())
 }
 
-spec fn can_join(nodes: [Node], group: Summary) -> Bool {
-  all_sized(nodes, group.dimensions()) and items_in(nodes) + group.count <= Int.max_value()
+spec fn can_join(nodes: [Node], newcomer: Summary) -> Bool {
+  all_sized(nodes, newcomer.dimensions()) and items_in(nodes) + newcomer.count <= Int.max_value()
 }
 
 spec fn all_within(nodes: [Node], limit: F64) -> Bool {

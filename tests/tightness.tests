@@ -101,7 +101,7 @@ test "after many rebuilds, a square's clusters are nearly as tight as a grid's c
   expect thresholds / F64(seeds) <= 1.5 * cell_radius
 }
 
-test "well separated groups aren't mixed if the budget is twice their number" {
+test "well separated sites aren't mixed if the budget is twice their number" {
   dimensions = each(1, 2, 8)
   are_shuffled = each(false, true)
   var rng = random.new(4)
@@ -112,6 +112,6 @@ test "well separated groups aren't mixed if the budget is twice their number" {
   var clusterer = new_clusterer(dimensions, 2 * sites.size)
   for site in visits { clusterer.add(sites[site].map(value => value + rng.float())) }
 
-  // That's half the diagonal of the cube that each group lies in.
+  // That's half the diagonal of the cube that each site lies in.
   expect clusterer.clusters().all(cluster => cluster.radius <= F64(dimensions).sqrt() / 2.0)
 }

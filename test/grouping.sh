@@ -1,5 +1,5 @@
 #!/bin/sh
 # The summaries are too large for a build that isn't optimised.
 set -e
-stet build bench/groups.stet -o tmp/groups
-tmp/groups
+stet build bench/grouping.stet -o tmp/grouping
+tmp/grouping
