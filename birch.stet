@@ -17,7 +17,7 @@ part proofs/birch
 
 import ./coarsening { coarsen, coarsen_in_stages }
 import ./grouping { group_clusters, items_below, items_in_group }
-import ./strays { Strays, descending_counts }
+import ./strays { Goal, Strays, descending_counts }
 import ./summary { Summary, plain_distance }
 import ./tree { Tree }
 
@@ -198,9 +198,9 @@ pub fn Clusterer.add(edit self, item: Item) fails BadVector {
   size = Size.of(@tree.size + @strays.places()) else panic("the clusters fit in memory")
   if size <= @max_clusters { return }
 
-  target = size_after_coarsening(@max_clusters)
-  if not @strays.try_pool(edit @tree, kept: target - 1, limit: @stray_share * F64(@count)) {
-    @threshold = coarsen(edit @tree, @threshold, @strays.places_left(target))
+  goal = Goal.new(@max_clusters, @stray_share, @count)
+  if not @strays.pool(edit @tree, goal, :all_or_nothing) {
+    @threshold = coarsen(edit @tree, @threshold, @strays.places_left(goal))
   }
 }
 
@@ -248,12 +248,10 @@ pub fn Clusterer.set_max_clusters(edit self, max_clusters: Int) fails BadBudget 
   @max_clusters = max_clusters
   if not is_overfull { return }
 
-  target = size_after_coarsening(@max_clusters)
-  if target > 1 {
-    @strays.pool_toward(edit @tree, target - 1, limit: @stray_share * F64(@count))
+  goal = Goal.new(@max_clusters, @stray_share, @count)
+  if not @strays.pool(edit @tree, goal, :up_to_limit) {
+    @threshold = coarsen_in_stages(edit @tree, @threshold, @strays.places_left(goal))
   }
-
-  @threshold = coarsen_in_stages(edit @tree, @threshold, @strays.places_left(target))
 }
 
 // Returns how many clusters there are, counting any strays as one, without copying them.
@@ -447,11 +445,11 @@ fn Clusterer.could_pool(self, item: Item) -> Bool fails BadVector {
   if @cluster_count() < @max_clusters or @count == Int.max_value() { return false }
   var tree = copy @tree, strays = copy @strays
   tree.push(@summary_of(item))
-  kept = size_after_coarsening(@max_clusters) - 1
-  strays.try_pool(edit tree, kept, limit: @stray_share * F64(@count + 1))
+
+  // This is written out, so that a slip in `Goal.new` is caught.
+  goal = Goal { places: @max_clusters - @max_clusters / 4, limit: @stray_share * F64(@count + 1) }
+  proof limit_grows(@stray_share, @count)
+  strays.pool(edit tree, goal, :all_or_nothing)
 }
 
 fn too_many_items() -> never { panic("the count of items has to fit in an Int") }
-
-// Freeing a fixed share of the budget spreads a rebuild's cost over the items that fill it again.
-fn size_after_coarsening(max_clusters: Budget) -> Budget { max_clusters - max_clusters / 4 }

@@ -6,6 +6,19 @@ part proofs/strays
 import ./summary { Count, Summary, radii_within, summaries_sized }
 import ./tree { Tree }
 
+// What making room aims for: how many `places` in the budget stay in use, counting any strays as
+// one, and the `limit` on the strays' items.
+pub data Goal { places: Count, limit: F64 }
+
+// Freeing a quarter of the budget spreads a rebuild's cost over the items that fill it again.
+pub fn Goal.new(budget: Count, stray_share: F64, items: Int) -> Goal {
+  Goal { places: budget - budget / 4, limit: stray_share * F64(items) }
+}
+
+// What to pool if the limit can't take all that the goal needs. An item pools nothing then, and
+// a cut pools as much as it can.
+pub type Extent = all_or_nothing | up_to_limit
+
 // `cluster` is none until something has been pooled.
 pub type Strays { pub readonly cluster: Summary? }
 
@@ -17,17 +30,20 @@ pub fn Strays.places(self) -> Size {
 }
 
 // Returns how many places the strays and the tree's clusters take together.
+//
+// This sum and the difference in `places_left` belong to `Clusterer`, but their guards need its
+// claims. An importer's release can't use those in a generic method, as test/guards.sh explains.
 pub fn Strays.places_with(self, tree: Tree) -> Size {
   proved require tree.size + @places() <= Size.largest()
 
   tree.size + @places()
 }
 
-// Returns how many of the places are left for the tree's clusters.
-pub fn Strays.places_left(self, places: Count) -> Count {
-  proved require @places() < places
+// Returns how many of the goal's places are left for the tree's clusters.
+pub fn Strays.places_left(self, goal: Goal) -> Count {
+  proved require @places() < goal.places
 
-  places - @places()
+  goal.places - @places()
 }
 
 pub fn Strays.items(self) -> Int { @cluster?.count else 0 }
@@ -36,68 +52,54 @@ pub spec fn Strays.is_sized(self, dimensions: Int) -> Bool {
   if @cluster is some(pool) { pool.dimensions() == dimensions }
 }
 
-// Pools the tree's smallest clusters until only `kept` are left in it. If the strays would then
-// hold more than `limit` items, it returns false and changes nothing.
-pub fn Strays.try_pool(edit self, edit tree: Tree, kept: Size, limit: F64) -> Bool {
-  proved require kept < tree.size and limit >= 0.0
+// Pools the tree's smallest clusters, and returns whether that met the goal. A goal of one place
+// has none to spare for strays.
+pub fn Strays.pool(edit self, edit tree: Tree, goal: Goal, extent: Extent) -> Bool {
+  proved require goal.places <= tree.size and F64(@items()) <= goal.limit
   proved require @is_sized(tree.dimensions) and @items() + tree.items() <= Int.max_value()
 
   claim if descending_counts(old tree) returns sizes {
-    needed = (old self).items() + sizes[kept..].sum()
-    result == (F64(needed) <= limit) and if result { @items() == needed }
+    needed = (old self).items() + sizes[goal.places - 1..].sum()
+    result == (goal.places > 1 and F64(needed) <= goal.limit)
+      and @items() == (old self).items() + sizes[tree.size..].sum()
   }
 
   claim if result {
-    F64(@items()) <= limit and @places() == 1 and tree.size == kept
-  } else {
+    tree.size == goal.places - 1 and @places() == 1
+  } else if extent == :all_or_nothing or goal.places == 1 {
     identical(self, old self) and identical(tree, old tree)
+  } else {
+    goal.places <= tree.size <= old tree.size
+      and if descending_counts(old tree) returns sizes {
+        F64(@items() + sizes[tree.size - 1]) > goal.limit
+      }
   }
 
+  claim F64(@items()) <= goal.limit
+  claim if @items() == (old self).items() { identical(self, old self) }
   claim @items() + tree.items() == (old self).items() + (old tree).items()
   claim @is_sized(tree.dimensions)
   claim every threshold: F64 {
     if (old tree).is_within(threshold) { tree.is_within(threshold) }
   }
 
+  if goal.places == 1 { return false }
+
   // This saves a sort for those who allow no strays.
-  if limit == 0.0 { return false }
+  if goal.limit == 0.0 { return false }
 
   // Ties don't affect how many items would be pooled, so the counts alone decide.
   counts = descending_counts(tree)
-  if F64(@items_with(counts[kept..])) > limit { return false }
+  kept = @fewest_kept(counts, goal.places - 1, goal.limit)
+  is_met = kept < goal.places
+  if kept == tree.size or (extent == :all_or_nothing and not is_met) { return false }
 
   var clusters = tree.remove_all()
   rank(edit clusters)
   proof same_counts(counts, clusters, (old tree).leaves(), kept)
   @absorb_all(clusters.split_off(kept))
   refill(edit tree, clusters)
-  true
-}
-
-// Pools as many of the tree's smallest clusters as `limit` allows, but leaves at least `fewest`.
-pub fn Strays.pool_toward(edit self, edit tree: Tree, fewest: Size, limit: F64) {
-  proved require fewest < tree.size and F64(@items()) <= limit
-  proved require @is_sized(tree.dimensions) and @items() + tree.items() <= Int.max_value()
-
-  claim fewest <= tree.size <= old tree.size and F64(@items()) <= limit
-  claim if @items() == (old self).items() { identical(self, old self) }
-  claim if descending_counts(old tree) returns sizes {
-    @items() == (old self).items() + sizes[tree.size..].sum()
-      and if F64((old self).items() + sizes[fewest..].sum()) <= limit {
-        tree.size == fewest and @places() == 1
-      } else {
-        tree.size > fewest and F64(@items() + sizes[tree.size - 1]) > limit
-      }
-  }
-
-  claim @items() + tree.items() == (old self).items() + (old tree).items()
-  claim @is_sized(tree.dimensions)
-  claim every threshold: F64 {
-    if (old tree).is_within(threshold) { tree.is_within(threshold) }
-  }
-
-  kept = @fewest_kept(descending_counts(tree), fewest, limit)
-  if kept < tree.size { _ = @try_pool(edit tree, kept, limit) }
+  is_met
 }
 
 // Takes counts from the end, down to `fewest`, until `limit` can't take the next. Returns how many
@@ -127,17 +129,6 @@ fn Strays.fewest_kept(self, counts: [Int], fewest: Size, limit: F64) -> Size {
   }
 
   fewest
-}
-
-fn Strays.items_with(self, counts: [Int]) -> Int {
-  proved require every count in counts { count >= 1 }
-  proved require @items() + counts.sum() <= Int.max_value()
-
-  claim result == @items() + counts.sum()
-
-  var items = @items()
-  for count in counts { items += count }
-  items
 }
 
 fn Strays.absorb_all(edit self, take clusters: List<Summary>) {
