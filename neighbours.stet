@@ -119,34 +119,46 @@ fn costs_to_join(clusters: [Summary]) -> List<F64> {
   claim result.size == clusters.size - 1
   claim every cost in result { has_neighbours_costing(clusters, cost) }
 
-  List.filled_by(clusters.size - 1, at => cost_to_join(clusters, at + 1))
+  List.filled_by(clusters.size - 1, at => cost_to_join(clusters, at + 1, window))
 }
 
-// Returns what it would cost this cluster to join the nearest one in the window before it.
-fn cost_to_join(clusters: [Summary], at: Size) -> F64 {
+// Returns what it would cost this cluster to join the nearest of the `span` clusters before it.
+pub fn cost_to_join(clusters: [Summary], at: Size, span: Count) -> F64 {
   proved require 0 < at < clusters.size and summaries_sized(clusters, clusters[0].dimensions())
 
-  claim has_neighbours_costing(clusters, result)
+  claim if span == 16 { has_neighbours_costing(clusters, result) }
 
-  first = max(at - window, 0)
-  var nearest = first, least = clusters[first].remoteness(clusters[at])
-  for earlier in first + 1..at {
-    invariant first <= nearest < earlier and least.0 >= 0.0
-    invariant if plain_distance(clusters[nearest].values(), clusters[at].values())
-        is some(distance) {
+  nearest = nearest_of_last(clusters[..at], clusters[at], span)
+  prove if span == 16 { is_neighbour(clusters, nearest, at) }
+  merge_cost(clusters[nearest], clusters[at])
+}
+
+// Returns the position in `earlier` of the nearest to the cluster, among the last `span` of them.
+pub fn nearest_of_last(earlier: [Summary], cluster: Summary, span: Count) -> Size {
+  proved require earlier.size > 0 and summaries_sized(earlier, cluster.dimensions())
+
+  claim max(earlier.size - span, 0) <= result < earlier.size
+  claim every other in max(earlier.size - span, 0)..earlier.size {
+    not is_nearer(earlier[other], earlier[result], to: cluster)
+  }
+
+  first = max(earlier.size - span, 0)
+  var nearest = first, least = earlier[first].remoteness(cluster)
+  for at in first + 1..earlier.size {
+    invariant first <= nearest < at and least.0 >= 0.0
+    invariant if plain_distance(earlier[nearest].values(), cluster.values()) is some(distance) {
       distance == least.0
     }
 
-    invariant every other in first..earlier {
-      if plain_distance(clusters[other].values(), clusters[at].values()) is some(distance) {
+    invariant every other in first..at {
+      if plain_distance(earlier[other].values(), cluster.values()) is some(distance) {
         distance >= least.0
       }
     }
 
-    remoteness = clusters[earlier].remoteness(clusters[at])
-    if remoteness < least { (nearest, least) = (earlier, remoteness) }
+    remoteness = earlier[at].remoteness(cluster)
+    if remoteness < least { (nearest, least) = (at, remoteness) }
   }
 
-  prove is_neighbour(clusters, nearest, at)
-  merge_cost(clusters[nearest], clusters[at])
+  nearest
 }

@@ -2,7 +2,7 @@
 //
 // In many dimensions, every cut in `arrange` separates some clusters of one site. With thousands of
 // sites, too few of those are left together, and the estimated threshold reaches across sites.
-import ./neighbours { window }
+import ./neighbours { cost_to_join, nearest_of_last, window }
 import ./summary { Count, Summary, merge_cost, radii_within, summaries_sized }
 
 // The threshold may rise by this factor unchecked, so a steady stream doesn't pay for a sample.
@@ -38,8 +38,8 @@ pub fn threshold_to_sweep(
   size = min(sample_size, last)
   var costs = List<F64>(), is_any_overlooked = false
   for at in List.filled_by(size, index => (index + 1) * last / size) {
-    cost = cost_among(clusters[..at], clusters[at])
-    seen = cost_among(clusters[max(at - window, 0)..at], clusters[at])
+    cost = cost_to_join(clusters, at, span: clusters.size)
+    seen = cost_to_join(clusters, at, span: window)
     if overshoot * cost < min(seen, proposed) { is_any_overlooked = true }
     costs.push(cost)
   }
@@ -93,23 +93,7 @@ fn partner_in(kept: [Summary], cluster: Summary, threshold: F64) -> Size? {
     at < kept.size and kept[at].merged_radius(cluster) <= threshold
   }
 
-  first = max(kept.size - sweep_window, 0)
-  nearest = first + try nearest_among(kept[first..], cluster)
+  if kept.is_empty() { return none }
+  nearest = nearest_of_last(kept, cluster, span: sweep_window)
   if merge_cost(kept[nearest], cluster) <= threshold { nearest } else { none }
-}
-
-// Returns what it would cost the cluster to join the nearest of the others.
-fn cost_among(others: [Summary], cluster: Summary) -> F64 {
-  proved require summaries_sized(others, cluster.dimensions())
-
-  nearest = nearest_among(others, cluster) else return F64.infinity()
-  merge_cost(others[nearest], cluster)
-}
-
-fn nearest_among(others: [Summary], cluster: Summary) -> Size? {
-  proved require summaries_sized(others, cluster.dimensions())
-
-  claim if result is some(at) { at < others.size }
-
-  others.find_min_by(other => other.remoteness(cluster))
 }
