@@ -1,8 +1,9 @@
 // Makes room in a full tree, by raising the threshold and rebuilding it from its own clusters.
-import random { Rng }
-import ./neighbours { arrange, has_neighbours_costing, threshold_for }
+import random
+import ./neighbours { arrange }
+import ./rise { may_follow, propose_rise }
 import ./summary { Count, Summary, radii_within, summaries_sized }
-import ./sweeping { swept, threshold_to_sweep }
+import ./sweeping { temper }
 import ./tree { Tree }
 
 // The least that the first rebuild multiplies the threshold by, unless that's ample already. Each
@@ -10,18 +11,8 @@ import ./tree { Tree }
 // poor.
 const first_growth = 1.01
 
-// An ample threshold only rises in its last digit. Duplicates can fill the tree again and again, so
-// any more would compound until it merged sites that are far apart.
-const least_growth = 1.0 + F64.epsilon()
-
 // After this many rebuilds, that factor has overflowed, and the threshold can only be infinite.
 const finite_rounds = 17
-
-// Adding this lifts a threshold that's too close to zero to grow by multiplying.
-const smallest_step = 5e-324
-
-// The most sweeps before one rebuild. Even 100,000 crowded sites only need a few.
-const max_sweeps = 32
 
 // Coarsens the tree however far it's above `target`, about a quarter of its clusters at a time.
 //
@@ -57,19 +48,19 @@ pub fn coarsen(edit tree: Tree, threshold: F64, target: Count) -> F64 {
   // There's only a rebuild while the tree is too large, and each one's rise is limited. These are
   // README.md's numbers and not the constants above, so that a slip in one of those is caught.
   claim rebuild.calls.size <= 18
-  claim before temper(full, previous, proposed, _, _, _, _) {
-    may_follow(proposed, previous, growth_after(rebuild.calls.size), full)
+  claim before temper(full, proposed, _, _, _) {
+    may_follow(proposed.to, proposed.from, growth_after(rebuild.calls.size), full)
       and if last rebuild(_, _, raised, _) returned _ {
-        previous == raised
+        proposed.from == raised
       } else {
-        previous == threshold
+        proposed.from == threshold
       }
   }
 
   claim before rebuild(_, full, raised, _) {
     full.size > target
       and if rebuild.calls.size < 17 {
-        last temper(_, _, proposed, _, _, _, _) returned _ and raised <= proposed
+        last temper(_, proposed, _, _, _) returned _ and raised <= proposed.to
       } else {
         raised == F64.infinity()
       }
@@ -93,9 +84,9 @@ pub fn coarsen(edit tree: Tree, threshold: F64, target: Count) -> F64 {
 
     if tree.size <= target { break }
     var clusters = tree.remove_all()
-    arrange(edit clusters, tree.dimensions, edit rng)
-    proposed = next_threshold(clusters, raised, growth, clusters.size - target)
-    raised = temper(edit clusters, raised, proposed, growth, target, tree.dimensions, edit rng)
+    arrange(edit clusters, edit rng)
+    proposed = propose_rise(clusters, raised, growth, clusters.size - target)
+    raised = temper(edit clusters, proposed, growth, target, edit rng)
     rebuild(edit tree, clusters, raised, target)
     growth *= growth
   }
@@ -113,61 +104,6 @@ spec fn growth_after(rounds: Int) -> F64 {
   if rounds <= 0 { return 1.01 }
   growth = growth_after(rounds - 1)
   growth * growth
-}
-
-// A threshold can only rise by more than its growth to just what two neighbours need to merge.
-spec fn may_follow(raised: F64, previous: F64, growth: F64, clusters: [Summary]) -> Bool {
-  raised == previous
-    or raised == previous * (1.0 + F64.epsilon()) + 5e-324
-    or raised == previous * growth + 5e-324
-    or has_neighbours_costing(clusters, raised)
-}
-
-fn next_threshold(clusters: [Summary], threshold: F64, growth: F64, merges: Count) -> F64 {
-  proved require merges < clusters.size and summaries_sized(clusters, clusters[0].dimensions())
-
-  claim if threshold >= 0.0 {
-    result >= threshold and may_follow(result, threshold, growth, clusters)
-  }
-
-  needed = threshold_for(clusters, merges)
-  is_ample = needed * growth < threshold
-  least = threshold * (if is_ample { least_growth } else { growth }) + smallest_step
-  threshold.max_ignoring_nan(least).max_ignoring_nan(needed)
-}
-
-// Returns the `proposed` threshold, unless that's too high because the arrangement hid close pairs.
-// Then it merges those and arranges the rest afresh, until a lower one will do. It always leaves a
-// merge for the rebuild.
-fn temper(
-  edit clusters: List<Summary>,
-  threshold: F64,
-  proposed: F64,
-  growth: F64,
-  target: Count,
-  dimensions: Size,
-  edit rng: Rng,
-) -> F64 {
-  proved require target < clusters.size and summaries_sized(clusters, dimensions)
-  proved require clusters.sum(cluster => cluster.count) <= Int.max_value()
-  proved require 0.0 <= threshold <= proposed and radii_within(clusters, threshold)
-
-  claim threshold <= result <= proposed and radii_within(clusters, result)
-  claim target < clusters.size <= old clusters.size
-  claim clusters.sum(cluster => cluster.count) == (old clusters).sum(cluster => cluster.count)
-  claim summaries_sized(clusters, dimensions)
-
-  var reached = threshold, needed = proposed
-  for _ in 0..max_sweeps {
-    invariant threshold <= reached <= needed <= proposed and radii_within(clusters, reached)
-
-    reached = threshold_to_sweep(clusters, reached, needed, clusters.size - target) else break
-    clusters = swept(clusters, reached, fewest: target + 1)
-    arrange(edit clusters, dimensions, edit rng)
-    needed = min(proposed, next_threshold(clusters, reached, growth, clusters.size - target))
-  }
-
-  needed
 }
 
 // Fills the emptied tree again, but stops merging once only `target` would be left. Where many

@@ -10,11 +10,11 @@ pub const window = 16
 
 // Reorders the clusters so that close ones are usually within a `window` of each other. It sorts
 // them along a random direction, cuts the list at a wide gap, and does the same with each part.
-pub fn arrange(edit clusters: [Summary], dimensions: Size, edit rng: Rng) {
-  proved require summaries_sized(clusters, dimensions)
+pub fn arrange(edit clusters: [Summary], edit rng: Rng) {
+  proved require clusters.size > 0 and summaries_sized(clusters, clusters[0].dimensions())
 
   claim terminates
-  claim summaries_sized(clusters, dimensions)
+  claim summaries_sized(clusters, (old clusters)[0].dimensions())
   claim clusters.sum(cluster => cluster.count) == (old clusters).sum(cluster => cluster.count)
   claim every limit: F64 {
     if radii_within(old clusters, limit) { radii_within(clusters, limit) }
@@ -23,11 +23,11 @@ pub fn arrange(edit clusters: [Summary], dimensions: Size, edit rng: Rng) {
   decreases clusters.size
 
   if clusters.size <= window { return }
-  cut = sort_and_cut(edit clusters, dimensions, edit rng)
+  cut = sort_and_cut(edit clusters, edit rng)
 
   // allow(deep-input): each part has at most about three quarters of the clusters.
-  arrange(edit clusters[..cut], dimensions, edit rng)
-  arrange(edit clusters[cut..], dimensions, edit rng)
+  arrange(edit clusters[..cut], edit rng)
+  arrange(edit clusters[cut..], edit rng)
 }
 
 // Estimates the lowest threshold at which inserting the clusters in order would merge that many.
@@ -75,22 +75,23 @@ spec fn is_nearer(a: Summary, b: Summary, to: Summary) -> Bool {
 }
 
 // Sorts the clusters along a random direction, and returns where to cut them.
-fn sort_and_cut(edit clusters: [Summary], dimensions: Size, edit rng: Rng) -> Size {
-  proved require clusters.size > window and summaries_sized(clusters, dimensions)
+fn sort_and_cut(edit clusters: [Summary], edit rng: Rng) -> Size {
+  proved require clusters.size > window and summaries_sized(clusters, clusters[0].dimensions())
 
   claim 0 < result < clusters.size
-  claim summaries_sized(clusters, dimensions)
+  claim summaries_sized(clusters, (old clusters)[0].dimensions())
   claim clusters.sum(cluster => cluster.count) == (old clusters).sum(cluster => cluster.count)
   claim every limit: F64 {
     if radii_within(old clusters, limit) { radii_within(clusters, limit) }
   }
 
+  guess = clusters[clusters.size / 2].centre()
+
   // The direction is short enough that no position along it overflows.
-  direction = List.filled_by(dimensions, _ => (rng.float() - 0.5) / (2.0 * F64(dimensions)))
+  direction = List.filled_by(guess.size, _ => (rng.float() - 0.5) / (2.0 * F64(guess.size)))
 
   // Far from the origin, one huge value rounds away the differences on every other axis. So a first
   // sort finds the median, and the positions that decide the cut are measured from there.
-  guess = clusters[clusters.size / 2].centre()
   clusters.sort_by(cluster => cluster.position_along(direction, origin: guess))
   median = clusters[clusters.size / 2].centre()
   clusters.sort_by(cluster => cluster.position_along(direction, origin: median))

@@ -9,12 +9,12 @@ test "copies of a vector end up within a window of each other, whatever their si
   })
 
   var clusters = (vectors + vectors).map(vector => Summary.of(vector))
-  arrange(edit clusters, dimensions, edit rng)
+  arrange(edit clusters, edit rng)
   expect threshold_for(clusters, vectors.size) == 0.0
   expect threshold_for(clusters, vectors.size + 1) > 0.0
 }
 
 test "clusters that are all the same don't make the recursion deep" {
   var rng = random.new(1), clusters = List.filled(1000, Summary.of([7.0]))
-  expect 250 <= sort_and_cut(edit clusters, 1, edit rng) <= 750
+  expect 250 <= sort_and_cut(edit clusters, edit rng) <= 750
 }

@@ -2,7 +2,9 @@
 //
 // In many dimensions, every cut in `arrange` separates some clusters of one site. With thousands of
 // sites, too few of those are left together, and the estimated threshold reaches across sites.
-import ./neighbours { cost_to_join, nearest_of_last, window }
+import random { Rng }
+import ./neighbours { arrange, cost_to_join, nearest_of_last, window }
+import ./rise { Rise, propose_rise }
 import ./summary { Count, Summary, merge_cost, radii_within, summaries_sized }
 
 // The threshold may rise by this factor unchecked, so a steady stream doesn't pay for a sample.
@@ -20,19 +22,51 @@ const overshoot = 1.5
 // as arranging and sampling them does.
 const sweep_window = 128
 
-// Checks a `proposed` rise in the threshold against a sample of the arranged clusters. If it's far
-// too high because close pairs were overlooked, this returns a lower one to merge those at.
-pub fn threshold_to_sweep(
-  clusters: [Summary],
-  threshold: F64,
-  proposed: F64,
-  merges: Count,
-) -> F64? {
+// The most sweeps before one rebuild. Even 100,000 crowded sites only need a few.
+const max_sweeps = 32
+
+// Returns the threshold to rebuild at. That's the proposed one, unless it's too high because the
+// arrangement hid close pairs. Then this merges those and arranges the rest afresh, until a lower
+// one will do. It always leaves a merge for the rebuild.
+pub fn temper(
+  edit clusters: List<Summary>,
+  proposed: Rise,
+  growth: F64,
+  target: Count,
+  edit rng: Rng,
+) -> F64 {
+  proved require target < clusters.size and summaries_sized(clusters, clusters[0].dimensions())
+  proved require clusters.sum(cluster => cluster.count) <= Int.max_value()
+  proved require 0.0 <= proposed.from <= proposed.to and radii_within(clusters, proposed.from)
+
+  claim proposed.from <= result <= proposed.to and radii_within(clusters, result)
+  claim target < clusters.size <= old clusters.size
+  claim clusters.sum(cluster => cluster.count) == (old clusters).sum(cluster => cluster.count)
+  claim summaries_sized(clusters, (old clusters)[0].dimensions())
+
+  var rise = proposed
+  for _ in 0..max_sweeps {
+    invariant proposed.from <= rise.from <= rise.to <= proposed.to
+    invariant radii_within(clusters, rise.from)
+
+    lower = threshold_to_sweep(clusters, rise, clusters.size - target) else break
+    clusters = swept(clusters, lower, fewest: target + 1)
+    arrange(edit clusters, edit rng)
+    rise = propose_rise(clusters, lower, growth, clusters.size - target)
+    rise.to = min(proposed.to, rise.to)
+  }
+
+  rise.to
+}
+
+// Checks a rise against a sample of the arranged clusters. If it's far too high because close pairs
+// were overlooked, this returns a lower threshold to merge those at.
+fn threshold_to_sweep(clusters: [Summary], rise: Rise, merges: Count) -> F64? {
   proved require merges < clusters.size and summaries_sized(clusters, clusters[0].dimensions())
 
-  claim if result is some(lower) { threshold <= lower <= proposed }
+  claim if result is some(lower) { rise.from <= lower <= rise.to }
 
-  if proposed <= modest_rise * threshold { return none }
+  if rise.to <= modest_rise * rise.from { return none }
 
   last = clusters.size - 1
   size = min(sample_size, last)
@@ -40,15 +74,15 @@ pub fn threshold_to_sweep(
   for at in List.filled_by(size, index => (index + 1) * last / size) {
     cost = cost_to_join(clusters, at, span: clusters.size)
     seen = cost_to_join(clusters, at, span: window)
-    if overshoot * cost < min(seen, proposed) { is_any_overlooked = true }
+    if overshoot * cost < min(seen, rise.to) { is_any_overlooked = true }
     costs.push(cost)
   }
 
   // Aiming for half of the merges leaves room for the sample's error.
   costs.sort_by(cost => cost)
   enough = costs[merges * size / clusters.size / 2]
-  lower = max(threshold, enough)
-  if is_any_overlooked and overshoot * enough < proposed and threshold <= lower <= proposed {
+  lower = max(rise.from, enough)
+  if is_any_overlooked and overshoot * enough < rise.to and rise.from <= lower <= rise.to {
     lower
   } else {
     none
@@ -57,7 +91,7 @@ pub fn threshold_to_sweep(
 
 // Merges each cluster into the nearest of those just before it, if the threshold allows, but leaves
 // at least `fewest`.
-pub fn swept(take clusters: List<Summary>, threshold: F64, fewest: Count) -> List<Summary> {
+fn swept(take clusters: List<Summary>, threshold: F64, fewest: Count) -> List<Summary> {
   proved require fewest <= clusters.size and summaries_sized(clusters, clusters[0].dimensions())
   proved require clusters.sum(cluster => cluster.count) <= Int.max_value()
   proved require radii_within(clusters, threshold)

@@ -6,16 +6,17 @@ fn parted_pairs(count: Size) -> List<Summary> {
 }
 
 test "a rise is doubted if close pairs are more than a window apart" {
-  expect threshold_to_sweep(parted_pairs(each(17, 1000)), 0.0, proposed: 50.0, merges: 9) == 1.0
-  expect threshold_to_sweep(parted_pairs(1000), 3.0, proposed: 50.0, merges: 500) == 3.0
+  expect threshold_to_sweep(parted_pairs(each(17, 1000)), Rise { from: 0.0, to: 50.0 }, merges: 9)
+    == 1.0
+  expect threshold_to_sweep(parted_pairs(1000), Rise { from: 3.0, to: 50.0 }, merges: 500) == 3.0
 }
 
 test "a rise stands if it's modest, if nothing was overlooked, or if it's needed anyway" {
-  expect threshold_to_sweep(parted_pairs(1000), 45.0, proposed: 50.0, merges: 500) is none
-  expect threshold_to_sweep(parted_pairs(16), 0.0, proposed: 50.0, merges: 9) is none
+  expect threshold_to_sweep(parted_pairs(1000), Rise { from: 45.0, to: 50.0 }, merges: 500) is none
+  expect threshold_to_sweep(parted_pairs(16), Rise { from: 0.0, to: 50.0 }, merges: 9) is none
 
   few_pairs = parted_pairs(20) + singles(List.filled_by(80, at => F64(2000 + 100 * at)))
-  expect threshold_to_sweep(few_pairs, 0.0, proposed: 50.0, merges: 60) is none
+  expect threshold_to_sweep(few_pairs, Rise { from: 0.0, to: 50.0 }, merges: 60) is none
 }
 
 test "a sweep merges the pairs that the threshold allows, and leaves at least the fewest" {
