@@ -9,18 +9,39 @@ type Union { part: Part, leader: Size, loss: (F64, F64) = (0.0, 0.0) }
 // The union that `follower` led became part of `leader`'s.
 type Join { leader: Size, follower: Size, loss: (F64, F64) }
 
+// A chain of best partners, from `start` up to `end`, whose last union is its tip. The unions
+// before it are retired: they found no partner within the reach, but a later one may still choose
+// them. Those after it are waiting. They share a list because a search looks at them all, and that
+// list's order settles its ties.
+type Chain { unions: List<Union>, start: Size = 0, end: Size = 0 }
+  claim @start <= @end <= @unions.size
+
 spec fn are_unions_of(unions: [Union], partition: Partition) -> Bool {
   unions.sum(union => union.part.summary.count) <= Int.max_value() and every union in unions {
     union.part.fits(partition.clusters) and union.leader < partition.parts.size
   }
 }
 
-// Joins parts until only `target` are left, or no two would be within the reach together.
-pub fn join_down(
-  take partition: Partition,
-  target: Count,
-  reach: F64 = F64.infinity(),
-) -> Partition {
+// Joins parts until only `target` are left.
+pub fn join_down(take partition: Partition, target: Count) -> Partition {
+  claim terminates
+  claim identical(result.clusters, old partition.clusters)
+  claim result.parts.size <= min(old partition.parts.size, target)
+
+  join_until(partition, target, reach: F64.infinity())
+}
+
+// Joins parts until no two would be within the reach together.
+pub fn join_within(take partition: Partition, reach: F64) -> Partition {
+  claim terminates
+  claim identical(result.clusters, old partition.clusters)
+  claim result.parts.size <= old partition.parts.size
+
+  join_until(partition, target: 1, reach: reach)
+}
+
+// Joins parts until the target or the reach stops it.
+fn join_until(take partition: Partition, target: Count, reach: F64) -> Partition {
   claim terminates
   claim identical(result.clusters, old partition.clusters)
   claim result.parts.size <= old partition.parts.size
@@ -66,66 +87,97 @@ fn all_joins(partition: Partition, reach: F64) -> (List<Size>, List<Join>) {
   // A search looks at every union, so the time grows with the square of their number.
   claim best_partner.calls.size <= 4 * total
 
-  var unions =
-    List.filled_by(partition.parts.size, at => Union { part: partition.parts[at], leader: at })
   var joins = List<Join>()
+  var chain = Chain {
+    unions: List.filled_by(partition.parts.size, at => Union {
+      part: partition.parts[at],
+      leader: at,
+    }),
+  }
 
-  // The first `alone` unions found no partner within the reach, but a later union may still choose
-  // one. The chain runs from there to `tip`.
-  var alone = 0, tip = 0
-  while tip < unions.size and unions.size >= 2 {
-    invariant 0 <= alone <= tip <= unions.size and unions.size >= 1
-    invariant unions.size + joins.size == total and are_unions_of(unions, partition)
-    invariant best_partner.calls.size <= 4 * joins.size + alone + tip
-    decreases 4 * unions.size - alone - tip
+  while chain.start < chain.unions.size and chain.unions.size >= 2 {
+    invariant chain.unions.size >= 1 and chain.unions.size + joins.size == total
+    invariant are_unions_of(chain.unions, partition)
+    invariant best_partner.calls.size <= 4 * joins.size + chain.start + chain.end
+    decreases 4 * chain.unions.size - chain.start - chain.end
 
-    match best_partner(unions, tip, partition, reach) {
-      none => {
-        unions.swap(alone, tip)
-        alone += 1
-        tip = max(tip, alone)
-      }
-      some((partner, _)) if partner > tip => {
-        tip += 1
-        unions.swap(tip, partner)
-      }
+    if chain.is_empty() { chain.extend(chain.end) }
+    match best_partner(chain.unions, chain.end - 1, partition, reach) {
+      none => chain.retire_tip()
+      some((partner, _)) if partner >= chain.end => chain.extend(partner)
       some((partner, loss)) => {
-        // The partner is just before the tip, unless rounding or the reach has upset the chain.
-        if partner < alone {
-          alone -= 1
-          unions.swap(partner, alone)
-        }
-
-        unions.swap(max(partner, alone), tip - 1)
-        joins.push(join_neighbours(edit unions, tip - 1, loss, of: partition))
-        tip = max(tip - 2, alone)
+        if not chain.is_before_tip(partner) { chain.mend(partner) }
+        joins.push(chain.join_last_two(loss, partition))
       }
     }
   }
 
-  (unions.map(union => union.leader), joins)
+  (chain.unions.map(union => union.leader), joins)
 }
 
-// Joins the union at `at` and the next one, and puts the result last. Earlier unions stay in place.
-fn join_neighbours(edit unions: List<Union>, at: Size, loss: (F64, F64), of: Partition) -> Join {
-  proved require at + 1 < unions.size and are_unions_of(unions, of)
+fn Chain.is_empty(self) -> Bool { @start == @end }
 
-  claim unions.size == old unions.size - 1 and are_unions_of(unions, of)
-  claim result.leader < of.parts.size and result.follower < of.parts.size
+fn Chain.is_before_tip(self, at: Size) -> Bool { at >= @start and at == @end - 2 }
 
-  follower = unions.swap_remove(at + 1)
-  var union = unions.swap_remove(at)
+// Makes a waiting union the tip.
+fn Chain.extend(edit self, at: Size) {
+  proved require @end <= at < @unions.size
+
+  @unions.swap(@end, at)
+  @end += 1
+}
+
+// Retires the tip. If the chain has more unions, its first takes the tip's place.
+fn Chain.retire_tip(edit self) {
+  proved require not @is_empty()
+
+  @unions.swap(@start, @end - 1)
+  @start += 1
+}
+
+// Moves a retired union, or one from earlier in the chain, to just before the tip. The tip only
+// chooses one of those if a tie, rounding or the reach has upset the chain.
+fn Chain.mend(edit self, partner: Size) {
+  proved require not @is_empty() and partner < @end - 1
+
+  var at = partner
+  if at < @start {
+    @start -= 1
+    @unions.swap(at, @start)
+    at = @start
+  }
+
+  @unions.swap(at, @end - 2)
+}
+
+// Takes the tip and the union before it off the chain, and leaves them waiting as one.
+fn Chain.join_last_two(edit self, loss: (F64, F64), partition: Partition) -> Join {
+  proved require @end - @start >= 2 and are_unions_of(@unions, partition)
+
+  claim @unions.size == old @unions.size - 1 and are_unions_of(@unions, partition)
+  claim @start == old @start and @end == old @end - 2
+  claim result.leader < partition.parts.size and result.follower < partition.parts.size
+
+  @end -= 2
+  follower = @unions.swap_remove(@end + 1)
+  var union = @unions.swap_remove(@end)
   union.part.absorb(follower.part)
 
   // A join mustn't sort before those that made its unions, though rounding may make it cheaper.
   union.loss = max(loss, max(union.loss, follower.loss))
   join = Join { leader: union.leader, follower: follower.leader, loss: union.loss }
-  unions.push(union)
+  @unions.push(union)
   join
 }
 
-fn best_partner(unions: [Union], at: Size, of: Partition, reach: F64) -> (Size, (F64, F64))? {
-  proved require at < unions.size and unions.size >= 2 and are_unions_of(unions, of)
+// Finds the union that this one would lose least by joining, within the reach, and that loss.
+fn best_partner(
+  unions: [Union],
+  at: Size,
+  partition: Partition,
+  reach: F64,
+) -> (Size, (F64, F64))? {
+  proved require at < unions.size and unions.size >= 2 and are_unions_of(unions, partition)
 
   claim if result is some((partner, _)) {
     partner < unions.size and partner != at
@@ -140,7 +192,7 @@ fn best_partner(unions: [Union], at: Size, of: Partition, reach: F64) -> (Size, 
     if other == at { continue }
     loss = unions[at].part.summary.merging_loss(union.part.summary)
     is_better = best is not some((_, least)) or loss < least
-    if is_better and may_join(unions[at].part, union.part, of.clusters, reach) {
+    if is_better and may_join(unions[at].part, union.part, partition.clusters, reach) {
       best = (other, loss)
     }
   }

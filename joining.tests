@@ -61,7 +61,7 @@ test "the joins are a full search's even if one cluster is every other's best pa
 
 test "a cheap join is passed over if it would leave a cluster beyond the reach" {
   clusters = [copies([0.0], 100), copies([10.0], 100), copies([21.0], 1)]
-  expect members_of(join_down(apart(clusters), 1, reach: 6.0)) == [[0, 1], [2]]
+  expect members_of(join_within(apart(clusters), reach: 6.0)) == [[0, 1], [2]]
 }
 
 test "joining goes on until no two parts would be within the reach" {
@@ -72,7 +72,7 @@ test "joining goes on until no two parts would be within the reach" {
     copies(List.filled_by(dimensions, _ => rng.normal()), 1 << rng.below(6))
   })
 
-  partition = join_down(apart(clusters), 1, reach)
+  partition = join_within(apart(clusters), reach)
   expect partition.is_within(reach)
   for j, b in partition.parts {
     for a in partition.parts[..j] {

@@ -1,6 +1,6 @@
 // Chooses which clusters go together in a grouping.
 import random
-import ./joining { join_down }
+import ./joining { join_down, join_within }
 import ./partition { Partition, can_pool }
 import ./seeds { Seeds }
 import ./summary { Count, Summary }
@@ -69,7 +69,7 @@ fn cover(take seeds: Seeds, max_parts: Count, reach: F64) -> Partition? {
   }
 
   // Refining is the slow part, and is unlikely to halve their number.
-  joined = join_down(seeds.partition(), 1, reach)
+  joined = join_within(seeds.partition(), reach)
   if joined.parts.size / 2 <= max_parts { thinned(joined, reach) } else { none }
 }
 
@@ -79,13 +79,13 @@ fn thinned(take partition: Partition, reach: F64) -> Partition {
   claim identical(result.clusters, old partition.clusters)
     and result.parts.size <= old partition.parts.size
 
-  partition = join_down(partition, 1, reach)
+  partition = join_within(partition, reach)
   loop {
     decreases partition.parts.size
 
     size = partition.parts.size
     settle(edit partition, reach)
-    partition = join_down(partition, 1, reach)
+    partition = join_within(partition, reach)
     if partition.parts.size == size { return partition }
   }
 }
