@@ -17,8 +17,9 @@ part proofs/birch
 
 import ./coarsening { coarsen, coarsen_in_stages }
 import ./grouping { group_clusters, items_below, items_in_group }
+import ./scan { nearest_among }
 import ./strays { Goal, Strays, descending_counts }
-import ./summary { Summary, plain_distance }
+import ./summary { Summary }
 import ./tree { Tree }
 
 pub type Dimensions = Int where it >= 1
@@ -37,9 +38,10 @@ pub data Cluster { count: Int, centre: List<F64>, radius: F64, is_strays: Bool =
 // The count, centre and radius of the items in one or more whole clusters.
 pub data Group { count: Int, centre: List<F64>, radius: F64 }
 
-// From `nearest`, `index` is a position in the list that `clusters` returns, and is good until the
-// next `add` or `set_max_clusters`. From `label`, it's a position in the grouping's `groups`.
-pub data Nearest { index: Size, distance: F64 }
+// This has an `index` and a `distance`. From `nearest`, the index is a position in the list that
+// `clusters` returns, and is good until the next `add` or `set_max_clusters`. From `label`, it's a
+// position in the grouping's `groups`.
+pub type Nearest = scan.Nearest
 
 // Why an item's vector was refused. `at` is the position of the first value that's NaN or infinite.
 pub type BadVector = wrong_length(expected: Int, found: Int) | not_finite(at: Int)
@@ -102,7 +104,8 @@ pub type Grouping<Item> {
   to_vector: fn(Item) -> List<F64>,
   dimensions: Dimensions,
 
-  // The same groups, in the form that distances are measured from.
+  // The same groups again, for `label`. Callers need plain records, but distances are measured
+  // between summaries, and making those afresh would cost each label a list for each group.
   summaries: List<Summary>,
 
   // The largest count comes first. Among equal counts, the lower centre does, axis by axis.
@@ -302,16 +305,18 @@ pub fn Clusterer.nearest(self, item: Item) -> Nearest? fails BadVector {
     }
   }
 
-  claim if succeeds and result is some(found) { found.is_nearest_in(@clusters(), @to_vector(item)) }
+  claim if succeeds and result is some(found) {
+    every at, cluster in @clusters() {
+      if cluster.is_strays {
+        at != found.index
+      } else {
+        found.agrees_with(at, cluster.centre, @to_vector(item))
+      }
+    }
+  }
 
   point = @summary_of(item)
-  distances = @tree.distances(point)
-  index = try distances.find_min_by(distance => distance)
-  if distances[index].is_finite() { return Nearest { index, distance: distances[index] } }
-
-  // Every distance overflowed, so they don't say which cluster is nearest.
-  least_remote = try @tree.clusters().find_min_by(cluster => cluster.remoteness(point))
-  Nearest { index: least_remote, distance: F64.infinity() }
+  @tree.nearest(point)
 }
 
 // Gathers whole clusters into as few groups as it readily can that bring each one's centre within
@@ -367,48 +372,15 @@ pub fn Grouping.label(self, item: Item) -> Nearest? fails BadVector {
   claim succeeds == is_acceptable(@to_vector(item), @dimensions)
   claim if succeeds {
     if result is some(found) {
-      found.is_nearest_of(@groups, @to_vector(item))
+      found.index < @groups.size
+        and every at, group in @groups { found.agrees_with(at, group.centre, @to_vector(item)) }
     } else {
       @groups.size == 0
     }
   }
 
   point = summary_of_vector(@to_vector(item), @dimensions)
-  index = try @summaries.find_min_by(group => group.remoteness(point))
-  Nearest { index, distance: @summaries[index].distance(point) }
-}
-
-// Says whether this has its own cluster's distance, every earlier cluster is farther, and no later
-// one is nearer. The strays don't count, and can't be the one that's found.
-spec fn Nearest.is_nearest_in(self, clusters: [Cluster], vector: [F64]) -> Bool {
-  @distance >= 0.0 and every i, cluster in clusters {
-    if cluster.is_strays {
-      i != @index
-    } else if plain_distance(cluster.centre, vector) is some(distance) {
-      if i == @index {
-        distance == @distance
-      } else if i < @index {
-        distance > @distance
-      } else {
-        distance >= @distance
-      }
-    }
-  }
-}
-
-// Says the same of a grouping's groups.
-spec fn Nearest.is_nearest_of(self, groups: [Group], vector: [F64]) -> Bool {
-  @index < groups.size and @distance >= 0.0 and every i, group in groups {
-    if plain_distance(group.centre, vector) is some(distance) {
-      if i == @index {
-        distance == @distance
-      } else if i < @index {
-        distance > @distance
-      } else {
-        distance >= @distance
-      }
-    }
-  }
+  nearest_among(@summaries, point)
 }
 
 spec fn is_acceptable(vector: [F64], dimensions: Int) -> Bool {

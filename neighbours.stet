@@ -3,6 +3,7 @@
 // The tree can't be asked. Its branches' centres move as items arrive, so one site often ends up
 // as several clusters in different branches, and those are just the ones that ought to merge.
 import random { Rng }
+import ./scan { nearest_among }
 import ./summary { Count, Summary, merge_cost, plain_distance, radii_within, summaries_sized }
 
 // How many of the clusters before it in the list each one is compared with.
@@ -144,22 +145,6 @@ pub fn nearest_of_last(earlier: [Summary], cluster: Summary, span: Count) -> Siz
   }
 
   first = max(earlier.size - span, 0)
-  var nearest = first, least = earlier[first].remoteness(cluster)
-  for at in first + 1..earlier.size {
-    invariant first <= nearest < at and least.0 >= 0.0
-    invariant if plain_distance(earlier[nearest].values(), cluster.values()) is some(distance) {
-      distance == least.0
-    }
-
-    invariant every other in first..at {
-      if plain_distance(earlier[other].values(), cluster.values()) is some(distance) {
-        distance >= least.0
-      }
-    }
-
-    remoteness = earlier[at].remoteness(cluster)
-    if remoteness < least { (nearest, least) = (at, remoteness) }
-  }
-
-  nearest
+  nearest = nearest_among(earlier[first..], cluster) else panic("there are earlier clusters")
+  first + nearest.index
 }

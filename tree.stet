@@ -3,7 +3,8 @@
 // summary of one item, or of a cluster that a rebuild puts back.
 part proofs/tree
 
-import ./summary { Count, Summary, merge_cost, plain_distance, radii_within, summaries_sized }
+import ./scan { Nearest, Scan, Visited, is_nearest }
+import ./summary { Count, Summary, merge_cost, radii_within, summaries_sized }
 
 // The most children that a branch, or the top of the tree, may have.
 const max_children = 16
@@ -105,17 +106,17 @@ pub fn Tree.clusters(self) -> List<read Summary> {
   clusters
 }
 
-// Returns each cluster's distance from the point, from left to right.
-pub fn Tree.distances(self, point: Summary) -> List<F64> {
+// Looks at every cluster, from left to right, and finds the first of the nearest to the point.
+pub fn Tree.nearest(self, point: Summary) -> Nearest? {
   proved require point.dimensions() == @dimensions
 
-  claim result.size == @size and are_distances(result, @leaves(), point)
+  claim is_nearest(result, @leaves(), point) and (result is none) == (@size == 0)
+  claim if result is some(found) { found.index < @size }
 
-  var distances = List<F64>()
-  distances.reserve(@size)
-  prove are_distances(distances, Leaves { clusters: [] }.clusters, point)
-  list_distances(@top, point, edit distances)
-  distances
+  var scan = Scan.new()
+  prove scan.covers(Visited { summaries: [] }.summaries, point)
+  scan_clusters(@top, point, edit scan)
+  scan.nearest()
 }
 
 // Empties the tree, and returns its clusters from left to right without copying them.
@@ -166,27 +167,29 @@ fn list_clusters(nodes: [Node], edit clusters: List<read Summary>) {
   }
 }
 
-fn list_distances(nodes: [Node], point: Summary, edit distances: List<F64>) {
+fn scan_clusters(nodes: [Node], point: Summary, edit scan: Scan) {
   proved require all_sized(nodes, point.dimensions())
+  proved require scan.visited + clusters_in(nodes) <= Size.largest()
 
-  claim distances.size == old distances.size + clusters_in(nodes)
-  claim every earlier: Leaves {
-    if are_distances(old distances, earlier.clusters, point) {
-      are_distances(distances, earlier.clusters + leaves_in(nodes), point)
+  claim scan.visited == old scan.visited + clusters_in(nodes)
+  claim every earlier: Visited {
+    if (old scan).covers(earlier.summaries, point) {
+      scan.covers(earlier.summaries + leaves_in(nodes), point)
     }
   }
 
   for at, node in nodes {
-    invariant every earlier: Leaves {
-      if are_distances(old distances, earlier.clusters, point) {
-        are_distances(distances, earlier.clusters + leaves_in(nodes[..at]), point)
+    invariant scan.visited == old scan.visited + clusters_in(nodes[..at])
+    invariant every earlier: Visited {
+      if (old scan).covers(earlier.summaries, point) {
+        scan.covers(earlier.summaries + leaves_in(nodes[..at]), point)
       }
     }
 
     if node.is_cluster() {
-      distances.push(node.summary.distance(point))
+      scan.visit(node.summary, point)
     } else {
-      list_distances(node.children, point, edit distances)
+      scan_clusters(node.children, point, edit scan)
     }
   }
 }

@@ -1,21 +1,10 @@
 // The terms that tree.stet's claims use for its nodes, and the lemma that limits their number.
 part of tree
 
-spec data Leaves { clusters: List<Summary> }
-
 spec fn leaves_in(nodes: [Node]) -> [Summary] { nodes.flat_map(node => node.leaves()) }
 
 spec fn Node.leaves(self) -> [Summary] {
   if @children.size == 0 { [@summary] } else { @children.flat_map(child => child.leaves()) }
-}
-
-spec fn are_distances(distances: [F64], clusters: [Summary], point: Summary) -> Bool {
-  distances.size == clusters.size and every i, cluster in clusters {
-    distances[i] >= 0.0
-      and if plain_distance(cluster.values(), point.values()) is some(plain) {
-        distances[i] == plain
-      }
-  }
 }
 
 spec fn items_in(nodes: [Node]) -> Int { nodes.sum(node => node.items()) }
