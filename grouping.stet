@@ -1,7 +1,7 @@
 // Turns a clusterer's clusters into a few groups, and sets aside the strays and the small ones.
 part proofs/grouping
 
-import ./partition { Part, can_pool, items_owned }
+import ./partition { Partition, can_pool, items_owned }
 import ./search { choose_parts }
 import ./summary { Count, Summary, summaries_sized }
 
@@ -90,7 +90,7 @@ pub fn group_clusters(
     proof one_more_placed(clusters, before, group_of, at, partition.owners[index], clusters.size)
   }
 
-  groups = partition.parts.map(part => summary_of_part(part, kept))
+  groups = partition.parts.map(part => part.final_summary(kept))
 
   // An importer's release has no proofs/found/, and its search gets stuck without this step.
   prove every group in groups { group.dimensions() == clusters[0].dimensions() }
@@ -143,23 +143,12 @@ fn not_kept(clusters: [read Summary], strays: Summary?, least_count: Count) -> L
   aside
 }
 
-fn summary_of_part(part: Part, clusters: [Summary]) -> Summary {
-  proved require can_pool(clusters) and part.fits(clusters)
-
-  claim result.count == part.summary.count and result.dimensions() == part.summary.dimensions()
-
-  var all = part.summary
-  if not all.radius.is_finite() { all.remeasure(part.members.map(at => copy clusters[at])) }
-  all
-}
-
 fn together(clusters: [Summary]) -> Summary? {
   proved require clusters.size == 0 or can_pool(clusters)
 
   claim (result?.count else 0) == clusters.sum(cluster => cluster.count)
 
-  var all = copy try clusters.first()
-  for cluster in clusters[1..] { all.absorb(cluster) }
-  if not all.radius.is_finite() { all.remeasure(clusters) }
-  all
+  if clusters.is_empty() { return none }
+  whole = Partition.new(clusters, List.filled(clusters.size, 0), 1)
+  whole.parts[0].final_summary(clusters)
 }

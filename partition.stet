@@ -106,6 +106,17 @@ pub fn Part.is_within(self, clusters: [Summary], reach: F64) -> Bool {
   })
 }
 
+// Returns the summary to report. If its radius overflowed on the way, that's worked out afresh.
+pub fn Part.final_summary(self, clusters: [Summary]) -> Summary {
+  proved require can_pool(clusters) and @fits(clusters)
+
+  claim result.count == @summary.count and result.dimensions() == @summary.dimensions()
+
+  var all = @summary
+  if not all.radius.is_finite() { all.remeasure(@members.map(at => copy clusters[at])) }
+  all
+}
+
 pub fn Part.absorb(edit self, other: Part) {
   proved require @summary.dimensions() == other.summary.dimensions()
   proved require @summary.count + other.summary.count <= Int.max_value()
