@@ -85,6 +85,7 @@ pub fn coarsen(edit tree: Tree, threshold: F64, target: Count) -> F64 {
     if tree.size <= target { break }
     var clusters = tree.remove_all()
     arrange(edit clusters, edit rng)
+    prove radii_within(clusters, raised)
     proposed = propose_rise(clusters, raised, growth, clusters.size - target)
     raised = temper(edit clusters, proposed, growth, target, edit rng)
     rebuild(edit tree, clusters, raised, target)

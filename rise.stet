@@ -33,5 +33,7 @@ pub fn propose_rise(clusters: [Summary], threshold: F64, growth: F64, merges: Co
   needed = threshold_for(clusters, merges)
   is_ample = needed * growth < threshold
   least = threshold * (if is_ample { least_growth } else { growth }) + smallest_step
-  Rise { from: threshold, to: threshold.max_ignoring_nan(least).max_ignoring_nan(needed) }
+  to = threshold.max_ignoring_nan(least).max_ignoring_nan(needed)
+  prove if threshold >= 0.0 { may_follow(to, threshold, growth, clusters) }
+  Rise { from: threshold, to }
 }

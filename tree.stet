@@ -186,6 +186,7 @@ fn scan_clusters(nodes: [Node], point: Summary, edit scan: Scan) {
       }
     }
 
+    proof room_for_node(nodes, at)
     if node.is_cluster() {
       scan.visit(node.summary, point)
     } else {

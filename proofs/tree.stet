@@ -15,6 +15,8 @@ spec fn Node.items(self) -> Int { @summary.count }
 spec fn clusters_in(nodes: [Node]) -> Int { nodes.sum(node => node.clusters()) }
 
 spec fn Node.clusters(self) -> Int {
+  claim result >= 0
+
   if @children.size == 0 { 1 } else { @children.sum(child => child.clusters()) }
 }
 
@@ -62,4 +64,10 @@ proof fn few_branches(nodes: [Node]) {
   require all_filled(nodes)
 
   claim 3 * nodes_in(nodes) + nodes.size <= 4 * clusters_in(nodes)
+}
+
+proof fn room_for_node(nodes: [Node], at: Int) {
+  require 0 <= at < nodes.size
+
+  claim clusters_in(nodes[..at]) + nodes[at].clusters() <= clusters_in(nodes)
 }
