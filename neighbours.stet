@@ -126,25 +126,29 @@ fn costs_to_join(clusters: [Summary]) -> List<F64> {
 
 // Returns what it would cost this cluster to join the nearest of the `span` clusters before it.
 pub fn cost_to_join(clusters: [Summary], at: Size, span: Count) -> F64 {
-  proved require 0 < at < clusters.size and summaries_sized(clusters, clusters[0].dimensions())
+  proved require at < clusters.size and summaries_sized(clusters, clusters[0].dimensions())
 
-  claim if span == 16 { has_neighbours_costing(clusters, result) }
+  claim if at > 0 and span == 16 { has_neighbours_costing(clusters, result) }
 
-  nearest = nearest_of_last(clusters[..at], clusters[at], span)
+  nearest = nearest_of_last(clusters[..at], clusters[at], span) else return F64.infinity()
   prove if span == 16 { is_neighbour(clusters, nearest, at) }
   merge_cost(clusters[nearest], clusters[at])
 }
 
-// Returns the position in `earlier` of the nearest to the cluster, among the last `span` of them.
-pub fn nearest_of_last(earlier: [Summary], cluster: Summary, span: Count) -> Size {
-  proved require earlier.size > 0 and summaries_sized(earlier, cluster.dimensions())
+// Finds the position in `earlier` of the nearest to the cluster, among the last `span` of them.
+pub fn nearest_of_last(earlier: [Summary], cluster: Summary, span: Count) -> Size? {
+  proved require summaries_sized(earlier, cluster.dimensions())
 
-  claim max(earlier.size - span, 0) <= result < earlier.size
-  claim every other in max(earlier.size - span, 0)..earlier.size {
-    not is_nearer(earlier[other], earlier[result], to: cluster)
+  claim if result is some(nearest) {
+    max(earlier.size - span, 0) <= nearest < earlier.size
+      and every other in max(earlier.size - span, 0)..earlier.size {
+        not is_nearer(earlier[other], earlier[nearest], to: cluster)
+      }
+  } else {
+    earlier.size == 0
   }
 
   first = max(earlier.size - span, 0)
-  nearest = nearest_among(earlier[first..], cluster) else panic("there are earlier clusters")
-  first + nearest.index
+  found = try nearest_among(earlier[first..], cluster)
+  first + found.index
 }

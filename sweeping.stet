@@ -127,7 +127,6 @@ fn partner_in(kept: [Summary], cluster: Summary, threshold: F64) -> Size? {
     at < kept.size and kept[at].merged_radius(cluster) <= threshold
   }
 
-  if kept.is_empty() { return none }
-  nearest = nearest_of_last(kept, cluster, span: sweep_window)
+  nearest = try nearest_of_last(kept, cluster, span: sweep_window)
   if merge_cost(kept[nearest], cluster) <= threshold { nearest } else { none }
 }
