@@ -21,8 +21,13 @@ release() (
   out/main > printed
 )
 
-awk '/^```stet/ { inside = 1; next } /^```/ { exit } inside' README.md | release example
-printf '2 near [245, 0, 0], radius 5\n1 near [0, 0, 200], radius 0\n' | diff - "$outside/example/printed"
+# Prints README.md's first block in this language.
+block() {
+  awk -v start="\`\`\`$1" '$0 == start { inside = 1; next } inside && /^```/ { exit } inside' README.md
+}
+
+block stet | release example
+block text | diff - "$outside/example/printed"
 
 release palette < demo/palette.stet
 release monitor < demo/monitor.stet
