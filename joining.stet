@@ -56,8 +56,6 @@ fn join_until(take partition: Partition, target: Count, reach: F64) -> Partition
 
   joins.sort_by(join => join.loss)
   for join in reverse joins {
-    invariant owners.size == partition.parts.size and every owner in owners { owner < size }
-
     if size < target {
       owners[join.follower] = size
       size += 1

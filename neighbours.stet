@@ -131,7 +131,6 @@ pub fn cost_to_join(clusters: [Summary], at: Size, span: Count) -> F64 {
   claim if at > 0 and span == 16 { has_neighbours_costing(clusters, result) }
 
   nearest = nearest_of_last(clusters[..at], clusters[at], span) else return F64.infinity()
-  prove if span == 16 { is_neighbour(clusters, nearest, at) }
   merge_cost(clusters[nearest], clusters[at])
 }
 

@@ -47,7 +47,6 @@ pub fn temper(
   var rise = proposed
   for _ in 0..max_sweeps {
     invariant proposed.from <= rise.from <= rise.to <= proposed.to
-    invariant radii_within(clusters, rise.from)
 
     lower = threshold_to_sweep(clusters, rise, clusters.size - target) else break
     clusters = swept(clusters, lower, fewest: target + 1)

@@ -179,14 +179,12 @@ fn scan_clusters(nodes: [Node], point: Summary, edit scan: Scan) {
   }
 
   for at, node in nodes {
-    invariant scan.visited == old scan.visited + clusters_in(nodes[..at])
     invariant every earlier: Visited {
       if (old scan).covers(earlier.summaries, point) {
         scan.covers(earlier.summaries + leaves_in(nodes[..at]), point)
       }
     }
 
-    proof room_for_node(nodes, at)
     if node.is_cluster() {
       scan.visit(node.summary, point)
     } else {

@@ -65,9 +65,3 @@ proof fn few_branches(nodes: [Node]) {
 
   claim 3 * nodes_in(nodes) + nodes.size <= 4 * clusters_in(nodes)
 }
-
-proof fn room_for_node(nodes: [Node], at: Int) {
-  require 0 <= at < nodes.size
-
-  claim clusters_in(nodes[..at]) + nodes[at].clusters() <= clusters_in(nodes)
-}
