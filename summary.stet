@@ -37,7 +37,19 @@ pub spec fn plain_distance(a: [F64], b: [F64]) -> F64? {
   claim if result is some(distance) { distance.is_finite() }
 
   squares = sum_of_squares(a, b, a.size)
-  if 1e-280 <= squares <= F64.max_value() { squares.sqrt() } else if a == b { 0.0 } else { none }
+  if 1e-280 <= squares <= F64.max_value() {
+    squares.sqrt()
+  } else if are_same(a, b) {
+    0.0
+  } else {
+    none
+  }
+}
+
+// `==` is ordinary code, and an importer's release can't show that a proof's lists are short enough
+// for it.
+spec fn are_same(a: [F64], b: [F64]) -> Bool {
+  a.size == b.size and every i, value in a { value == b[i] }
 }
 
 spec fn sum_of_squares(a: [F64], b: [F64], end: Int) -> F64 {
@@ -236,11 +248,11 @@ fn Summary.scaled_distance(self, other: Summary, scale: F64) -> F64 {
   proved require 0.0 <= scale <= 1.0
 
   claim result >= 0.0
-  claim if @values() == other.values() { result == 0.0 }
+  claim if are_same(@values(), other.values()) { result == 0.0 }
 
   var length = 0.0
   for i, coordinate in @mean {
-    invariant length >= 0.0 and if @values() == other.values() { length == 0.0 }
+    invariant length >= 0.0 and if are_same(@values(), other.values()) { length == 0.0 }
 
     length = hypot(length, scaled_gap(coordinate.value, other.mean[i].value, scale))
   }
