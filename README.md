@@ -152,7 +152,8 @@ A label's time grows with the groups times the dimensions, and a grouping's with
 - There's at most one cluster of strays. It's last, changes only by pooling, and holds at most your share of the items, up to rounding.
 - Room is only made when the budget is full and the search finds no cluster for the item, or when the clusters don't fit a new budget. That leaves three quarters of the budget in use, rounded up.
 - The threshold never falls, and only rises if pooling can't make that room within the share. A cut adds the counts of the smallest clusters to the strays, up to the first that the share can't take. A cut to 1 pools nothing.
-- Coarsening for an item, or for one stage of a cut, takes at most 18 rebuilds. Each but an 18th, which makes the threshold infinite, raises it by at most a growing step or to at most what some cluster needs to merge with a neighbour. That still allows a rise that merges far-apart sites, and the number of stages isn't proved.
+- Coarsening for an item, or for one stage of a cut, takes at most 18 rebuilds. The number of stages isn't proved.
+- Each of the first 17 rebuilds raises the threshold by at most a step, which starts at 1% and whose factor is squared each time, or to at most what some cluster needs to merge with the nearest of the 16 before it. An 18th makes it infinite. So the proof still allows a rise that merges far-apart sites.
 - One merge gives the mean of the two centres, weighted by count. On each axis, that's to 14 digits of the largest value that any centre has had there, if that's between 1e-30 and 1e30. How errors add up over many merges is only tested.
 - `nearest` and `label` refuse what `add` would. Otherwise they give the first of the nearest ordinary clusters or groups, if there are any, and its distance. This leaves out a centre that's more than about 1e154 away, or less than 1e-140 away without being at the very same point.
 - A grouping has at most `max_groups` groups, none is empty, and each has the count of the clusters that `group_of` puts in it. The strays and the clusters below the least count are set aside, and each other cluster is in exactly one group, so the counts add up. Asking doesn't change the summary.
