@@ -1,6 +1,6 @@
 // Times groupings of large summaries, under the memory limit that README.md gives, and then times
-// labelling with them. It also checks that one-hot codes take little longer with a crowd among
-// them.
+// labelling with them. With the argument "one-hot", it checks instead that one-hot codes take
+// little longer with a crowd among them.
 import birch { Clusterer, Group }
 import random
 import tasks
@@ -121,7 +121,10 @@ fn run_uneven_codes() {
 }
 
 fn main() {
-  run_one_hot()
-  run_uneven_codes()
-  for workload in workloads { run(workload) }
+  if Env.args().is_empty() {
+    for workload in workloads { run(workload) }
+  } else {
+    run_one_hot()
+    run_uneven_codes()
+  }
 }
